@@ -1,0 +1,25 @@
+// Points, and how far apart two of them have to be before rounding can't explain it.
+
+import vectors
+
+pub type Point = vectors.Vec2<F64>
+
+// Between these sizes, a product of two distances neither overflows nor rounds to zero.
+pub const largest_number = 1e100
+const smallest_number = 1e-100
+
+// Turning a point into the frame of the lines costs a few roundings, and this leaves the caller's
+// own arithmetic room for a few dozen more.
+const relative_tolerance = 64.0 * F64.epsilon()
+
+pub fn point(x: F64, y: F64) -> Point { Point { x, y } }
+
+// This is false for an infinity or a NaN too.
+pub fn is_in_range(point: Point) -> Bool {
+  point.x.abs() <= largest_number and point.y.abs() <= largest_number
+}
+
+// The distance below which two places near this point count as the same place.
+pub fn tolerance_at(point: Point) -> F64 {
+  relative_tolerance * max(point.x.abs() + point.y.abs(), smallest_number)
+}

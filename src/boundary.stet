@@ -1,0 +1,40 @@
+// A polygon's outline and holes, tidied for the later stages.
+
+import ./geometry { Point, tolerance_at }
+
+// Edge i runs from corner i to the next, and the last edge returns to corner 0.
+pub type Ring { pub readonly corners: List<Point> } where corners.size >= 3
+
+// The index of the outline among a boundary's rings. The rest are holes.
+pub const outline_index = 0
+
+pub type Boundary {
+  pub readonly rings: List<Ring>,
+  // Places that are closer than this count as one.
+  pub readonly tolerance: F64,
+} where rings.size >= 1
+
+// Leaves out repeated corners, and returns none if the rest are too few to enclose anything.
+pub fn Ring.of(points: [Point]) -> Ring? {
+  var corners = copy points
+  corners.dedup()
+  if corners.size > 1 and corners[0] == corners[corners.size - 1] { _ = corners.pop() }
+  if corners.size >= 3 { Ring { corners } } else { none }
+}
+
+pub fn Ring.next_corner(self, corner: Size) -> Size {
+  if corner + 1 == @corners.size { 0 } else { corner + 1 }
+}
+
+// Returns none if the outline encloses nothing.
+pub fn Boundary.of(outline: [Point], holes: [List<Point>]) -> Boundary? {
+  var rings: List<Ring> = [try Ring.of(outline)]
+  rings.append(holes.filter_map(hole => Ring.of(hole)))
+
+  var tolerance = 0.0
+  for ring in rings {
+    for corner in ring.corners { tolerance = max(tolerance, tolerance_at(corner)) }
+  }
+
+  Boundary { rings, tolerance }
+}

@@ -1,0 +1,13 @@
+import ./shapes { points, rectangle }
+
+test "repeated corners are left out, and so is a last one that closes the ring" {
+  ring = Ring.of(points([(0, 0), (4, 0), (4, 0), (0, 3), (0, 0), (0, 0)]))
+  expect ring?.corners == points([(0, 0), (4, 0), (0, 3)])
+}
+
+test "a ring with fewer than three corners encloses nothing" {
+  square = rectangle(0.0, 0.0, 4.0, 4.0)
+  sliver = points([(1, 1), (2, 2), (1, 1)])
+  expect Boundary.of([], [square]) is none and Boundary.of(sliver, []) is none
+  expect Boundary.of(square, [[], sliver])?.rings.size == 1
+}

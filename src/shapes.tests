@@ -1,0 +1,22 @@
+// Shapes for the tests to share.
+
+import ./boundary { Boundary }
+import ./geometry { Point, point }
+import ./lines { Lines }
+
+pub fn points(pairs: [(Int, Int)]) -> List<Point> { pairs.map(((x, y)) => point(F64(x), F64(y))) }
+
+pub fn rectangle(left: F64, bottom: F64, right: F64, top: F64) -> List<Point> {
+  [point(left, bottom), point(right, bottom), point(right, top), point(left, top)]
+}
+
+pub fn diamond(x: F64, y: F64, radius: F64) -> List<Point> {
+  [point(x, y - radius), point(x + radius, y), point(x, y + radius), point(x - radius, y)]
+}
+
+pub fn boundary_of(outline: [Point], holes: [List<Point>] = []) -> Boundary {
+  Boundary.of(outline, holes) else panic("the outline encloses nothing")
+}
+
+// Line n is y = n.
+pub fn unit_lines() -> Lines { Lines(point(0.0, 0.0), 0.0, 1.0) }

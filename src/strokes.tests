@@ -1,0 +1,66 @@
+import ./geometry { Point }
+import ./shapes { boundary_of, diamond, points, rectangle, unit_lines }
+
+// Lists the strokes on the lines y = n, as "y: from..to".
+fn strokes_in(outline: [Point], holes: [List<Point>] = []) -> List<Text> {
+  strokes = Strokes.of(boundary_of(outline, holes), unit_lines())
+  List.filled_by(strokes.count(), stroke => {
+    left = strokes.crossing(End { stroke, side: :left })
+    right = strokes.crossing(End { stroke, side: :right })
+    "{left.line}: {left.point.x}..{right.point.x}"
+  })
+}
+
+test "a hole splits the lines that pass through it" {
+  found = strokes_in(rectangle(0.0, 0.5, 9.0, 3.5), [rectangle(3.0, 1.5, 5.0, 2.5)])
+  expect found == ["1: 0..9", "2: 0..3", "2: 5..9", "3: 0..9"]
+}
+
+test "grazing a corner of the outline makes no stroke" {
+  expect strokes_in(diamond(0.0, 2.0, 2.0)) == ["1: -1..1", "2: -2..2", "3: -1..1"]
+}
+
+test "grazing a corner of a hole or a notch doesn't break a stroke" {
+  found = strokes_in(rectangle(0.0, 0.5, 9.0, 3.5), [diamond(4.0, 2.0, 1.0)])
+  expect found == ["1: 0..9", "2: 0..3", "2: 5..9", "3: 0..9"]
+
+  notched = points([(0, 0), (8, 0), (8, 2), (4, 1), (0, 2)])
+  expect strokes_in(notched) == ["0: 0..8", "1: 0..8"]
+}
+
+test "a line along an edge is drawn only if the shape is above it" {
+  found = strokes_in(rectangle(0.0, 0.0, 9.0, 3.0), [rectangle(3.0, 1.0, 5.0, 2.0)])
+  expect found == ["0: 0..9", "1: 0..3", "1: 5..9", "2: 0..9"]
+}
+
+test "holes may overlap, adjoin, hold each other and poke out of the outline" {
+  outline = rectangle(0.0, 0.5, 9.0, 1.5)
+  first = rectangle(2.0, 0.7, 5.0, 1.3)
+  expect strokes_in(outline, [first, rectangle(4.0, 0.8, 7.0, 1.2)]) == ["1: 0..2", "1: 7..9"]
+  expect strokes_in(outline, [first, rectangle(5.0, 0.8, 7.0, 1.2)]) == ["1: 0..2", "1: 7..9"]
+  expect strokes_in(outline, [first, rectangle(3.0, 0.8, 4.0, 1.2)]) == ["1: 0..2", "1: 5..9"]
+  expect strokes_in(outline, [rectangle(7.0, 0.8, 12.0, 1.2)]) == ["1: 0..7"]
+}
+
+test "an outline that reaches its hole by a slit is hatched straight across the slit" {
+  keyhole = points([
+    (0, 0),
+    (4, 0),
+    (4, 2),
+    (3, 2),
+    (3, 3),
+    (5, 3),
+    (5, 2),
+    (4, 2),
+    (4, 0),
+    (9, 0),
+    (9, 4),
+    (0, 4),
+  ])
+
+  expect strokes_in(keyhole) == ["0: 0..9", "1: 0..9", "2: 0..3", "2: 5..9", "3: 0..9"]
+}
+
+test "a shape that lies between two lines has no strokes" {
+  expect strokes_in(rectangle(0.0, 0.2, 9.0, 0.8)) == []
+}

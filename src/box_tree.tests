@@ -1,0 +1,27 @@
+type Coordinate = Int where 0 <= it <= 20
+type Place = (Coordinate, Coordinate)
+
+fn at(place: Place) -> Point { point(F64(place.0), F64(place.1)) }
+
+test "the tree finds the boxes that a plain search does" (
+  boxes: List<(Place, Place)>,
+  query: (Place, Place),
+) {
+  all = boxes.map(((a, b)) => Bounds.around([at(a), at(b)]))
+  wanted = Bounds.around([at(query.0), at(query.1)])
+  var expected = List<Size>()
+  for item, bounds in all {
+    gap = bounds.low.max(wanted.low) - bounds.high.min(wanted.high)
+    if gap.x <= 0.0 and gap.y <= 0.0 { expected.push(item) }
+  }
+
+  expect BoxTree(all).overlapping(wanted).sorted() == expected
+}
+
+test "the curve steps from each cell of a grid to one beside it" {
+  cells = List.filled_by(64, index => point(F64(index % 8), F64(index / 8)))
+  order = in_curve_order(cells)
+  for step in 1..64 {
+    expect (cells[order[step]] - cells[order[step - 1]]).length() == 1.0
+  }
+}

@@ -26,8 +26,13 @@ pub fn Ring.next_corner(self, corner: Size) -> Size {
   if corner + 1 == @corners.size { 0 } else { corner + 1 }
 }
 
-// Returns none if the outline encloses nothing.
-pub fn Boundary.of(outline: [Point], holes: [List<Point>]) -> Boundary? {
+pub fn Ring.edge(self, edge: Size) -> (Point, Point) {
+  (@corners[edge], @corners[@next_corner(edge)])
+}
+
+// Returns none if the outline encloses nothing. Corners are measured from the origin of the lines,
+// so its rounding counts toward the tolerance.
+pub fn Boundary.of(outline: [Point], holes: [List<Point>], origin: Point) -> Boundary? {
   var rings: List<Ring> = [try Ring.of(outline)]
   rings.append(holes.filter_map(hole => Ring.of(hole)))
 
@@ -36,5 +41,5 @@ pub fn Boundary.of(outline: [Point], holes: [List<Point>]) -> Boundary? {
     for corner in ring.corners { tolerance = max(tolerance, tolerance_at(corner)) }
   }
 
-  Boundary { rings, tolerance }
+  Boundary { rings, tolerance: tolerance + tolerance_at(origin) }
 }

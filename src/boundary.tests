@@ -8,6 +8,7 @@ test "repeated corners are left out, and so is a last one that closes the ring" 
 test "a ring with fewer than three corners encloses nothing" {
   square = rectangle(0.0, 0.0, 4.0, 4.0)
   sliver = points([(1, 1), (2, 2), (1, 1)])
-  expect Boundary.of([], [square]) is none and Boundary.of(sliver, []) is none
-  expect Boundary.of(square, [[], sliver])?.rings.size == 1
+  origin = square[0]
+  expect Boundary.of([], [square], origin) is none and Boundary.of(sliver, [], origin) is none
+  expect Boundary.of(square, [[], sliver], origin)?.rings.size == 1
 }

@@ -15,7 +15,7 @@ pub fn diamond(x: F64, y: F64, radius: F64) -> List<Point> {
 }
 
 pub fn boundary_of(outline: [Point], holes: [List<Point>] = []) -> Boundary {
-  Boundary.of(outline, holes) else panic("the outline encloses nothing")
+  Boundary.of(outline, holes, point(0.0, 0.0)) else panic("the outline encloses nothing")
 }
 
 // Line n is y = n.

@@ -1,0 +1,89 @@
+// Finds where one ring of a polygon touches or crosses another.
+//
+// A link follows one ring, so it can only get into a hole or out of the outline by way of such a
+// place. A tidy polygon has none, but a flower bed that was traced across the lawn's edge does.
+
+import ./boundary { Boundary, Ring }
+import ./box_tree { Bounds, BoxTree }
+import ./geometry { Point }
+
+// A stretch of an edge, in fractions of its length.
+pub data Contact { ring: Size, edge: Size, from: F64, to: F64 }
+
+// The strokes are found as if each corner had moved by up to the tolerance, so two rings may seem
+// to swap sides anywhere within twice that. This leaves as much again for rounding.
+const reach_in_tolerances = 4.0
+
+pub fn find_contacts(boundary: Boundary) -> List<Contact> {
+  rings = boundary.rings
+  reach = reach_in_tolerances * boundary.tolerance
+  boxes = rings.map(ring => Bounds.around(ring.corners).grown(reach))
+  tree = BoxTree(boxes)
+
+  // Each pair of rings is compared once, by indexing the edges of the one that has more.
+  var contacts = List<Contact>()
+  for index, ring in rings {
+    smaller = tree.overlapping(boxes[index])
+      .filter(other => (rings[other].corners.size, other) < (ring.corners.size, index))
+
+    if not smaller.is_empty() { contacts.append(contacts_with(rings, index, smaller, reach)) }
+  }
+
+  contacts
+}
+
+// Returns both sides of each contact between one ring and some others.
+fn contacts_with(rings: [Ring], index: Size, others: [Size], reach: F64) -> List<Contact> {
+  ring = rings[index]
+  tree = BoxTree(List.filled_by(ring.corners.size, edge => around_edge(ring.edge(edge), reach)))
+
+  var contacts = List<Contact>()
+  for other in others {
+    for other_edge in 0..rings[other].corners.size {
+      theirs = rings[other].edge(other_edge)
+      for edge in tree.overlapping(around_edge(theirs, reach)) {
+        if stretch_near(ring.edge(edge), theirs, reach) is some((from, to)) {
+          contacts.push(Contact { ring: index, edge, from, to })
+        }
+
+        if stretch_near(theirs, ring.edge(edge), reach) is some((from, to)) {
+          contacts.push(Contact { ring: other, edge: other_edge, from, to })
+        }
+      }
+    }
+  }
+
+  contacts
+}
+
+fn around_edge(edge: (Point, Point), reach: F64) -> Bounds {
+  Bounds.around([edge.0, edge.1]).grown(reach)
+}
+
+// Returns the stretch of an edge that another comes within reach of. It clips the other to a strip
+// around this one. Solving for where they meet would be unreliable when they're nearly parallel.
+fn stretch_near(edge: (Point, Point), other: (Point, Point), reach: F64) -> (F64, F64)? {
+  step = edge.1 - edge.0
+  length = step.x.hypot(step.y)
+  direction = step.map(part => part / length)
+
+  // In this frame, the edge runs along the x axis from 0 to its length.
+  a = in_frame(other.0 - edge.0, direction)
+  b = in_frame(other.1 - edge.0, direction)
+  if min(a.y, b.y) > reach or max(a.y, b.y) < -reach { return none }
+  first = x_on_entering_strip(a, b, reach)
+  last = x_on_entering_strip(b, a, reach)
+  from = max(min(first, last) - reach, 0.0)
+  to = min(max(first, last) + reach, length)
+  if from <= to { (from / length, to / length) } else { none }
+}
+
+fn in_frame(offset: Point, direction: Point) -> Point {
+  Point { x: direction.dot(offset), y: direction.cross(offset) }
+}
+
+// Where a segment that meets the strip around the x axis first does so.
+fn x_on_entering_strip(from: Point, to: Point, half_width: F64) -> F64 {
+  if from.y.abs() <= half_width { return from.x }
+  from.mix(to, (half_width.copysign(from.y) - from.y) / (to.y - from.y)).x
+}

@@ -23,3 +23,11 @@ pub fn is_in_range(point: Point) -> Bool {
 pub fn tolerance_at(point: Point) -> F64 {
   relative_tolerance * max(point.x.abs() + point.y.abs(), smallest_number)
 }
+
+pub fn distance(from: Point, to: Point) -> F64 { (to - from).length() }
+
+pub fn path_length(path: [Point]) -> F64 {
+  var length = 0.0
+  for index in 1..path.size { length += distance(path[index - 1], path[index]) }
+  length
+}

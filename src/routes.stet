@@ -1,0 +1,76 @@
+// Decides which strokes are drawn without lifting the pen, and in what order.
+//
+// A route goes back and forth through a cell, and then on into another for as long as a link leads
+// to one that hasn't been drawn. Finding the fewest routes is a path cover problem, so this is a
+// greedy search.
+
+import ./links { Links, Way }
+import ./strokes { End, Strokes }
+
+// A route lists the end at which the pen enters each stroke. It leaves by the opposite end, which
+// is linked to the next entry.
+pub type Route = List<End>
+
+type Planner { strokes: read Strokes, links: read Links, cells: [Size] }
+
+pub fn plan_routes(strokes: Strokes, links: Links, cells: [Size]) -> List<Route> {
+  planner = Planner { strokes, links, cells }
+  var routes = List<Route>(), is_drawn = List.filled(strokes.count(), false)
+
+  // Cells are drawn whole, so the first stroke that's left is always at the bottom of one.
+  for stroke in 0..strokes.count() {
+    if not is_drawn[stroke] { routes.push(planner.best_route(stroke, edit is_drawn)) }
+  }
+
+  routes
+}
+
+// The end that a cell is entered by decides which of its corners lead on to others, so both are
+// tried. Keeping the longer route also means that the trials cost at most twice what's kept.
+fn Planner.best_route(self, stroke: Size, edit is_drawn: [Bool]) -> Route {
+  left = End { stroke, side: :left }
+  right = left.opposite()
+  is_left_better = @trial_size(left, edit is_drawn) >= @trial_size(right, edit is_drawn)
+  @route_through(if is_left_better { left } else { right }, edit is_drawn)
+}
+
+fn Planner.trial_size(self, entry: End, edit is_drawn: [Bool]) -> Size {
+  route = @route_through(entry, edit is_drawn)
+  for end in route { is_drawn[end.stroke] = false }
+  route.size
+}
+
+// Goes as far as it can after this entry, and then as far as it can before it.
+fn Planner.route_through(self, entry: End, edit is_drawn: [Bool]) -> Route {
+  is_drawn[entry.stroke] = true
+  after = @walk_from(entry.opposite(), edit is_drawn)
+  before = @walk_from(entry, edit is_drawn)
+  before.reversed().map(end => end.opposite()) + [entry] + after
+}
+
+// Returns the entries of the strokes that follow when the pen leaves by this end.
+fn Planner.walk_from(self, exit: End, edit is_drawn: [Bool]) -> Route {
+  var route = Route(), pen = exit
+  while @next_entry(pen, is_drawn) is some(entry) {
+    is_drawn[entry.stroke] = true
+    route.push(entry)
+    pen = entry.opposite()
+  }
+
+  route
+}
+
+// The pen leaves a cell only when it has finished it, so it goes up if more of the cell is above.
+fn Planner.next_entry(self, exit: End, is_drawn: [Bool]) -> End? {
+  down = @open_link(exit, :down, is_drawn)
+  up = @open_link(exit, :up, is_drawn)
+  is_more_above =
+    up is some(entry) and entry.stroke > exit.stroke and @cells[entry.stroke] == @cells[exit.stroke]
+
+  if is_more_above { up } else { down else up }
+}
+
+fn Planner.open_link(self, exit: End, way: Way, is_drawn: [Bool]) -> End? {
+  entry = try @links.follow(@strokes, exit, way)
+  if is_drawn[entry.stroke] { none } else { entry }
+}

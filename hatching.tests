@@ -1,0 +1,67 @@
+import ./src/shapes { points, rectangle }
+
+test "a rectangle is one run, back and forth" {
+  result = hatch([Polygon { outline: rectangle(0.0, 0.0, 10.0, 6.0) }], Settings { spacing: 2.0 })
+  expect result.runs.map(run => run.points)
+    == [points([(0, 0), (10, 0), (10, 2), (0, 2), (0, 4), (10, 4)])]
+
+  expect result.runs[0].strokes[1]
+    == Stroke { from: point(10.0, 2.0), to: point(0.0, 2.0), line: 1, cell: 0 }
+
+  expect result.drawn_length == 34.0 and result.travel_length == 0.0
+}
+
+test "the angle turns the lines, and the origin shifts them" {
+  settings = Settings { spacing: 4.0, angle: 90.0, origin: point(101.0, 0.0) }
+  result = hatch([Polygon { outline: rectangle(0.0, 0.0, 8.0, 6.0) }], settings)
+  expect result.runs.map(run => run.points) == [points([(5, 0), (5, 6), (1, 6), (1, 0)])]
+}
+
+test "the travel is from the end of one run to the start of the next" {
+  shapes = [rectangle(0.0, 0.0, 2.0, 1.0), rectangle(5.0, 4.0, 6.0, 5.0)]
+  result = hatch(shapes.map(outline => Polygon { outline }), Settings { spacing: 1.0 })
+  expect result.runs.map(run => (run.polygon, run.drawn_length, run.travel_length))
+    == [(0, 2.0, 0.0), (1, 1.0, 5.0)]
+
+  expect result.drawn_length == 3.0 and result.travel_length == 5.0
+}
+
+test "shapes with no area have no runs" {
+  nothing = Hatching { runs: [], drawn_length: 0.0, travel_length: 0.0 }
+  square = rectangle(0.0, 0.0, 5.0, 5.0)
+  polygon = each(
+    Polygon { outline: [] },
+    Polygon { outline: points([(0, 0), (3, 9), (1, 3)]) },
+    Polygon { outline: square, holes: [square] },
+  )
+
+  expect hatch([polygon], Settings { spacing: 0.5, angle: each(0.0, 30.0) }) == nothing
+  expect hatch([], Settings { spacing: 1.0 }) == nothing
+}
+
+test "a spacing has to be positive and in range" {
+  spacing = each(0.0, -1.0, 1e101, F64.infinity(), F64.nan())
+  expect hatch([], Settings { spacing }) fails :bad_spacing
+}
+
+test "angles and points have to be numbers" {
+  bad = each(F64.infinity(), -F64.infinity(), F64.nan())
+  expect hatch([], Settings { spacing: 1.0, angle: bad }) fails :bad_angle
+  expect hatch([], Settings { spacing: 1.0, origin: point(0.0, bad) }) fails :bad_origin
+
+  good = Polygon { outline: rectangle(0.0, 0.0, 5.0, 5.0) }
+  settings = Settings { spacing: 1.0 }
+  expect hatch([good, Polygon { outline: [point(bad, 0.0)] }], settings) fails :bad_point(1)
+  expect hatch([Polygon { ..good, holes: [[point(0.0, bad)]] }], settings) fails :bad_point(0)
+}
+
+test "a spacing that floats can't resolve is refused" {
+  square = Polygon { outline: rectangle(0.0, 0.0, 5.0, 5.0) }
+  expect hatch([square], Settings { spacing: 1e-12 }) fails :too_fine(0)
+  expect hatch([square], Settings { spacing: 1.0, origin: point(1e15, 0.0) }) fails :too_fine(0)
+}
+
+test "a problem says what's wrong" {
+  expect "{Problem.too_fine(2)}"
+    == "the spacing is too fine: polygon 2 or the origin is over 10000000000 spacings from 0"
+}

@@ -1,0 +1,122 @@
+// A slow, plain account of what a hatching should be, which uses none of the package's code. It's
+// meant for shapes of a few units across, within a few hundred of 0.
+
+import hatching { Point, Polygon, Settings }
+
+// Two places may differ by this much and still be the same answer.
+pub const slack = 1e-6
+
+// A line is moved up by this much, so that it never passes exactly through a corner.
+const nudge = 1e-12
+
+// A shorter stroke or gap than this comes from the nudge, where the line really grazes a corner.
+const shortest = 1e-8
+
+// A stretch of a line, by its ends' distances along it.
+pub data Stretch { line: Int, from: F64, to: F64 }
+
+pub fn direction_of(degrees: F64) -> Point {
+  radians = degrees.floor_mod(180.0).to_radians()
+  Point { x: radians.cos(), y: radians.sin() }
+}
+
+// Returns the stretches of the lines that are inside the polygon, in order.
+pub fn stretches_in(polygon: Polygon, settings: Settings) -> List<Stretch> {
+  direction = direction_of(settings.angle)
+  edges = edges_of(polygon)
+  levels =
+    polygon.outline.map(corner => direction.cross(corner - settings.origin) / settings.spacing)
+  lowest = levels.min() else return []
+  highest = levels.max() else return []
+
+  var stretches = List<Stretch>()
+  for line in whole(lowest) - 1..=whole(highest) + 1 {
+    base = settings.origin + direction.perpendicular() * (F64(line) * settings.spacing + nudge)
+    cuts = cuts_along(base, direction, edges)
+    for index in 1..cuts.size {
+      (from, to) = (cuts[index - 1], cuts[index])
+      if to - from < shortest or not is_filled(base + direction * ((from + to) / 2.0), polygon) {
+        continue
+      }
+
+      if edit stretches.last() is some(last) and last.line == line and from - last.to < shortest {
+        last.to = to
+      } else {
+        stretches.push(Stretch { line, from, to })
+      }
+    }
+  }
+
+  stretches
+}
+
+// Whether some part of a segment is clearly inside a hole, or clearly outside the outline.
+pub fn strays(from: Point, to: Point, polygon: Polygon) -> Bool {
+  cuts = cuts_along(from, to - from, edges_of(polygon)).filter(cut => 0.0 < cut < 1.0)
+  stops = [0.0] + cuts + [1.0]
+  for index in 1..stops.size {
+    place = from.mix(to, (stops[index - 1] + stops[index]) / 2.0)
+    if not encloses(polygon.outline, place) and not is_on_ring(place, polygon.outline) {
+      return true
+    }
+
+    if polygon.holes.any(hole => encloses(hole, place) and not is_on_ring(place, hole)) {
+      return true
+    }
+  }
+
+  false
+}
+
+// Whether a segment is part of one of the polygon's edges.
+pub fn follows_an_edge(from: Point, to: Point, polygon: Polygon) -> Bool {
+  edges_of(polygon).any(edge => is_on_edge(from, edge) and is_on_edge(to, edge))
+}
+
+fn is_filled(place: Point, polygon: Polygon) -> Bool {
+  encloses(polygon.outline, place) and not polygon.holes.any(hole => encloses(hole, place))
+}
+
+// Counts the edges to the right of the place.
+fn encloses(ring: [Point], place: Point) -> Bool {
+  count = ring_edges(ring).count(((a, b)) => {
+    (a.y > place.y) != (b.y > place.y)
+      and place.x < a.x + (place.y - a.y) / (b.y - a.y) * (b.x - a.x)
+  })
+
+  count % 2 == 1
+}
+
+fn is_on_ring(place: Point, ring: [Point]) -> Bool {
+  ring_edges(ring).any(edge => is_on_edge(place, edge))
+}
+
+fn is_on_edge(place: Point, edge: (Point, Point)) -> Bool {
+  (a, b) = edge
+  share = if a == b { 0.0 } else { (place - a).dot(b - a) / (b - a).length_squared() }
+  (a.mix(b, share.clamp(0.0, 1.0)) - place).length() < slack
+}
+
+// Returns, in order, each t for which an edge crosses the line at base + t * step.
+fn cuts_along(base: Point, step: Point, edges: [(Point, Point)]) -> List<F64> {
+  var cuts = List<F64>()
+  for (a, b) in edges {
+    (side_of_a, side_of_b) = (step.cross(a - base), step.cross(b - base))
+    if (side_of_a > 0.0) != (side_of_b > 0.0) {
+      meeting = a.mix(b, side_of_a / (side_of_a - side_of_b))
+      cuts.push((meeting - base).dot(step) / step.length_squared())
+    }
+  }
+
+  cuts.sorted_by(cut => cut)
+}
+
+fn edges_of(polygon: Polygon) -> List<(Point, Point)> {
+  ring_edges(polygon.outline) + polygon.holes.flat_map(hole => ring_edges(hole))
+}
+
+fn ring_edges(ring: [Point]) -> List<(Point, Point)> {
+  List.filled_by(ring.size, index => (ring[index], ring[(index + 1) % ring.size]))
+}
+
+fn whole(number: F64) -> Int { number.to_int() else panic("too far for the model") }

@@ -1,0 +1,155 @@
+// Checks the rules in NOTES.md against the model, on shapes that are made to be awkward.
+
+import hatching { Hatching, Point, Polygon, Run, Settings, Stroke, hatch, point }
+import random
+import ./model { Stretch, slack }
+
+// On so small a grid, rings often cross and share edges, and lines often meet their corners.
+type Coordinate = Int where 0 <= it <= 8
+type Corners = List<(Coordinate, Coordinate)> where it.size <= 12
+type Holes = List<Corners> where it.size <= 4
+
+// The lines follow this step across the grid, and pass through its points.
+data Step { x: Int where -3 <= it <= 3, y: Int where 1 <= it <= 3 }
+
+test "the rules hold for any rings on a small grid" (outline: Corners, holes: Holes, step: Step) {
+  polygon = Polygon { outline: ring_of(outline), holes: holes.map(hole => ring_of(hole)) }
+  expect_rules(polygon, Settings { spacing: 1.0 })
+  expect_rules(polygon, through_grid(step.x, step.y))
+}
+
+test "the rules hold at any angle, when the numbers aren't round" (seed: u32) {
+  var rng = random.new(seed)
+  for _ in 0..10 {
+    polygon = random_polygon(edit rng, 0.7, point(100.1, -30.3))
+    angle = F64(rng.below(720) - 360)
+    expect_rules(polygon, Settings { spacing: 0.35, angle, origin: point(100.1, -30.3) })
+  }
+}
+
+test "the rules hold when lines meet corners only to within rounding" (seed: u32) {
+  var rng = random.new(seed)
+  for _ in 0..10 {
+    origin = point(100.1, -30.3)
+    settings = through_grid(rng.below(7) - 3, rng.below(3))
+    polygon = random_polygon(edit rng, 0.7, origin)
+    expect_rules(polygon, Settings { ..settings, spacing: 0.7 * settings.spacing, origin })
+  }
+}
+
+test "a line that cuts a sliver off a corner still makes a stroke" {
+  origin = point(100.1, -30.3)
+  outline = ring_of([(4, 6), (6, 6), (4, 3), (7, 7), (5, 8)]).map(corner => corner * 0.7 + origin)
+  expect_rules(Polygon { outline }, Settings { spacing: 0.35, angle: 127.0, origin })
+}
+
+fn ring_of(corners: Corners) -> List<Point> { corners.map(((x, y)) => point(F64(x), F64(y))) }
+
+fn through_grid(x: Int, y: Int) -> Settings {
+  step = point(F64(x), F64(y))
+  Settings { spacing: 1.0 / max(step.length(), 1.0), angle: step.y.atan2(step.x).to_degrees() }
+}
+
+// Half of these have a square outline, so that most of their holes are inside it.
+fn random_polygon(edit rng: random.Rng, scale: F64, offset: Point) -> Polygon {
+  square = ring_of([(0, 0), (8, 0), (8, 8), (0, 8)])
+  outline = if rng.below(2) == 0 { square } else { random_ring(edit rng, 8) }
+  var holes = List<List<Point>>()
+  for _ in 0..rng.below(6) {
+    width = 1 + rng.below(4)
+    holes.push(random_ring(edit rng, width).map(corner => corner * scale + offset))
+  }
+
+  Polygon { outline: outline.map(corner => corner * scale + offset), holes }
+}
+
+fn random_ring(edit rng: random.Rng, width: Int) -> List<Point> {
+  (left, bottom) = (rng.below(9 - width), rng.below(9 - width))
+  var ring = List<Point>()
+  for _ in 0..3 + rng.below(5) {
+    ring.push(point(F64(left + rng.below(width + 1)), F64(bottom + rng.below(width + 1))))
+  }
+
+  ring
+}
+
+fn expect_rules(polygon: Polygon, settings: Settings) {
+  result = hatch([polygon], settings)
+  expect_each_stroke_once(result.runs.flat_map(run => run.strokes), polygon, settings)
+  expect_whole_cells(result.runs, settings)
+  expect_lengths(result)
+  for run in result.runs { expect_safe_path(run, polygon) }
+}
+
+fn expect_each_stroke_once(strokes: [Stroke], polygon: Polygon, settings: Settings) {
+  direction = model.direction_of(settings.angle)
+  var found = List<Stretch>()
+  for stroke in strokes {
+    (from, to) = (stroke.from - settings.origin, stroke.to - settings.origin)
+    expect direction.cross(from).is_near(F64(stroke.line) * settings.spacing, slack)
+    expect direction.cross(to).is_near(F64(stroke.line) * settings.spacing, slack)
+    (a, b) = (direction.dot(from), direction.dot(to))
+    found.push(Stretch { line: stroke.line, from: min(a, b), to: max(a, b) })
+  }
+
+  found.sort_by(stretch => (stretch.line, stretch.from))
+  expected = model.stretches_in(polygon, settings)
+  expect found.map(stretch => stretch.line) == expected.map(stretch => stretch.line)
+  for index, stretch in found {
+    expect stretch.from.is_near(expected[index].from, slack)
+    expect stretch.to.is_near(expected[index].to, slack)
+  }
+}
+
+// The path is the run's strokes in order, with nothing between them but pieces of edges.
+fn expect_safe_path(run: Run, polygon: Polygon) {
+  expect run.points.first() == run.strokes.first()?.from
+  expect run.points.last() == run.strokes.last()?.to
+
+  var drawn = 0
+  for index in 1..run.points.size {
+    (from, to) = (run.points[index - 1], run.points[index])
+    expect from != to and not model.strays(from, to, polygon)
+    if run.strokes.get(drawn) is some(stroke) and (stroke.from, stroke.to) == (from, to) {
+      drawn += 1
+    } else {
+      expect model.follows_an_edge(from, to, polygon)
+    }
+  }
+
+  expect drawn == run.strokes.size
+}
+
+// Each cell is drawn in one go, a line at a time, turning around after each.
+fn expect_whole_cells(runs: [Run], settings: Settings) {
+  direction = model.direction_of(settings.angle)
+  var seen = Set<Int>()
+  for run in runs {
+    for cell in run.strokes.chunks_by(stroke => stroke.cell) {
+      expect not seen.has(cell[0].cell)
+      seen.add(cell[0].cell)
+      expect (cell[cell.size - 1].line - cell[0].line).abs() == cell.size - 1
+      for index in 1..cell.size {
+        (a, b) = (cell[index - 1], cell[index])
+        expect (b.line - a.line).abs() == 1
+        expect (direction.dot(a.to - a.from) > 0.0) != (direction.dot(b.to - b.from) > 0.0)
+      }
+    }
+  }
+}
+
+fn expect_lengths(result: Hatching) {
+  var pen: Point? = none, drawn = 0.0, travel = 0.0
+  for run in result.runs {
+    gap = (run.points[0] - (pen else run.points[0])).length()
+    var length = 0.0
+    for index in 1..run.points.size {
+      length += (run.points[index] - run.points[index - 1]).length()
+    }
+
+    expect run.travel_length.is_near(gap, slack) and run.drawn_length.is_near(length, slack)
+    (pen, drawn, travel) = (run.points.last(), drawn + length, travel + gap)
+  }
+
+  expect result.drawn_length.is_near(drawn, slack) and result.travel_length.is_near(travel, slack)
+}

@@ -26,6 +26,13 @@ pub fn tolerance_at(point: Point) -> F64 {
 
 pub fn distance(from: Point, to: Point) -> F64 { (to - from).length() }
 
+pub fn distance_to_edge(place: Point, edge: (Point, Point)) -> F64 {
+  (from, to) = edge
+  if (place - from).dot(to - from) <= 0.0 { return distance(place, from) }
+  if (place - to).dot(from - to) <= 0.0 { return distance(place, to) }
+  (to - from).cross(place - from).abs() / distance(from, to)
+}
+
 pub fn path_length(path: [Point]) -> F64 {
   var length = 0.0
   for index in 1..path.size { length += distance(path[index - 1], path[index]) }

@@ -2,6 +2,7 @@
 
 import ./boundary { Boundary, outline_index }
 import ./crossings { Crossing, find_crossings }
+import ./geometry { distance_to_edge }
 import ./lines { Lines }
 
 pub type Side = left | right
@@ -41,6 +42,7 @@ pub fn Strokes.of(boundary: Boundary, lines: Lines) -> Strokes {
   for on_line in stops.chunks_by(stop => stop.line) {
     in_order = on_line.sorted_by(stop => stop.position)
     for (left, right) in stretches_inside(in_order, boundary.tolerance, edit surroundings) {
+      if is_sliver(crossings[left.crossing], crossings[right.crossing], boundary) { continue }
       spans.push(Span { left: left.crossing, right: right.crossing })
     }
   }
@@ -80,6 +82,14 @@ fn stretches_inside(
   }
 
   stretches
+}
+
+// Whether two crossings are on edges that coincide, as where a hole is flush with the outline. A
+// line that meets them at a shallow angle stretches the rounding between them far past the
+// tolerance.
+fn is_sliver(a: Crossing, b: Crossing, boundary: Boundary) -> Bool {
+  distance_to_edge(a.point, boundary.rings[b.ring].edge(b.edge)) <= boundary.tolerance
+    and distance_to_edge(b.point, boundary.rings[a.ring].edge(a.edge)) <= boundary.tolerance
 }
 
 fn Surroundings.cross(edit self, ring: Size) {

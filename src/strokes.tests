@@ -1,4 +1,4 @@
-import ./geometry { Point }
+import ./geometry { Point, point }
 import ./shapes { boundary_of, diamond, points, rectangle, unit_lines }
 
 // Lists the strokes on the lines y = n, as "y: from..to".
@@ -63,4 +63,20 @@ test "an outline that reaches its hole by a slit is hatched straight across the 
 
 test "a shape that lies between two lines has no strokes" {
   expect strokes_in(rectangle(0.0, 0.2, 9.0, 0.8)) == []
+}
+
+test "a hole that's flush with a slanting outline leaves no specks along it" {
+  for step in 0..400 {
+    degrees = F64(step) * 21.2
+    turn = point(degrees.to_radians().cos(), degrees.to_radians().sin())
+    outline = rectangle(0.0, 0.0, 100.0, 2.0).map(corner => corner.rotate(turn))
+    shed = rectangle(10.0, 0.0, 90.0, 1.0).map(corner => corner.rotate(turn))
+    lines = Lines(point(0.0, 0.0), degrees + F64(step % 40 - 20) * 0.02, 0.01)
+    strokes = Strokes.of(boundary_of(outline, [shed]), lines)
+    for stroke in 0..strokes.count() {
+      left = strokes.crossing(End { stroke, side: :left })
+      right = strokes.crossing(End { stroke, side: :right })
+      expect (right.point - left.point).length() > 1e-8
+    }
+  }
 }

@@ -29,7 +29,12 @@ pub data Settings {
   angle: F64 = 0.0,
   // One line passes through this point.
   origin: Point = point(0.0, 0.0),
+  // The direction of a second set of lines, for crossed strokes.
+  cross_angle: F64? = none,
 }
+
+// Which set of lines a run is on: those at `angle`, or those at `cross_angle`.
+pub type Layer = main | cross
 
 // A stretch of one line that's inside a polygon, in the direction that it's drawn.
 pub data Stroke {
@@ -37,7 +42,7 @@ pub data Stroke {
   to: Point,
   // Line 0 passes through the origin. At an angle of 0, the numbers rise with y.
   line: Int,
-  // Each polygon's cells are numbered from 0.
+  // Cells are numbered from 0 in each layer of each polygon.
   cell: Size,
 }
 
@@ -45,6 +50,7 @@ pub data Stroke {
 pub data Run {
   // The index of the polygon that it fills.
   polygon: Size,
+  layer: Layer,
   // The whole path: the strokes, and the links between them.
   points: List<Point>,
   // Just the strokes, in the same order.
@@ -58,13 +64,20 @@ pub data Run {
 pub data Hatching { runs: List<Run>, drawn_length: F64, travel_length: F64 }
 
 // The cases that hold a number give the index of the polygon at fault.
-pub type Problem = bad_spacing | bad_angle | bad_origin | bad_point(Size) | too_fine(Size)
+pub type Problem =
+  | bad_spacing
+  | bad_angle
+  | same_angle
+  | bad_origin
+  | bad_point(Size)
+  | too_fine(Size)
 
 Problem is Shown {
   fn text(self) -> Text {
     match self {
       :bad_spacing => "the spacing has to be more than 0, and at most {largest_number}"
       :bad_angle => "an angle has to be a finite number"
+      :same_angle => "the cross angle gives the same lines as the angle"
       :bad_origin => "the origin's coordinates have to be numbers within {largest_number} of 0"
       :bad_point(polygon) =>
         "polygon {polygon} has a coordinate that isn't a number within {largest_number} of 0"
@@ -76,48 +89,61 @@ Problem is Shown {
 // Everything that's known about one polygon on one set of lines.
 type Fill {
   polygon: Size,
+  layer: Layer,
   boundary: read Boundary,
-  strokes: Strokes,
-  links: Links,
-  cells: List<Size>,
+  strokes: read Strokes,
+  links: read Links,
+  cells: [Size],
 }
 
 pub fn point(x: F64, y: F64) -> Point { geometry.point(x, y) }
 
 // Each polygon is filled by itself, and time and memory grow with the number of strokes.
 pub fn hatch(polygons: [Polygon], settings: Settings) -> Hatching fails Problem {
-  check_settings(settings)
+  layers = layers_for(settings)
   for index, polygon in polygons { check_polygon(index, polygon, settings) }
 
   var runs = List<Run>()
-  for index, polygon in polygons { runs.append(fill_polygon(index, polygon, settings)) }
+  for index, polygon in polygons {
+    boundary = Boundary.of(polygon.outline, polygon.holes, settings.origin) else continue
+    contacts = find_contacts(boundary)
+    for (layer, lines) in layers {
+      strokes = Strokes.of(boundary, lines)
+      links = Links.of(strokes, contacts)
+      cells = find_cells(strokes, links)
+      fill = Fill { polygon: index, layer, boundary, strokes, links, cells }
+      for route in plan_routes(strokes, links, cells) { runs.push(fill.draw(route)) }
+    }
+  }
+
   with_totals(runs)
 }
 
-fn check_settings(settings: Settings) fails Problem {
+fn layers_for(settings: Settings) -> List<(Layer, Lines)> fails Problem {
   if not (0.0 < settings.spacing <= largest_number) { fail :bad_spacing }
-  if not settings.angle.is_finite() { fail :bad_angle }
   if not is_in_range(settings.origin) { fail :bad_origin }
+  main = lines_at(settings.angle, settings)
+  cross_angle = settings.cross_angle else return [(:main, main)]
+  cross = lines_at(cross_angle, settings)
+
+  // Every stroke would be drawn twice.
+  if cross.is_parallel_to(main) { fail :same_angle }
+  [(:main, main), (:cross, cross)]
+}
+
+fn lines_at(angle: F64, settings: Settings) -> Lines fails Problem {
+  if not angle.is_finite() { fail :bad_angle }
+  Lines(settings.origin, angle, settings.spacing)
 }
 
 fn check_polygon(index: Size, polygon: Polygon, settings: Settings) fails Problem {
-  lines = Lines(settings.origin, settings.angle, settings.spacing)
+  lines = lines_at(settings.angle, settings)
   if not polygon.has_only(corner => is_in_range(corner)) { fail :bad_point(index) }
   if not polygon.has_only(corner => lines.can_reach(corner)) { fail :too_fine(index) }
 }
 
 fn Polygon.has_only(self, is_allowed: fn(Point) -> Bool) -> Bool {
   @outline.all(is_allowed) and @holes.all(hole => hole.all(is_allowed))
-}
-
-fn fill_polygon(index: Size, polygon: Polygon, settings: Settings) -> List<Run> {
-  boundary = Boundary.of(polygon.outline, polygon.holes, settings.origin) else return []
-  strokes = Strokes.of(boundary, Lines(settings.origin, settings.angle, settings.spacing))
-  links = Links.of(strokes, find_contacts(boundary))
-  cells = find_cells(strokes, links)
-  routes = plan_routes(strokes, links, cells)
-  fill = Fill { polygon: index, boundary, strokes, links, cells }
-  routes.map(route => fill.draw(route))
 }
 
 fn Fill.draw(self, route: Route) -> Run {
@@ -142,7 +168,8 @@ fn Fill.draw(self, route: Route) -> Run {
     points.push(to.point)
   }
 
-  Run { polygon: @polygon, points, strokes, drawn_length: path_length(points), travel_length: 0.0 }
+  drawn_length = path_length(points)
+  Run { polygon: @polygon, layer: @layer, points, strokes, drawn_length, travel_length: 0.0 }
 }
 
 fn with_totals(take runs: List<Run>) -> Hatching {

@@ -17,6 +17,20 @@ test "the angle turns the lines, and the origin shifts them" {
   expect result.runs.map(run => run.points) == [points([(5, 0), (5, 6), (1, 6), (1, 0)])]
 }
 
+test "a cross angle adds a second layer of strokes" {
+  square = Polygon { outline: rectangle(0.0, 0.0, 4.0, 4.0) }
+  result = hatch([square], Settings { spacing: 2.0, origin: point(1.0, 1.0), cross_angle: 90.0 })
+  expect result.runs.map(run => run.layer) == [:main, :cross]
+  expect result.runs[0].points == points([(0, 1), (4, 1), (4, 3), (0, 3)])
+  expect result.runs[1].points.map(each => each.x).sorted() == [1.0, 1.0, 3.0, 3.0]
+  expect result.drawn_length == 20.0
+}
+
+test "a cross angle has to cross" {
+  cross_angle = each(0.1, 180.1, -179.9)
+  expect hatch([], Settings { spacing: 1.0, angle: 0.1, cross_angle }) fails :same_angle
+}
+
 test "the travel is from the end of one run to the start of the next" {
   shapes = [rectangle(0.0, 0.0, 2.0, 1.0), rectangle(5.0, 4.0, 6.0, 5.0)]
   result = hatch(shapes.map(outline => Polygon { outline }), Settings { spacing: 1.0 })
@@ -47,6 +61,7 @@ test "a spacing has to be positive and in range" {
 test "angles and points have to be numbers" {
   bad = each(F64.infinity(), -F64.infinity(), F64.nan())
   expect hatch([], Settings { spacing: 1.0, angle: bad }) fails :bad_angle
+  expect hatch([], Settings { spacing: 1.0, cross_angle: bad }) fails :bad_angle
   expect hatch([], Settings { spacing: 1.0, origin: point(0.0, bad) }) fails :bad_origin
 
   good = Polygon { outline: rectangle(0.0, 0.0, 5.0, 5.0) }

@@ -31,6 +31,11 @@ pub fn Lines.can_reach(self, place: Point) -> Bool {
   max(place.max_abs_component(), @origin.max_abs_component()) <= farthest_line * @spacing
 }
 
+// This allows for rounding, so that 0.1 and 180.1 degrees are parallel.
+pub fn Lines.is_parallel_to(self, other: Lines) -> Bool {
+  @direction.cross(other.direction).abs() <= tolerance_at(@direction)
+}
+
 // How far along its line a point is.
 pub fn Lines.position(self, place: Point) -> F64 { place.dot(@direction) }
 

@@ -14,7 +14,7 @@ data Step { x: Int where -3 <= it <= 3, y: Int where 1 <= it <= 3 }
 
 test "the rules hold for any rings on a small grid" (outline: Corners, holes: Holes, step: Step) {
   polygon = Polygon { outline: ring_of(outline), holes: holes.map(hole => ring_of(hole)) }
-  expect_rules(polygon, Settings { spacing: 1.0 })
+  expect_rules(polygon, Settings { spacing: 1.0, cross_angle: 90.0 })
   expect_rules(polygon, through_grid(step.x, step.y))
 }
 
@@ -23,7 +23,13 @@ test "the rules hold at any angle, when the numbers aren't round" (seed: u32) {
   for _ in 0..10 {
     polygon = random_polygon(edit rng, 0.7, point(100.1, -30.3))
     angle = F64(rng.below(720) - 360)
-    expect_rules(polygon, Settings { spacing: 0.35, angle, origin: point(100.1, -30.3) })
+    cross_angle = angle + F64(1 + rng.below(179))
+    expect_rules(polygon, Settings {
+      spacing: 0.35,
+      angle,
+      cross_angle,
+      origin: point(100.1, -30.3),
+    })
   }
 }
 
@@ -75,10 +81,21 @@ fn random_ring(edit rng: random.Rng, width: Int) -> List<Point> {
 
 fn expect_rules(polygon: Polygon, settings: Settings) {
   result = hatch([polygon], settings)
-  expect_each_stroke_once(result.runs.flat_map(run => run.strokes), polygon, settings)
-  expect_whole_cells(result.runs, settings)
+  expect_layer(result.runs.filter(run => run.layer == :main), polygon, settings)
+  crossed = result.runs.filter(run => run.layer == :cross)
+  if settings.cross_angle is some(angle) {
+    expect_layer(crossed, polygon, Settings { ..settings, angle })
+  } else {
+    expect crossed.is_empty()
+  }
+
   expect_lengths(result)
-  for run in result.runs { expect_safe_path(run, polygon) }
+}
+
+fn expect_layer(runs: [Run], polygon: Polygon, settings: Settings) {
+  expect_each_stroke_once(runs.flat_map(run => run.strokes), polygon, settings)
+  expect_whole_cells(runs, settings)
+  for run in runs { expect_safe_path(run, polygon) }
 }
 
 fn expect_each_stroke_once(strokes: [Stroke], polygon: Polygon, settings: Settings) {

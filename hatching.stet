@@ -12,6 +12,7 @@ import ./src/contacts { find_contacts }
 import ./src/geometry { distance, is_in_range, largest_number, path_length }
 import ./src/lines { Lines, farthest_line }
 import ./src/links { Links }
+import ./src/ordering { order_by_travel }
 import ./src/routes { Route, plan_routes }
 import ./src/strokes { Strokes }
 
@@ -116,7 +117,7 @@ pub fn hatch(polygons: [Polygon], settings: Settings) -> Hatching fails Problem 
     }
   }
 
-  with_totals(runs)
+  with_totals(in_drawing_order(runs))
 }
 
 fn layers_for(settings: Settings) -> List<(Layer, Lines)> fails Problem {
@@ -172,6 +173,21 @@ fn Fill.draw(self, route: Route) -> Run {
   Run { polygon: @polygon, layer: @layer, points, strokes, drawn_length, travel_length: 0.0 }
 }
 
+fn in_drawing_order(take runs: List<Run>) -> List<Run> {
+  visits = order_by_travel(runs.map(run => (run.start(), run.finish())))
+  var waiting = List<Run?>()
+  for run in take runs { waiting.push(run) }
+
+  var ordered = List<Run>()
+  for visit in visits {
+    var run = waiting[visit.run].take() else panic("each run is visited once")
+    if visit.is_reversed { run.reverse() }
+    ordered.push(run)
+  }
+
+  ordered
+}
+
 fn with_totals(take runs: List<Run>) -> Hatching {
   for index in 1..runs.size {
     runs[index].travel_length = distance(runs[index - 1].finish(), runs[index].start())
@@ -185,3 +201,9 @@ fn with_totals(take runs: List<Run>) -> Hatching {
 fn Run.start(self) -> Point { @points[0] }
 
 fn Run.finish(self) -> Point { @points[@points.size - 1] }
+
+fn Run.reverse(edit self) {
+  @points.reverse()
+  @strokes.reverse()
+  for edit stroke in @strokes { swap(edit stroke.from, edit stroke.to) }
+}

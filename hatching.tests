@@ -40,6 +40,19 @@ test "the travel is from the end of one run to the start of the next" {
   expect result.drawn_length == 3.0 and result.travel_length == 5.0
 }
 
+test "the pen goes on to the nearest run, and draws it from its nearer end" {
+  shapes = [
+    rectangle(0.0, 0.0, 9.0, 1.0),
+    rectangle(0.0, 50.0, 9.0, 51.0),
+    rectangle(0.0, 2.0, 9.0, 3.0),
+  ]
+  result = hatch(shapes.map(outline => Polygon { outline }), Settings { spacing: 1.0 })
+  expect result.runs.map(run => run.polygon) == [0, 2, 1]
+  expect result.runs[1].points == points([(9, 2), (0, 2)])
+  expect result.runs[1].strokes.map(stroke => stroke.from) == points([(9, 2)])
+  expect result.travel_length == 50.0
+}
+
 test "shapes with no area have no runs" {
   nothing = Hatching { runs: [], drawn_length: 0.0, travel_length: 0.0 }
   square = rectangle(0.0, 0.0, 5.0, 5.0)

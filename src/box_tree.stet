@@ -8,7 +8,12 @@ pub data Bounds { low: Point, high: Point }
 // plane, and make up level 0. Box i of each higher level holds boxes 2i and 2i + 1 of the one
 // below, and the top level has just one. An item is a box's index in the list that the tree was
 // made from.
-pub type BoxTree { levels: List<List<Bounds>>, items: List<Size> }
+pub type BoxTree {
+  levels: List<List<Bounds>>,
+  // The item that each box of level 0 is for, and the other way around.
+  items: List<Size>,
+  leaves: List<Size>,
+}
 
 data Node { level: Size, index: Size }
 
@@ -40,6 +45,11 @@ fn Bounds.overlaps(self, other: Bounds) -> Bool {
     and other.low.y <= @high.y
 }
 
+// This is infinite for a box around no points.
+fn Bounds.squared_distance(self, place: Point) -> F64 {
+  (@low - place).max(place - @high).max(point(0.0, 0.0)).length_squared()
+}
+
 pub fn BoxTree.new(boxes: [Bounds]) -> BoxTree {
   items = in_curve_order(boxes.map(bounds => bounds.center()))
   var levels = List<List<Bounds>>(), level = items.map(item => boxes[item])
@@ -49,14 +59,17 @@ pub fn BoxTree.new(boxes: [Bounds]) -> BoxTree {
   }
 
   levels.push(level)
-  BoxTree { levels, items }
+
+  var leaves = List<Size>.filled(items.size, 0)
+  for leaf, item in items { leaves[item] = leaf }
+  BoxTree { levels, items, leaves }
 }
 
 // Returns the items whose boxes overlap or touch this one, in no particular order.
 pub fn BoxTree.overlapping(self, bounds: Bounds) -> List<Size> {
   var found = List<Size>(), waiting = @root()
   while waiting.pop() is some(node) {
-    if not @levels[node.level][node.index].overlaps(bounds) { continue }
+    if not @bounds(node).overlaps(bounds) { continue }
     if node.level == 0 {
       found.push(@items[node.index])
     } else {
@@ -66,6 +79,37 @@ pub fn BoxTree.overlapping(self, bounds: Bounds) -> List<Size> {
 
   found
 }
+
+// Returns the item whose box is nearest to a place, or none if they've all been removed.
+pub fn BoxTree.nearest(self, place: Point) -> Size? {
+  var best: Size? = none, best_distance = F64.infinity(), waiting = @root()
+  while waiting.pop() is some(node) {
+    distance = @bounds(node).squared_distance(place)
+    if distance >= best_distance { continue }
+    if node.level == 0 {
+      (best, best_distance) = (@items[node.index], distance)
+    } else {
+      // Looking in the nearer child first often rules out the other.
+      first = waiting.size
+      @push_children(node, edit waiting)
+      waiting[first..].sort_by(child => -@bounds(child).squared_distance(place))
+    }
+  }
+
+  best
+}
+
+// The boxes above the item shrink, so that later searches don't look where it was.
+pub fn BoxTree.remove(edit self, item: Size) {
+  var index = @leaves[item]
+  @levels[0][index] = Bounds.around([])
+  for level in 1..@levels.size {
+    index /= 2
+    @levels[level][index] = around_children(@levels[level - 1], index)
+  }
+}
+
+fn BoxTree.bounds(self, node: Node) -> Bounds { @levels[node.level][node.index] }
 
 // The list is empty if the tree is.
 fn BoxTree.root(self) -> List<Node> {

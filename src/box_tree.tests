@@ -18,6 +18,18 @@ test "the tree finds the boxes that a plain search does" (
   expect BoxTree(all).overlapping(wanted).sorted() == expected
 }
 
+test "the nearest item is the nearest of those that are left" (places: List<Place>, from: Place) {
+  var tree = BoxTree(places.map(place => Bounds.around([at(place)])))
+  var found = List<Int>()
+  while tree.nearest(at(from)) is some(item) {
+    found.push(item)
+    tree.remove(item)
+  }
+
+  expect found.sorted() == List.filled_by(places.size, item => item)
+  expect found.map(item => (at(places[item]) - at(from)).length_squared()).is_sorted()
+}
+
 test "the curve steps from each cell of a grid to one beside it" {
   cells = List.filled_by(64, index => point(F64(index % 8), F64(index / 8)))
   order = in_curve_order(cells)

@@ -1,0 +1,36 @@
+// The pen is lifted only where the shape makes it hard to avoid.
+
+import hatching { Point, Polygon, Settings, hatch, point }
+import math { tau }
+import random
+
+test "a convex shape is one run at any angle" (seed: u32, angle: i16) {
+  var rng = random.new(seed)
+  polygon = Polygon { outline: convex(edit rng, point(0.0, 0.0), 10.0) }
+  expect hatch([polygon], Settings { spacing: 0.4, angle: F64(angle) }).runs.size == 1
+}
+
+test "a convex hole adds at most three cells and one run" (seed: u32, angle: i16, count: u8) {
+  var rng = random.new(seed), holes = List<List<Point>>()
+  for index in 0..Int(count) % 10 {
+    holes.push(convex(edit rng, point(F64(index % 3 - 1), F64(index / 3 - 1)) * 5.0, 2.0))
+  }
+
+  outline = [point(-9.0, -9.0), point(9.0, -9.0), point(9.0, 9.0), point(-9.0, 9.0)]
+  runs = hatch([Polygon { outline, holes }], Settings { spacing: 0.4, angle: F64(angle) }).runs
+  cells = Set.of(runs.flat_map(run => run.strokes.map(stroke => stroke.cell)))
+  expect cells.size <= 1 + 3 * holes.size
+  expect runs.size <= 1 + holes.size
+}
+
+// Its corners are on a circle, one in each of its equal sectors.
+fn convex(edit rng: random.Rng, center: Point, radius: F64) -> List<Point> {
+  count = 5 + rng.below(8)
+  var ring = List<Point>()
+  for corner in 0..count {
+    angle = tau * (F64(corner) + rng.float()) / F64(count)
+    ring.push(center + point(angle.cos(), angle.sin()) * radius)
+  }
+
+  ring
+}

@@ -53,8 +53,18 @@ fn place_corner(point: Point, lines: Lines) -> Corner {
 }
 
 fn ring_crossings(ring: Size, corners: [Corner], range: LineRange) -> List<Crossing> {
+  require corners.size > 0
+
+  // A line that goes into a ring always comes out again, wherever it meets the corners.
+  claim every line: Int { times_crossed(result, line) % 2 == 0 }
+
   var crossings = List<Crossing>()
   for edge, from in corners {
+    invariant every line: Int {
+      reached = corners[if edge == corners.size { 0 } else { edge }]
+      times_crossed(crossings, line) % 2 == Int(separates(line, corners[0], reached, range))
+    }
+
     to = corners[if edge + 1 == corners.size { 0 } else { edge + 1 }]
     crossings.append(edge_crossings(ring, edge, from, to, range))
   }
@@ -69,6 +79,10 @@ fn edge_crossings(
   to: Corner,
   range: LineRange,
 ) -> List<Crossing> {
+  claim every line: Int {
+    times_crossed(result, line) == Int(separates(line, from, to, range))
+  }
+
   // The work starts from the lower corner whichever way the ring runs, so that two shapes which
   // share an edge get the same points, to the last bit.
   is_rising = from.line_above < to.line_above
@@ -87,4 +101,13 @@ fn edge_crossings(
 
   if not is_rising { crossings.reverse() }
   crossings
+}
+
+spec fn times_crossed(crossings: [Crossing], line: Int) -> Int {
+  crossings.count(crossing => crossing.line == line)
+}
+
+// Whether a line is in the range, and has one corner above it but not the other.
+spec fn separates(line: Int, a: Corner, b: Corner, range: LineRange) -> Bool {
+  range.first <= line < range.end and (a.line_above > line) != (b.line_above > line)
 }

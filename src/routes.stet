@@ -14,11 +14,20 @@ pub type Route = List<End>
 type Planner { strokes: read Strokes, links: read Links, cells: [Size] }
 
 pub fn plan_routes(strokes: Strokes, links: Links, cells: [Size]) -> List<Route> {
+  // Every stroke is in exactly one route, and only once.
+  claim every stroke in 0..strokes.count() { result.sum(route => times_in(route, stroke)) == 1 }
+
   planner = Planner { strokes, links, cells }
   var routes = List<Route>(), is_drawn = List.filled(strokes.count(), false)
 
   // Cells are drawn whole, so the first stroke that's left is always at the bottom of one.
   for stroke in 0..strokes.count() {
+    invariant is_drawn.size == strokes.count()
+    invariant every done in 0..stroke { is_drawn[done] }
+    invariant every each in 0..is_drawn.size {
+      routes.sum(route => times_in(route, each)) == Int(is_drawn[each])
+    }
+
     if not is_drawn[stroke] { routes.push(planner.best_route(stroke, edit is_drawn)) }
   }
 
@@ -28,6 +37,9 @@ pub fn plan_routes(strokes: Strokes, links: Links, cells: [Size]) -> List<Route>
 // The end that a cell is entered by decides which of its corners lead on to others, so both are
 // tried. Keeping the longer route also means that the trials cost at most twice what's kept.
 fn Planner.best_route(self, stroke: Size, edit is_drawn: [Bool]) -> Route {
+  require stroke < is_drawn.size, not is_drawn[stroke]
+  claim is_drawn[stroke] and marks(result, old is_drawn, is_drawn)
+
   left = End { stroke, side: :left }
   right = left.opposite()
   is_left_better = @trial_size(left, edit is_drawn) >= @trial_size(right, edit is_drawn)
@@ -35,13 +47,24 @@ fn Planner.best_route(self, stroke: Size, edit is_drawn: [Bool]) -> Route {
 }
 
 fn Planner.trial_size(self, entry: End, edit is_drawn: [Bool]) -> Size {
+  require entry.stroke < is_drawn.size, not is_drawn[entry.stroke]
+  claim is_drawn == old is_drawn
+
   route = @route_through(entry, edit is_drawn)
-  for end in route { is_drawn[end.stroke] = false }
+  for index, end in route {
+    invariant marks(route[index..], old is_drawn, is_drawn)
+
+    is_drawn[end.stroke] = false
+  }
+
   route.size
 }
 
 // Goes as far as it can after this entry, and then as far as it can before it.
 fn Planner.route_through(self, entry: End, edit is_drawn: [Bool]) -> Route {
+  require entry.stroke < is_drawn.size, not is_drawn[entry.stroke]
+  claim is_drawn[entry.stroke] and marks(result, old is_drawn, is_drawn)
+
   is_drawn[entry.stroke] = true
   after = @walk_from(entry.opposite(), edit is_drawn)
   before = @walk_from(entry, edit is_drawn)
@@ -50,8 +73,12 @@ fn Planner.route_through(self, entry: End, edit is_drawn: [Bool]) -> Route {
 
 // Returns the entries of the strokes that follow when the pen leaves by this end.
 fn Planner.walk_from(self, exit: End, edit is_drawn: [Bool]) -> Route {
+  claim marks(result, old is_drawn, is_drawn)
+
   var route = Route(), pen = exit
   while @next_entry(pen, is_drawn) is some(entry) {
+    invariant marks(route, old is_drawn, is_drawn)
+
     is_drawn[entry.stroke] = true
     route.push(entry)
     pen = entry.opposite()
@@ -73,4 +100,13 @@ fn Planner.next_entry(self, exit: End, is_drawn: [Bool]) -> End? {
 fn Planner.open_link(self, exit: End, way: Way, is_drawn: [Bool]) -> End? {
   entry = try @links.follow(@strokes, exit, way)
   if is_drawn[entry.stroke] { none } else { entry }
+}
+
+spec fn times_in(route: [End], stroke: Int) -> Int { route.count(entry => entry.stroke == stroke) }
+
+// The route has each stroke that was newly marked as drawn, once, and has no others.
+spec fn marks(route: [End], before: [Bool], after: [Bool]) -> Bool {
+  after.size == before.size and every stroke in 0..after.size {
+    Int(after[stroke]) == Int(before[stroke]) + times_in(route, stroke)
+  }
 }

@@ -14,7 +14,7 @@ import ./src/lines { Lines, farthest_line }
 import ./src/links { Links }
 import ./src/ordering { order_by_travel }
 import ./src/routes { Route, plan_routes }
-import ./src/strokes { Strokes }
+import ./src/strokes { End, Strokes }
 
 // This is std's vectors.Vec2<F64>, with fields x and y.
 pub type Point = geometry.Point
@@ -148,6 +148,15 @@ fn Polygon.has_only(self, is_allowed: fn(Point) -> Bool) -> Bool {
 }
 
 fn Fill.draw(self, route: Route) -> Run {
+  // The run has the route's strokes, whole and in order, and no others.
+  claim result.strokes.size == route.size
+  claim every index, entry in route {
+    stroke = result.strokes[index]
+    other_end = End { stroke: entry.stroke, side: if entry.side == :left { :right } else { :left } }
+    identical(stroke.from, @strokes.crossing(entry).point)
+      and identical(stroke.to, @strokes.crossing(other_end).point)
+  }
+
   var points = List<Point>(), strokes = List<Stroke>()
   for index, entry in route {
     from = @strokes.crossing(entry)
@@ -175,6 +184,9 @@ fn Fill.draw(self, route: Route) -> Run {
 
 fn in_drawing_order(take runs: List<Run>) -> List<Run> {
   visits = order_by_travel(runs.map(run => (run.start(), run.finish())))
+
+  // With the panic below, this makes sure that no run is lost or repeated.
+  if visits.size != runs.size { panic("there's a visit for each run") }
   var waiting = List<Run?>()
   for run in take runs { waiting.push(run) }
 

@@ -49,6 +49,33 @@ test "a line that cuts a sliver off a corner still makes a stroke" {
   expect_rules(Polygon { outline }, Settings { spacing: 0.35, angle: 127.0, origin })
 }
 
+test "the unit makes no difference, from tiny to huge" (seed: u32) {
+  var rng = random.new(seed)
+  polygon = random_polygon(edit rng, 1.0, point(0.0, 0.0))
+  settings = Settings { spacing: 0.5, angle: F64(15 * rng.below(12)) }
+  expected = hatch([polygon], settings).runs.map(run => run.points)
+  for exponent in [-300, 300] {
+    scale = 1.0.ldexp(exponent)
+    scaled = Polygon {
+      outline: polygon.outline.map(corner => corner * scale),
+      holes: polygon.holes.map(hole => hole.map(corner => corner * scale)),
+    }
+
+    runs = hatch([scaled], Settings { ..settings, spacing: 0.5 * scale }).runs
+    expect runs.map(run => run.points.map(each => each * (1.0 / scale))) == expected
+  }
+}
+
+test "nothing strays on map coordinates, or when the origin is far away" (seed: u32) {
+  var rng = random.new(seed)
+  (near, far) = (point(0.0, 0.0), point(431_200.7, 5_411_900.1))
+  for (offset, origin) in [(far, near), (far, far), (near, far)] {
+    polygon = random_polygon(edit rng, 0.7, offset)
+    settings = Settings { spacing: 0.35, angle: F64(15 * rng.below(12)), origin }
+    for run in hatch([polygon], settings).runs { expect_safe_path(run, polygon) }
+  }
+}
+
 fn ring_of(corners: Corners) -> List<Point> { corners.map(((x, y)) => point(F64(x), F64(y))) }
 
 fn through_grid(x: Int, y: Int) -> Settings {

@@ -13,3 +13,14 @@
 5. Adjoining shapes hatched with the same settings have strokes that line up.
 6. The pen stays down for the whole of a cell, going back and forth along its edge.
 7. The drawn length and the travel are those of the runs that are returned.
+
+## Other rules
+- Places count as the same if they differ only by rounding, which is about 1.4e-14 of the size of the coordinates and the origin. The rules above hold to within a few times that.
+- A line along an edge is drawn if the shape is on the side of the higher line numbers. At an angle of 0, that's the edge with the lower y.
+- Angles that differ by 180 degrees give the same result.
+- A ring that crosses itself encloses what's inside it an odd number of times. One with fewer than three corners encloses nothing, and isn't an error.
+- A hole or a notch that lies wholly between two lines doesn't split a cell, unless it's a hole that touches the cell's edge.
+- A link isn't used if another ring touches or crosses it. The cell ends there, which may cost a pen lift.
+- A link follows every turn of the edge between two strokes, however long that is. Where the edge lies along a line, the link may go over part of that line's stroke.
+- A run may pass through several cells, but stays in one polygon and one layer.
+- Drawing starts with the run that has the lowest stroke of the first polygon with any. After that the nearest run is next, whatever its polygon or layer.

@@ -1,8 +1,8 @@
 // Fills polygons with evenly spaced strokes, and links them into back-and-forth runs that keep out
 // of holes and need few pen lifts.
 //
-//     square = Polygon { outline: [point(0.0, 0.0), point(9.0, 0.0), point(9.0, 9.0), point(0.0, 9.0)] }
-//     for run in hatch([square], Settings { spacing: 0.5, angle: 45.0 }).runs { plot(run.points) }
+//     wedge = Polygon { outline: [point(0.0, 0.0), point(9.0, 0.0), point(9.0, 9.0)] }
+//     for run in hatch([wedge], Settings { spacing: 0.5, angle: 45.0 }).runs { plot(run.points) }
 
 pub module
 

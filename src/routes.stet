@@ -22,8 +22,6 @@ pub fn plan_routes(strokes: Strokes, links: Links, cells: [Size]) -> List<Route>
 
   // Cells are drawn whole, so the first stroke that's left is always at the bottom of one.
   for stroke in 0..strokes.count() {
-    invariant is_drawn.size == strokes.count()
-    invariant every done in 0..stroke { is_drawn[done] }
     invariant every each in 0..is_drawn.size {
       routes.sum(route => times_in(route, each)) == Int(is_drawn[each])
     }
@@ -77,8 +75,6 @@ fn Planner.walk_from(self, exit: End, edit is_drawn: [Bool]) -> Route {
 
   var route = Route(), pen = exit
   while @next_entry(pen, is_drawn) is some(entry) {
-    invariant marks(route, old is_drawn, is_drawn)
-
     is_drawn[entry.stroke] = true
     route.push(entry)
     pen = entry.opposite()

@@ -1,6 +1,6 @@
 // Checks the rules in NOTES.md against the model, on shapes that are made to be awkward.
 
-import hatching { Hatching, Point, Polygon, Run, Settings, Stroke, hatch, point }
+import hatching { Hatching, Layer, Point, Polygon, Run, Settings, Stroke, hatch, point }
 import random
 import ./model { Stretch, slack }
 
@@ -12,10 +12,12 @@ type Holes = List<Corners> where it.size <= 4
 // The lines follow this step across the grid, and pass through its points.
 data Step { x: Int where -3 <= it <= 3, y: Int where 1 <= it <= 3 }
 
+const square: List<Point> = ring_of([(0, 0), (8, 0), (8, 8), (0, 8)])
+
 test "the rules hold for any rings on a small grid" (outline: Corners, holes: Holes, step: Step) {
   polygon = Polygon { outline: ring_of(outline), holes: holes.map(hole => ring_of(hole)) }
-  expect_rules(polygon, Settings { spacing: 1.0, cross_angle: 90.0 })
-  expect_rules(polygon, through_grid(step.x, step.y))
+  expect_rules([polygon], Settings { spacing: 1.0, cross_angle: 90.0 })
+  expect_rules([polygon], through_grid(step.x, step.y))
 }
 
 test "the rules hold at any angle, when the numbers aren't round" (seed: u32) {
@@ -24,7 +26,7 @@ test "the rules hold at any angle, when the numbers aren't round" (seed: u32) {
     polygon = random_polygon(edit rng, 0.7, point(100.1, -30.3))
     angle = F64(rng.below(720) - 360)
     cross_angle = angle + F64(1 + rng.below(179))
-    expect_rules(polygon, Settings {
+    expect_rules([polygon], Settings {
       spacing: 0.35,
       angle,
       cross_angle,
@@ -39,14 +41,40 @@ test "the rules hold when lines meet corners only to within rounding" (seed: u32
     origin = point(100.1, -30.3)
     settings = through_grid(rng.below(7) - 3, rng.below(3))
     polygon = random_polygon(edit rng, 0.7, origin)
-    expect_rules(polygon, Settings { ..settings, spacing: 0.7 * settings.spacing, origin })
+    expect_rules([polygon], Settings { ..settings, spacing: 0.7 * settings.spacing, origin })
   }
+}
+
+test "the rules hold for each of several polygons, and after one that's empty" (seed: u32) {
+  var rng = random.new(seed), polygons = List<Polygon>()
+  for _ in 0..2 + rng.below(4) {
+    // They may overlap, adjoin or lie apart.
+    polygon = random_polygon(edit rng, 1.0, point(F64(4 * rng.below(4)), F64(4 * rng.below(4))))
+    corners = if rng.below(4) == 0 { rng.below(3) } else { polygon.outline.size }
+    polygons.push(Polygon { ..polygon, outline: polygon.outline[..corners] })
+  }
+
+  angle = F64(15 * rng.below(12))
+  expect_rules(polygons, Settings { spacing: 0.5, angle })
+  expect_rules(polygons, Settings { spacing: 0.5, angle, cross_angle: angle + 60.0 })
+}
+
+test "each polygon has its own holes and both layers, wherever it is in the list" {
+  var polygons: List<Polygon> = [
+    Polygon { outline: square, holes: [ring_of([(1, 1), (3, 1), (2, 4)])] },
+    Polygon { outline: ring_of([(0, 0), (8, 8)]), holes: [square] },
+    Polygon { outline: square, holes: [ring_of([(5, 3), (7, 3), (6, 7)])] },
+    Polygon { outline: square },
+  ]
+
+  polygons.swap(0, each(0..4))
+  expect_rules(polygons, Settings { spacing: 1.0, cross_angle: 90.0 })
 }
 
 test "a line that cuts a sliver off a corner still makes a stroke" {
   origin = point(100.1, -30.3)
   outline = ring_of([(4, 6), (6, 6), (4, 3), (7, 7), (5, 8)]).map(corner => corner * 0.7 + origin)
-  expect_rules(Polygon { outline }, Settings { spacing: 0.35, angle: 127.0, origin })
+  expect_rules([Polygon { outline }], Settings { spacing: 0.35, angle: 127.0, origin })
 }
 
 test "the unit makes no difference, from tiny to huge" (seed: u32) {
@@ -85,7 +113,6 @@ fn through_grid(x: Int, y: Int) -> Settings {
 
 // Half of these have a square outline, so that most of their holes are inside it.
 fn random_polygon(edit rng: random.Rng, scale: F64, offset: Point) -> Polygon {
-  square = ring_of([(0, 0), (8, 0), (8, 8), (0, 8)])
   outline = if rng.below(2) == 0 { square } else { random_ring(edit rng, 8) }
   var holes = List<List<Point>>()
   for _ in 0..rng.below(6) {
@@ -106,17 +133,25 @@ fn random_ring(edit rng: random.Rng, width: Int) -> List<Point> {
   ring
 }
 
-fn expect_rules(polygon: Polygon, settings: Settings) {
-  result = hatch([polygon], settings)
-  expect_layer(result.runs.filter(run => run.layer == :main), polygon, settings)
-  crossed = result.runs.filter(run => run.layer == :cross)
-  if settings.cross_angle is some(angle) {
-    expect_layer(crossed, polygon, Settings { ..settings, angle })
-  } else {
-    expect crossed.is_empty()
+fn expect_rules(polygons: [Polygon], settings: Settings) {
+  result = hatch(polygons, settings)
+  expect result.runs.all(run => run.polygon < polygons.size)
+  for index, polygon in polygons {
+    expect_layer(runs_of(result, index, :main), polygon, settings)
+    crossed = runs_of(result, index, :cross)
+    if settings.cross_angle is some(angle) {
+      expect_layer(crossed, polygon, Settings { ..settings, angle })
+    } else {
+      expect crossed.is_empty()
+    }
   }
 
+  expect_drawing_order(result.runs)
   expect_lengths(result)
+}
+
+fn runs_of(result: Hatching, polygon: Int, layer: Layer) -> List<Run> {
+  result.runs.filter(run => run.polygon == polygon and run.layer == layer)
 }
 
 fn expect_layer(runs: [Run], polygon: Polygon, settings: Settings) {
@@ -179,6 +214,22 @@ fn expect_whole_cells(runs: [Run], settings: Settings) {
         expect (direction.dot(a.to - a.from) > 0.0) != (direction.dot(b.to - b.from) > 0.0)
       }
     }
+  }
+}
+
+// The first run has the lowest line of the first polygon and layer with any. After that, no run
+// that's left has an end that's nearer than the start of the next.
+fn expect_drawing_order(runs: [Run]) {
+  first = runs.first() else return
+  places =
+    runs.map(run => (run.polygon, Int(run.layer), run.strokes.map(each => each.line).min() else 0))
+  expect places.min() == places[0]
+
+  var pen = first.points[first.points.size - 1]
+  for index in 1..runs.size {
+    ends = runs[index..].flat_map(run => [run.points[0], run.points[run.points.size - 1]])
+    expect ends.all(end => (end - pen).length() >= (ends[0] - pen).length() - slack)
+    pen = ends[1]
   }
 }
 

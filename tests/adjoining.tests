@@ -1,6 +1,7 @@
-// Shapes that share an edge are hatched by separate calls, and have to look like one.
+// Shapes that share an edge have to look like one, in one call or in separate ones.
 
-import hatching { Point, Polygon, Settings, Stroke, hatch, point }
+import hatching { Layer, Point, Polygon, Settings, Stroke, hatch, point }
+import random
 import ./model { direction_of }
 
 type Coordinate = Int where 0 <= it <= 6
@@ -36,6 +37,34 @@ test "two triangles that share an edge make the strokes of their union" (
   expect joined(first + second, settings) == joined(union, settings)
 }
 
+test "an island makes up the strokes that its hole leaves out, in both layers" (
+  seed: u32,
+  angle: Angle,
+  site: Site,
+) {
+  var rng = random.new(seed)
+  whole = Polygon { outline: site.ring([(0, 0), (12, 0), (12, 12), (0, 12)]) }
+  hole = site.ring(around(edit rng, 6, 6))
+
+  // The island's ring may start at any corner, and run either way.
+  start = rng.below(hole.size)
+  var shore = hole[start..] + hole[..start]
+  if rng.below(2) == 0 { shore.reverse() }
+  parts = [Polygon { ..whole, holes: [hole] }, Polygon { outline: shore }]
+  expect_seamless(parts, whole, site.crossed(angle))
+}
+
+test "shapes with holes line up, in both layers" (seed: u32, angle: Angle, site: Site) {
+  var rng = random.new(seed)
+  low = (12 + rng.below(3), 0)
+  high = (12 + rng.below(3), 12)
+  holes = [site.ring(around(edit rng, 6, 6)), site.ring(around(edit rng, 20, 6))]
+  west = Polygon { outline: site.ring([(0, 0), low, high, (0, 12)]), holes: [holes[0]] }
+  east = Polygon { outline: site.ring([low, (26, 0), (26, 12), high]), holes: [holes[1]] }
+  outline = site.ring([(0, 0), low, (26, 0), (26, 12), high, (0, 12)])
+  expect_seamless([west, east], Polygon { outline, holes }, site.crossed(angle))
+}
+
 test "a shared edge that lies along a line is drawn once" {
   lower = [point(0.0, 0.0), point(1.0, 0.0), point(1.0, 0.3), point(0.0, 0.3)]
   upper = [point(0.0, 0.1 + 0.2), point(1.0, 0.1 + 0.2), point(1.0, 0.6), point(0.0, 0.6)]
@@ -44,8 +73,44 @@ test "a shared edge that lies along a line is drawn once" {
   expect strokes_of(upper, settings).map(stroke => stroke.line) == [3, 4, 5]
 }
 
+fn Site.ring(self, corners: [(Int, Int)]) -> List<Point> {
+  corners.map(((x, y)) => point(F64(x), F64(y)) * 0.3 + point(@x, @y))
+}
+
+fn Site.crossed(self, angle: Angle) -> Settings {
+  origin = point(@x, @y)
+  Settings { spacing: 0.1, angle: angle.degrees, origin, cross_angle: angle.degrees + 90.0 }
+}
+
+// Has a corner 1 to 5 steps from the center in each of eight directions, so it's seldom convex.
+fn around(edit rng: random.Rng, x: Int, y: Int) -> List<(Int, Int)> {
+  var corners = List<(Int, Int)>()
+  for (right, up) in [(1, 0), (1, 1), (0, 1), (-1, 1), (-1, 0), (-1, -1), (0, -1), (1, -1)] {
+    steps = 1 + rng.below(5)
+    corners.push((x + steps * right, y + steps * up))
+  }
+
+  corners
+}
+
+// The parts' strokes meet to the last bit, and make those of the whole.
+fn expect_seamless(parts: [Polygon], whole: Polygon, settings: Settings) {
+  cross_angle = settings.cross_angle else panic("both layers are compared")
+  for (layer, angle) in [(Layer.main, settings.angle), (Layer.cross, cross_angle)] {
+    along = Settings { ..settings, angle }
+    expected = joined(strokes_in(layer, [whole], settings), along)
+    expect not expected.is_empty()
+    expect joined(strokes_in(layer, parts, settings), along) == expected
+    expect joined(parts.flat_map(part => strokes_in(layer, [part], settings)), along) == expected
+  }
+}
+
+fn strokes_in(layer: Layer, polygons: [Polygon], settings: Settings) -> List<Stroke> {
+  hatch(polygons, settings).runs.filter(run => run.layer == layer).flat_map(run => run.strokes)
+}
+
 fn strokes_of(outline: [Point], settings: Settings) -> List<Stroke> {
-  hatch([Polygon { outline }], settings).runs.flat_map(run => run.strokes)
+  strokes_in(:main, [Polygon { outline }], settings)
 }
 
 // Points the strokes one way, and joins those that meet exactly.

@@ -45,7 +45,7 @@ demo/main.stet is a longer program, which prints a picture: `stet run demo/main.
 | `polygon`, `layer` | The index of the polygon that it fills, and `:main` or `:cross`. |
 | `drawn_length`, `travel_length` | The length of `points`, and the distance from the end of the run before. |
 
-It fails with a `Problem` if a number isn't finite, a coordinate or the spacing is beyond 1e100, the spacing isn't positive, or the two angles give the same lines. It also fails if a point or the origin is over 10 billion spacings from zero, where floats can't space lines evenly.
+It fails with a `Problem` if a number isn't finite, a coordinate or the spacing is beyond 1e100, the spacing is below 1e-100, or the two angles give the same lines. It also fails if a point or the origin is over 10 billion spacings from zero, where floats can't space lines evenly.
 
 ## What to expect
 - Rings may run either way. Holes may touch or overlap each other and the outline.

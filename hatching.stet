@@ -9,7 +9,7 @@ pub module
 import ./src/boundary { Boundary }
 import ./src/cells { find_cells }
 import ./src/contacts { find_contacts }
-import ./src/geometry { distance, is_in_range, largest_number, path_length }
+import ./src/geometry { distance, is_in_range, largest_number, path_length, smallest_number }
 import ./src/lines { Lines, farthest_line }
 import ./src/links { Links }
 import ./src/ordering { order_by_travel }
@@ -76,7 +76,7 @@ pub type Problem =
 Problem is Shown {
   fn text(self) -> Text {
     match self {
-      :bad_spacing => "the spacing has to be more than 0, and at most {largest_number}"
+      :bad_spacing => "the spacing has to be from {smallest_number} to {largest_number}"
       :bad_angle => "an angle has to be a finite number"
       :same_angle => "the cross angle gives the same lines as the angle"
       :bad_origin => "the origin's coordinates have to be numbers within {largest_number} of 0"
@@ -121,7 +121,8 @@ pub fn hatch(polygons: [Polygon], settings: Settings) -> Hatching fails Problem 
 }
 
 fn layers_for(settings: Settings) -> List<(Layer, Lines)> fails Problem {
-  if not (0.0 < settings.spacing <= largest_number) { fail :bad_spacing }
+  // The tolerance stops shrinking at the smallest number, so it could swallow finer strokes whole.
+  if not (smallest_number <= settings.spacing <= largest_number) { fail :bad_spacing }
   if not is_in_range(settings.origin) { fail :bad_origin }
   main = lines_at(settings.angle, settings)
   cross_angle = settings.cross_angle else return [(:main, main)]

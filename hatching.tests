@@ -71,6 +71,14 @@ test "a spacing has to be positive and in range" {
   expect hatch([], Settings { spacing }) fails :bad_spacing
 }
 
+test "a tiny unit is hatched or refused, and never left blank" {
+  tiny = Polygon { outline: rectangle(0.0, 0.0, 1e-99, 1e-99) }
+  expect hatch([tiny], Settings { spacing: 1e-100 }).runs.map(run => run.strokes.size) == [10]
+
+  tinier = Polygon { outline: rectangle(0.0, 0.0, 1e-118, 1e-118) }
+  expect hatch([tinier], Settings { spacing: 1e-119 }) fails :bad_spacing
+}
+
 test "angles and points have to be numbers" {
   bad = each(F64.infinity(), -F64.infinity(), F64.nan())
   expect hatch([], Settings { spacing: 1.0, angle: bad }) fails :bad_angle

@@ -6,7 +6,7 @@ pub type Point = vectors.Vec2<F64>
 
 // Between these sizes, a product of two distances neither overflows nor rounds to zero.
 pub const largest_number = 1e100
-const smallest_number = 1e-100
+pub const smallest_number = 1e-100
 
 // Turning a point into the frame of the lines costs a few roundings, and this leaves the caller's
 // own arithmetic room for a few dozen more.

@@ -9,7 +9,9 @@ pub module
 import ./src/boundary { Boundary }
 import ./src/cells { find_cells }
 import ./src/contacts { find_contacts }
-import ./src/geometry { distance, is_in_range, largest_number, path_length, smallest_number }
+import ./src/geometry {
+  distance, is_in_range, largest_number, length_along, length_between, path_length, smallest_number,
+}
 import ./src/lines { Lines, farthest_line }
 import ./src/links { Links }
 import ./src/ordering { order_by_travel }
@@ -101,6 +103,9 @@ pub fn point(x: F64, y: F64) -> Point { geometry.point(x, y) }
 
 // Each polygon is filled by itself, and time and memory grow with the number of strokes.
 pub fn hatch(polygons: [Polygon], settings: Settings) -> Hatching fails Problem {
+  // The lengths are those of the runs that are returned, to the last bit.
+  claim if succeeds { has_true_lengths(result) }
+
   layers = layers_for(settings)
   for index, polygon in polygons { check_polygon(index, polygon, settings) }
 
@@ -117,7 +122,7 @@ pub fn hatch(polygons: [Polygon], settings: Settings) -> Hatching fails Problem 
     }
   }
 
-  with_totals(in_drawing_order(runs))
+  measured(in_drawing_order(runs))
 }
 
 fn layers_for(settings: Settings) -> List<(Layer, Lines)> fails Problem {
@@ -149,6 +154,8 @@ fn Polygon.has_only(self, is_allowed: fn(Point) -> Bool) -> Bool {
 }
 
 fn Fill.draw(self, route: Route) -> Run {
+  claim if route.size > 0 { result.points.size > 0 }
+
   // The run has the route's strokes, whole and in order, and no others.
   claim result.strokes.size == route.size
   claim every index, entry in route {
@@ -179,20 +186,31 @@ fn Fill.draw(self, route: Route) -> Run {
     points.push(to.point)
   }
 
-  drawn_length = path_length(points)
-  Run { polygon: @polygon, layer: @layer, points, strokes, drawn_length, travel_length: 0.0 }
+  Run { polygon: @polygon, layer: @layer, points, strokes, drawn_length: 0.0, travel_length: 0.0 }
 }
 
 fn in_drawing_order(take runs: List<Run>) -> List<Run> {
+  proved require have_points(runs)
+  claim have_points(result)
+
   visits = order_by_travel(runs.map(run => (run.start(), run.finish())))
 
   // With the panic below, this makes sure that no run is lost or repeated.
   if visits.size != runs.size { panic("there's a visit for each run") }
   var waiting = List<Run?>()
-  for run in take runs { waiting.push(run) }
+  for run in take runs {
+    invariant every each in waiting { each is some(held) and held.points.size > 0 }
+
+    waiting.push(run)
+  }
 
   var ordered = List<Run>()
   for visit in visits {
+    invariant have_points(ordered)
+    invariant every each in waiting {
+      if each is some(held) { held.points.size > 0 }
+    }
+
     var run = waiting[visit.run].take() else panic("each run is visited once")
     if visit.is_reversed { run.reverse() }
     ordered.push(run)
@@ -201,9 +219,20 @@ fn in_drawing_order(take runs: List<Run>) -> List<Run> {
   ordered
 }
 
-fn with_totals(take runs: List<Run>) -> Hatching {
-  for index in 1..runs.size {
-    runs[index].travel_length = distance(runs[index - 1].finish(), runs[index].start())
+// This comes last, since a path's length may round differently when it's reversed.
+fn measured(take runs: List<Run>) -> Hatching {
+  proved require have_points(runs)
+  claim has_true_lengths(result)
+
+  for index in 0..runs.size {
+    invariant every done in 0..index { is_measured(runs, done) }
+
+    runs[index].drawn_length = path_length(runs[index].points)
+    runs[index].travel_length = if index == 0 {
+      0.0
+    } else {
+      distance(runs[index - 1].finish(), runs[index].start())
+    }
   }
 
   drawn_length = runs.sum(run => run.drawn_length)
@@ -219,4 +248,23 @@ fn Run.reverse(edit self) {
   @points.reverse()
   @strokes.reverse()
   for edit stroke in @strokes { swap(edit stroke.from, edit stroke.to) }
+}
+
+spec fn have_points(runs: [Run]) -> Bool {
+  every run in runs { run.points.size > 0 }
+}
+
+spec fn has_true_lengths(hatching: Hatching) -> Bool {
+  (every index in 0..hatching.runs.size { is_measured(hatching.runs, index) })
+    and identical(hatching.drawn_length, hatching.runs.sum(run => run.drawn_length))
+    and identical(hatching.travel_length, hatching.runs.sum(run => run.travel_length))
+}
+
+spec fn is_measured(runs: [Run], index: Int) -> Bool {
+  run = runs.get(index) else return false
+  start = run.points.first() else return false
+  if not identical(run.drawn_length, length_along(run.points)) { return false }
+  if index == 0 { return run.travel_length == 0.0 }
+  runs[index - 1].points.last() is some(pen)
+    and identical(run.travel_length, length_between(pen, start))
 }

@@ -34,7 +34,25 @@ pub fn distance_to_edge(place: Point, edge: (Point, Point)) -> F64 {
 }
 
 pub fn path_length(path: [Point]) -> F64 {
+  claim identical(result, length_along(path))
+
   var length = 0.0
-  for index in 1..path.size { length += distance(path[index - 1], path[index]) }
+  for index in 1..path.size {
+    invariant identical(length, length_along(path[..min(index, path.size)]))
+
+    length += distance(path[index - 1], path[index])
+  }
+
   length
+}
+
+// Claims measure with these two, so that a slip in `distance` or `path_length` can't change both.
+pub spec fn length_between(from: Point, to: Point) -> F64 {
+  (across, up) = (to.x - from.x, to.y - from.y)
+  (across * across + up * up).sqrt()
+}
+
+pub spec fn length_along(path: [Point]) -> F64 {
+  if path.size < 2 { return 0.0 }
+  length_along(path[..path.size - 1]) + length_between(path[path.size - 2], path[path.size - 1])
 }

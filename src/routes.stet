@@ -16,6 +16,7 @@ type Planner { strokes: read Strokes, links: read Links, cells: [Size] }
 pub fn plan_routes(strokes: Strokes, links: Links, cells: [Size]) -> List<Route> {
   // Every stroke is in exactly one route, and only once.
   claim every stroke in 0..strokes.count() { result.sum(route => times_in(route, stroke)) == 1 }
+  claim every route in result { route.size > 0 }
 
   planner = Planner { strokes, links, cells }
   var routes = List<Route>(), is_drawn = List.filled(strokes.count(), false)

@@ -23,10 +23,14 @@ pub fn Ring.of(points: [Point]) -> Ring? {
 }
 
 pub fn Ring.next_corner(self, corner: Size) -> Size {
+  require corner < @corners.size
+
   if corner + 1 == @corners.size { 0 } else { corner + 1 }
 }
 
 pub fn Ring.edge(self, edge: Size) -> (Point, Point) {
+  require edge < @corners.size
+
   (@corners[edge], @corners[@next_corner(edge)])
 }
 
@@ -42,4 +46,8 @@ pub fn Boundary.of(outline: [Point], holes: [List<Point>], origin: Point) -> Bou
   }
 
   Boundary { rings, tolerance: tolerance + tolerance_at(origin) }
+}
+
+pub spec fn Boundary.has_edge(self, ring: Int, edge: Int) -> Bool {
+  0 <= ring < @rings.size and 0 <= edge < @rings[ring].corners.size
 }

@@ -25,6 +25,13 @@ data Corner { point: Point, level: F64, line_above: Int }
 
 // Returns the crossings ring by ring, in the order that a walk around each ring meets them.
 pub fn find_crossings(boundary: Boundary, lines: Lines) -> List<Crossing> {
+  claim every crossing in result { boundary.has_edge(crossing.ring, crossing.edge) }
+
+  // A line that goes into a ring always comes out again, wherever it meets the corners.
+  claim every ring: Size {
+    every line: Int { times_crossed(result, ring, line) % 2 == 0 }
+  }
+
   var crossings = List<Crossing>()
 
   // A hole that strays far outside the outline would otherwise cost time and memory for nothing.
@@ -55,14 +62,14 @@ fn place_corner(point: Point, lines: Lines) -> Corner {
 fn ring_crossings(ring: Size, corners: [Corner], range: LineRange) -> List<Crossing> {
   require corners.size > 0
 
-  // A line that goes into a ring always comes out again, wherever it meets the corners.
-  claim every line: Int { times_crossed(result, line) % 2 == 0 }
+  claim every crossing in result { crossing.ring == ring and crossing.edge < corners.size }
+  claim every line: Int { times_crossed(result, ring, line) % 2 == 0 }
 
   var crossings = List<Crossing>()
   for edge, from in corners {
     invariant every line: Int {
       reached = corners[if edge == corners.size { 0 } else { edge }]
-      times_crossed(crossings, line) % 2 == Int(separates(line, corners[0], reached, range))
+      times_crossed(crossings, ring, line) % 2 == Int(separates(line, corners[0], reached, range))
     }
 
     to = corners[if edge + 1 == corners.size { 0 } else { edge + 1 }]
@@ -79,8 +86,9 @@ fn edge_crossings(
   to: Corner,
   range: LineRange,
 ) -> List<Crossing> {
+  claim every crossing in result { crossing.ring == ring and crossing.edge == edge }
   claim every line: Int {
-    times_crossed(result, line) == Int(separates(line, from, to, range))
+    times_crossed(result, ring, line) == Int(separates(line, from, to, range))
   }
 
   // The work starts from the lower corner whichever way the ring runs, so that two shapes which
@@ -103,8 +111,8 @@ fn edge_crossings(
   crossings
 }
 
-spec fn times_crossed(crossings: [Crossing], line: Int) -> Int {
-  crossings.count(crossing => crossing.line == line)
+pub spec fn times_crossed(crossings: [Crossing], ring: Int, line: Int) -> Int {
+  crossings.count(crossing => crossing.ring == ring and crossing.line == line)
 }
 
 // Whether a line is in the range, and has one corner above it but not the other.

@@ -27,6 +27,17 @@ data Corner { point: Point, level: F64, line_above: Int }
 pub fn find_crossings(boundary: Boundary, lines: Lines) -> List<Crossing> {
   claim every crossing in result { boundary.has_edge(crossing.ring, crossing.edge) }
 
+  // An edge crosses a line once if it has just one corner above it, and otherwise never. That
+  // leaves out the lines that miss the outline.
+  claim every ring: Size {
+    every edge: Size {
+      every line: Int {
+        times_on_edge(result, ring, edge, line)
+          == Int(should_cross(boundary, lines, ring, edge, line))
+      }
+    }
+  }
+
   // A line that goes into a ring always comes out again, wherever it meets the corners.
   claim every ring: Size {
     every line: Int { times_crossed(result, ring, line) % 2 == 0 }
@@ -37,6 +48,15 @@ pub fn find_crossings(boundary: Boundary, lines: Lines) -> List<Crossing> {
   // A hole that strays far outside the outline would otherwise cost time and memory for nothing.
   range = lines_through(boundary.rings[outline_index], lines)
   for index, ring in boundary.rings {
+    invariant every each: Size {
+      every edge: Size {
+        every line: Int {
+          times_on_edge(crossings, each, edge, line)
+            == Int(each < index and should_cross(boundary, lines, each, edge, line))
+        }
+      }
+    }
+
     corners = ring.corners.map(point => place_corner(point, lines))
     crossings.append(ring_crossings(index, corners, range))
   }
@@ -45,8 +65,19 @@ pub fn find_crossings(boundary: Boundary, lines: Lines) -> List<Crossing> {
 }
 
 fn lines_through(ring: Ring, lines: Lines) -> LineRange {
+  claim every line: Int {
+    (result.first <= line < result.end) == meets(line, ring, lines)
+  }
+
   var range = LineRange { first: Int.max_value(), end: Int.min_value() }
-  for corner in ring.corners {
+  for done, corner in ring.corners {
+    invariant every line: Int {
+      (line < range.end) == (any index in 0..done { is_above(ring.corners[index], line, lines) })
+        and (line == Int.max_value()
+          or (range.first <= line)
+            == any index in 0..done { not is_above(ring.corners[index], line, lines) })
+    }
+
     line = line_above(lines.level(corner))
     range = LineRange { first: min(range.first, line), end: max(range.end, line) }
   }
@@ -64,12 +95,29 @@ fn ring_crossings(ring: Size, corners: [Corner], range: LineRange) -> List<Cross
 
   claim every crossing in result { crossing.ring == ring and crossing.edge < corners.size }
   claim every line: Int { times_crossed(result, ring, line) % 2 == 0 }
+  claim every edge: Size {
+    every line: Int {
+      times_on_edge(result, ring, edge, line) == Int(
+        edge < corners.size
+          and separates(line, corners[edge], corners[following(edge, corners.size)], range)
+      )
+    }
+  }
 
   var crossings = List<Crossing>()
   for edge, from in corners {
     invariant every line: Int {
       reached = corners[if edge == corners.size { 0 } else { edge }]
       times_crossed(crossings, ring, line) % 2 == Int(separates(line, corners[0], reached, range))
+    }
+
+    invariant every each: Size {
+      every line: Int {
+        times_on_edge(crossings, ring, each, line) == Int(
+          each < edge
+            and separates(line, corners[each], corners[following(each, corners.size)], range)
+        )
+      }
     }
 
     to = corners[if edge + 1 == corners.size { 0 } else { edge + 1 }]
@@ -113,6 +161,35 @@ fn edge_crossings(
 
 pub spec fn times_crossed(crossings: [Crossing], ring: Int, line: Int) -> Int {
   crossings.count(crossing => crossing.ring == ring and crossing.line == line)
+}
+
+spec fn times_on_edge(crossings: [Crossing], ring: Int, edge: Int, line: Int) -> Int {
+  crossings.count(
+    crossing => crossing.ring == ring and crossing.edge == edge and crossing.line == line
+  )
+}
+
+spec fn should_cross(boundary: Boundary, lines: Lines, ring: Int, edge: Int, line: Int) -> Bool {
+  if not boundary.has_edge(ring, edge) { return false }
+  corners = boundary.rings[ring].corners
+  meets(line, boundary.rings[outline_index], lines)
+    and is_above(corners[edge], line, lines)
+      != is_above(corners[following(edge, corners.size)], line, lines)
+}
+
+spec fn meets(line: Int, ring: Ring, lines: Lines) -> Bool {
+  (any corner in ring.corners { is_above(corner, line, lines) })
+    and any corner in ring.corners { not is_above(corner, line, lines) }
+}
+
+// This depends on nothing but the corner and the settings, so shapes that share a corner agree on
+// it.
+spec fn is_above(corner: Point, line: Int, lines: Lines) -> Bool {
+  lines.level(corner).ceil().to_int() is some(next) and next > line
+}
+
+spec fn following(corner: Int, count: Int) -> Int {
+  if corner + 1 == count { 0 } else { corner + 1 }
 }
 
 // Whether a line is in the range, and has one corner above it but not the other.

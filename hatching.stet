@@ -15,7 +15,7 @@ import ./src/geometry {
 import ./src/lines { Lines, farthest_line }
 import ./src/links { Links }
 import ./src/ordering { order_by_travel }
-import ./src/routes { Route, plan_routes }
+import ./src/routes { Route, is_linked, plan_routes }
 import ./src/strokes { End, Strokes }
 
 // This is std's vectors.Vec2<F64>, with fields x and y.
@@ -98,6 +98,7 @@ type Fill {
   links: read Links,
   cells: [Size],
 }
+  claim @strokes.is_on(@boundary) and @links.fits(@strokes) and @cells.size == @strokes.count()
 
 pub fn point(x: F64, y: F64) -> Point { geometry.point(x, y) }
 
@@ -154,7 +155,8 @@ fn Polygon.has_only(self, is_allowed: fn(Point) -> Bool) -> Bool {
 }
 
 fn Fill.draw(self, route: Route) -> Run {
-  claim if route.size > 0 { result.points.size > 0 }
+  proved require route.size > 0, is_linked(route, @strokes, @links)
+  claim result.points.size > 0
 
   // The run has the route's strokes, whole and in order, and no others.
   claim result.strokes.size == route.size

@@ -7,6 +7,9 @@ import ./strokes { End, Strokes }
 
 // Returns each stroke's cell. Cells are numbered from 0, in the order of their lowest strokes.
 pub fn find_cells(strokes: Strokes, links: Links) -> List<Size> {
+  proved require links.fits(strokes)
+  claim result.size == strokes.count()
+
   var cells = List<Size>(), count = 0
   for stroke in 0..strokes.count() {
     if stroke_below(stroke, strokes, links) is some(below) {
@@ -22,12 +25,18 @@ pub fn find_cells(strokes: Strokes, links: Links) -> List<Size> {
 
 // Returns the stroke that's under this one in its cell.
 fn stroke_below(stroke: Size, strokes: Strokes, links: Links) -> Size? {
+  proved require links.fits(strokes), stroke < strokes.count()
+  claim if result is some(below) { below < stroke }
+
   left = try end_below(End { stroke, side: :left }, strokes, links)
   right = try end_below(End { stroke, side: :right }, strokes, links)
   if left.stroke == right.stroke { left.stroke } else { none }
 }
 
 fn end_below(end: End, strokes: Strokes, links: Links) -> End? {
+  proved require links.fits(strokes), end.stroke < strokes.count()
+  claim if result is some(below) { below.stroke < end.stroke }
+
   below = try links.follow(strokes, end, :down)
   is_below = below.side == end.side
     and strokes.crossing(below).line == strokes.crossing(end).line - 1

@@ -56,3 +56,6 @@ pub spec fn length_along(path: [Point]) -> F64 {
   if path.size < 2 { return 0.0 }
   length_along(path[..path.size - 1]) + length_between(path[path.size - 2], path[path.size - 1])
 }
+
+// The same point, whatever the sign of a zero in it.
+pub spec fn is_same(a: Point, b: Point) -> Bool { a == b or identical(a, b) }

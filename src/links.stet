@@ -4,7 +4,7 @@
 import ./boundary { Boundary, Ring }
 import ./contacts { Contact }
 import ./crossings { Crossing }
-import ./geometry { Point, path_length }
+import ./geometry { Point, is_same, path_length }
 import ./strokes { End, Side, Strokes }
 
 // Which way a link leaves its stroke: toward the line above it, or the one below.
@@ -17,19 +17,36 @@ pub type Links { neighbors: List<Neighbors> }
 
 // Leaves out each link that has a contact on it, since it might pass into a hole there.
 pub fn Links.of(strokes: Strokes, contacts: [Contact]) -> Links {
+  claim result.fits(strokes)
+
   ends = in_ring_order(strokes)
   is_blocked = find_blocked(ends, strokes, contacts)
 
-  var neighbors = List.filled(ends.size, Neighbors {}), first = 0
-  for on_ring in ends.chunks_by(end => strokes.crossing(end).ring) {
-    for index, end in on_ring {
-      if is_blocked[first + index] { continue }
-      next = on_ring[(index + 1) % on_ring.size]
+  // `first` is where the ends on the current ring start.
+  var neighbors = List.filled(2 * strokes.count(), Neighbors {}), first = 0
+  for index, end in ends {
+    invariant 0 <= first <= index
+    invariant every each in first..min(index + 1, ends.size) {
+      ring_of(ends[each], strokes) == ring_of(ends[first], strokes)
+    }
+
+    invariant are_paired(neighbors, strokes)
+    invariant every each in index..ends.size {
+      neighbors[slot(ends[each])].forward is none
+        and (first < each == index or neighbors[slot(ends[each])].backward is none)
+    }
+
+    invariant first == ends.size or neighbors[slot(ends[first])].backward is none
+
+    is_last =
+      index + 1 == ends.size or strokes.crossing(ends[index + 1]).ring != strokes.crossing(end).ring
+    next = ends[if is_last { first } else { index + 1 }]
+    if not is_blocked[index] {
       neighbors[slot(end)].forward = next
       neighbors[slot(next)].backward = end
     }
 
-    first += on_ring.size
+    if is_last { first = index + 1 }
   }
 
   Links { neighbors }
@@ -37,6 +54,9 @@ pub fn Links.of(strokes: Strokes, contacts: [Contact]) -> Links {
 
 // Returns the end that a link leads to, if there's one that way.
 pub fn Links.follow(self, strokes: Strokes, end: End, way: Way) -> End? {
+  proved require @fits(strokes), end.stroke < strokes.count()
+  claim if result is some(other) { other.stroke < strokes.count() and @joins(end, other) }
+
   neighbors = @neighbors[slot(end)]
   if (way == :up) == strokes.crossing(end).is_rising {
     neighbors.forward
@@ -48,23 +68,50 @@ pub fn Links.follow(self, strokes: Strokes, end: End, way: Way) -> End? {
 // Returns the points of the link between two ends, including both. If a ring has no other ends,
 // they may be linked both ways around it, and this takes the shorter.
 pub fn Links.path(self, boundary: Boundary, strokes: Strokes, from: End, to: End) -> List<Point> {
+  proved require @fits(strokes),
+    strokes.is_on(boundary),
+    from.stroke < strokes.count(),
+    to.stroke < strokes.count(),
+    @joins(from, to)
+
+  // It goes from the one end to the other, and never leaves the edge.
+  claim result.size > 0
+  claim is_same(result[0], strokes.crossing(from).point)
+  claim is_same(result[result.size - 1], strokes.crossing(to).point)
+  claim every step in 1..result.size {
+    is_along_an_edge(result[step - 1], result[step], boundary, strokes.crossings)
+  }
+
   neighbors = @neighbors[slot(from)]
   start = strokes.crossing(from)
   finish = strokes.crossing(to)
   ring = boundary.rings[start.ring]
-
-  var paths = List<List<Point>>()
-  if neighbors.forward == to { paths.push(along_ring(ring, start, finish)) }
-  if neighbors.backward == to { paths.push(along_ring(ring, finish, start).reversed()) }
-  paths.min_by(path => path_length(path)) else panic("a run only joins ends that are linked")
+  if neighbors.backward != to { return along_ring(ring, start, finish) }
+  backward = along_ring(ring, finish, start).reversed()
+  if neighbors.forward != to { return backward }
+  forward = along_ring(ring, start, finish)
+  if path_length(backward) < path_length(forward) { backward } else { forward }
 }
 
-fn slot(end: End) -> Size { 2 * end.stroke + Int(end.side) }
+fn slot(end: End) -> Int { 2 * end.stroke + Int(end.side) }
 
 // Returns every end, ring by ring, in the order that a walk around each ring meets them.
 fn in_ring_order(strokes: Strokes) -> List<End> {
+  claim every end in result { end.stroke < strokes.count() }
+  claim every later in 0..result.size {
+    every earlier in 0..later {
+      strokes.crossing_index(result[earlier]) < strokes.crossing_index(result[later])
+    }
+  }
+
   var by_crossing = List<End?>.filled(strokes.crossings.size, none)
   for stroke in 0..strokes.count() {
+    invariant every index, each in by_crossing {
+      if each is some(end) {
+        end.stroke < strokes.count() and strokes.crossing_index(end) == index
+      }
+    }
+
     for side in Side.all {
       end = End { stroke, side }
       by_crossing[strokes.crossing_index(end)] = end
@@ -76,10 +123,14 @@ fn in_ring_order(strokes: Strokes) -> List<End> {
 
 // For each of the ends, says whether there's a contact between it and the next on its ring.
 fn find_blocked(ends: [End], strokes: Strokes, contacts: [Contact]) -> List<Bool> {
+  proved require every end in ends { end.stroke < strokes.count() }
+  claim result.size == ends.size
+
   var is_blocked = List.filled(ends.size, false)
   for contact in contacts {
     first = ends.partition_point(end => strokes.crossing(end).ring < contact.ring)
-    on_ring = ends[first..ends.partition_point(end => strokes.crossing(end).ring <= contact.ring)]
+    rest = ends[first..]
+    on_ring = rest[..rest.partition_point(end => strokes.crossing(end).ring <= contact.ring)]
     if on_ring.is_empty() { continue }
 
     from = (contact.edge, contact.from)
@@ -98,15 +149,113 @@ fn place_on_ring(crossing: Crossing) -> (Size, F64) { (crossing.edge, crossing.f
 
 // The points from one crossing to another, going with the ring's corners.
 fn along_ring(ring: Ring, from: Crossing, to: Crossing) -> List<Point> {
-  laps = if place_on_ring(to) < place_on_ring(from) { 1 } else { 0 }
-  var path: List<Point> = [from.point]
-  for corner in from.edge + 1..=to.edge + laps * ring.corners.size {
-    path.push(ring.corners[corner % ring.corners.size])
+  proved require from.edge < ring.corners.size, to.edge < ring.corners.size
+  claim result.size > 0
+    and is_same(result[0], from.point)
+    and is_same(result[result.size - 1], to.point)
+  claim every step in 1..result.size {
+    any edge in 0..ring.corners.size {
+      is_passed(result[step - 1], ring, edge, from, to)
+        and is_passed(result[step], ring, edge, from, to)
+    }
   }
 
-  path.push(to.point)
+  laps = if place_on_ring(to) < place_on_ring(from) { 1 } else { 0 }
+  var path: List<Point> = [from.point], edge = from.edge
+  for passed in from.edge..to.edge + laps * ring.corners.size {
+    invariant edge == if passed < ring.corners.size { passed } else { passed - ring.corners.size }
+    invariant path.size > 0
+      and is_same(path[0], from.point)
+      and is_passed(path[path.size - 1], ring, edge, from, to)
+    invariant every step in 1..path.size {
+      any each in 0..ring.corners.size {
+        is_passed(path[step - 1], ring, each, from, to)
+          and is_passed(path[step], ring, each, from, to)
+      }
+    }
 
-  // A crossing may be at a corner.
-  path.dedup()
+    edge = ring.next_corner(edge)
+    go_to(ring.corners[edge], edit path)
+  }
+
+  go_to(to.point, edit path)
   path
+}
+
+// A crossing may be at a corner, and the path shouldn't have that point twice.
+fn go_to(next: Point, edit path: List<Point>) {
+  if path.last() != next { path.push(next) }
+}
+
+// Both points are on one edge, each as one of its corners or where a line crosses it.
+pub spec fn is_along_an_edge(
+  a: Point,
+  b: Point,
+  boundary: Boundary,
+  crossings: [Crossing],
+) -> Bool {
+  any ring in 0..boundary.rings.size {
+    any edge in 0..boundary.rings[ring].corners.size {
+      is_on_edge(a, ring, edge, boundary, crossings)
+        and is_on_edge(b, ring, edge, boundary, crossings)
+    }
+  }
+}
+
+spec fn is_on_edge(
+  place: Point,
+  ring: Int,
+  edge: Int,
+  boundary: Boundary,
+  crossings: [Crossing],
+) -> Bool {
+  boundary.has_edge(ring, edge)
+    and (is_corner_of(place, boundary.rings[ring], edge) or any crossing in crossings {
+      crossing.ring == ring and crossing.edge == edge and is_same(place, crossing.point)
+    })
+}
+
+spec fn is_corner_of(place: Point, ring: Ring, edge: Int) -> Bool {
+  0 <= edge < ring.corners.size
+    and (is_same(place, ring.corners[edge])
+      or is_same(place, ring.corners[if edge + 1 == ring.corners.size { 0 } else { edge + 1 }]))
+}
+
+spec fn is_passed(place: Point, ring: Ring, edge: Int, from: Crossing, to: Crossing) -> Bool {
+  is_corner_of(place, ring, edge)
+    or (edge == from.edge and is_same(place, from.point))
+    or (edge == to.edge and is_same(place, to.point))
+}
+
+pub spec fn Links.fits(self, strokes: Strokes) -> Bool { are_paired(@neighbors, strokes) }
+
+pub spec fn Links.joins(self, a: End, b: End) -> Bool { @leads(a, b) and @leads(b, a) }
+
+spec fn Links.leads(self, from: End, to: End) -> Bool {
+  @neighbors.get(slot(from)) is some(neighbors)
+    and (neighbors.forward == to or neighbors.backward == to)
+}
+
+// Each link is between two ends on one ring, and both of them know of it.
+spec fn are_paired(neighbors: [Neighbors], strokes: Strokes) -> Bool {
+  neighbors.size == 2 * strokes.count() and every end: End {
+    if end.stroke < strokes.count() {
+      (if neighbors[slot(end)].forward is some(next) {
+        next.stroke < strokes.count()
+          and ring_of(next, strokes) == ring_of(end, strokes)
+          and neighbors[slot(next)].backward == end
+      })
+        and if neighbors[slot(end)].backward is some(last) {
+          last.stroke < strokes.count()
+            and ring_of(last, strokes) == ring_of(end, strokes)
+            and neighbors[slot(last)].forward == end
+        }
+    }
+  }
+}
+
+spec fn ring_of(end: End, strokes: Strokes) -> Int {
+  require end.stroke < strokes.count()
+
+  strokes.crossing(end).ring
 }

@@ -12,11 +12,16 @@ import ./strokes { End, Strokes }
 pub type Route = List<End>
 
 type Planner { strokes: read Strokes, links: read Links, cells: [Size] }
+  claim @links.fits(@strokes) and @cells.size == @strokes.count()
 
 pub fn plan_routes(strokes: Strokes, links: Links, cells: [Size]) -> List<Route> {
+  proved require links.fits(strokes), cells.size == strokes.count()
+
   // Every stroke is in exactly one route, and only once.
   claim every stroke in 0..strokes.count() { result.sum(route => times_in(route, stroke)) == 1 }
-  claim every route in result { route.size > 0 }
+
+  // The pen only goes from one stroke to the next by a link.
+  claim every route in result { route.size > 0 and is_linked(route, strokes, links) }
 
   planner = Planner { strokes, links, cells }
   var routes = List<Route>(), is_drawn = List.filled(strokes.count(), false)
@@ -36,7 +41,8 @@ pub fn plan_routes(strokes: Strokes, links: Links, cells: [Size]) -> List<Route>
 // The end that a cell is entered by decides which of its corners lead on to others, so both are
 // tried. Keeping the longer route also means that the trials cost at most twice what's kept.
 fn Planner.best_route(self, stroke: Size, edit is_drawn: [Bool]) -> Route {
-  require stroke < is_drawn.size, not is_drawn[stroke]
+  proved require stroke < is_drawn.size == @strokes.count(), not is_drawn[stroke]
+  claim result.size > 0 and is_linked(result, @strokes, @links)
   claim is_drawn[stroke] and marks(result, old is_drawn, is_drawn)
 
   left = End { stroke, side: :left }
@@ -46,7 +52,7 @@ fn Planner.best_route(self, stroke: Size, edit is_drawn: [Bool]) -> Route {
 }
 
 fn Planner.trial_size(self, entry: End, edit is_drawn: [Bool]) -> Size {
-  require entry.stroke < is_drawn.size, not is_drawn[entry.stroke]
+  proved require entry.stroke < is_drawn.size == @strokes.count(), not is_drawn[entry.stroke]
   claim is_drawn == old is_drawn
 
   route = @route_through(entry, edit is_drawn)
@@ -61,7 +67,8 @@ fn Planner.trial_size(self, entry: End, edit is_drawn: [Bool]) -> Size {
 
 // Goes as far as it can after this entry, and then as far as it can before it.
 fn Planner.route_through(self, entry: End, edit is_drawn: [Bool]) -> Route {
-  require entry.stroke < is_drawn.size, not is_drawn[entry.stroke]
+  proved require entry.stroke < is_drawn.size == @strokes.count(), not is_drawn[entry.stroke]
+  claim result.size > 0 and is_linked(result, @strokes, @links)
   claim is_drawn[entry.stroke] and marks(result, old is_drawn, is_drawn)
 
   is_drawn[entry.stroke] = true
@@ -72,10 +79,16 @@ fn Planner.route_through(self, entry: End, edit is_drawn: [Bool]) -> Route {
 
 // Returns the entries of the strokes that follow when the pen leaves by this end.
 fn Planner.walk_from(self, exit: End, edit is_drawn: [Bool]) -> Route {
+  proved require exit.stroke < is_drawn.size == @strokes.count()
   claim marks(result, old is_drawn, is_drawn)
+  claim is_linked(result, @strokes, @links)
+  claim if result.first() is some(first) { @links.joins(exit, first) }
 
   var route = Route(), pen = exit
   while @next_entry(pen, is_drawn) is some(entry) {
+    invariant pen == if route.last() is some(last) { last.opposite() } else { exit }
+    decreases is_drawn.count(is_done => not is_done)
+
     is_drawn[entry.stroke] = true
     route.push(entry)
     pen = entry.opposite()
@@ -86,6 +99,8 @@ fn Planner.walk_from(self, exit: End, edit is_drawn: [Bool]) -> Route {
 
 // The pen leaves a cell only when it has finished it, so it goes up if more of the cell is above.
 fn Planner.next_entry(self, exit: End, is_drawn: [Bool]) -> End? {
+  proved require exit.stroke < is_drawn.size == @strokes.count()
+
   down = @open_link(exit, :down, is_drawn)
   up = @open_link(exit, :up, is_drawn)
   is_more_above =
@@ -95,11 +110,20 @@ fn Planner.next_entry(self, exit: End, is_drawn: [Bool]) -> End? {
 }
 
 fn Planner.open_link(self, exit: End, way: Way, is_drawn: [Bool]) -> End? {
+  proved require exit.stroke < is_drawn.size == @strokes.count()
+
   entry = try @links.follow(@strokes, exit, way)
   if is_drawn[entry.stroke] { none } else { entry }
 }
 
-spec fn times_in(route: [End], stroke: Int) -> Int { route.count(entry => entry.stroke == stroke) }
+pub spec fn is_linked(route: [End], strokes: Strokes, links: Links) -> Bool {
+  (every entry in route { entry.stroke < strokes.count() })
+    and every index in 1..route.size { links.joins(route[index - 1].opposite(), route[index]) }
+}
+
+pub spec fn times_in(route: [End], stroke: Int) -> Int {
+  route.count(entry => entry.stroke == stroke)
+}
 
 // The route has each stroke that was newly marked as drawn, once, and has no others.
 spec fn marks(route: [End], before: [Bool], after: [Bool]) -> Bool {

@@ -6,6 +6,8 @@
 
 pub module
 
+part src/rules, src/proofs/runs
+
 import ./src/boundary { Boundary }
 import ./src/cells { find_cells }
 import ./src/contacts { find_contacts }
@@ -15,7 +17,7 @@ import ./src/geometry {
 import ./src/lines { Lines, farthest_line }
 import ./src/links { Links }
 import ./src/ordering { order_by_travel }
-import ./src/routes { Route, is_linked, plan_routes }
+import ./src/routes { Route, is_linked, plan_routes, times_in }
 import ./src/strokes { End, Strokes }
 
 // This is std's vectors.Vec2<F64>, with fields x and y.
@@ -104,6 +106,19 @@ pub fn point(x: F64, y: F64) -> Point { geometry.point(x, y) }
 
 // Each polygon is filled by itself, and time and memory grow with the number of strokes.
 pub fn hatch(polygons: [Polygon], settings: Settings) -> Hatching fails Problem {
+  // Each stroke that's found for a polygon and a layer is in exactly one run, and no other stroke
+  // is.
+  claim if succeeds {
+    every index in 0..polygons.size {
+      every layer: Layer {
+        every segment: Segment {
+          times_drawn(segment, index, layer, result.runs)
+            == times_found(segment, polygons[index], layer, settings)
+        }
+      }
+    }
+  }
+
   // The lengths are those of the runs that are returned, to the last bit.
   claim if succeeds { has_true_lengths(result) }
 
@@ -112,21 +127,60 @@ pub fn hatch(polygons: [Polygon], settings: Settings) -> Hatching fails Problem 
 
   var runs = List<Run>()
   for index, polygon in polygons {
-    boundary = Boundary.of(polygon.outline, polygon.holes, settings.origin) else continue
-    contacts = find_contacts(boundary)
-    for (layer, lines) in layers {
-      strokes = Strokes.of(boundary, lines)
-      links = Links.of(strokes, contacts)
-      cells = find_cells(strokes, links)
-      fill = Fill { polygon: index, layer, boundary, strokes, links, cells }
-      for route in plan_routes(strokes, links, cells) { runs.push(fill.draw(route)) }
+    invariant have_points(runs)
+    invariant every each in 0..polygons.size {
+      every layer: Layer {
+        every segment: Segment {
+          times_drawn(segment, each, layer, runs)
+            == if each < index { times_found(segment, polygons[each], layer, settings) } else { 0 }
+        }
+      }
     }
+
+    runs.append(runs_in(index, polygon, layers, settings))
   }
 
   measured(in_drawing_order(runs))
 }
 
+fn runs_in(
+  index: Size,
+  polygon: Polygon,
+  layers: [(Layer, Lines)],
+  settings: Settings,
+) -> List<Run> {
+  proved require are_layers_of(layers, settings)
+  claim have_points(result), every run in result { run.polygon == index }
+  claim every layer: Layer {
+    every segment: Segment {
+      times_drawn(segment, index, layer, result) == times_found(segment, polygon, layer, settings)
+    }
+  }
+
+  boundary = Boundary.of(polygon.outline, polygon.holes, settings.origin) else return []
+  contacts = find_contacts(boundary)
+  var runs = List<Run>()
+  for done, (layer, lines) in layers {
+    invariant have_points(runs), every run in runs { run.polygon == index }
+    invariant every each: Layer {
+      every segment: Segment {
+        times_drawn(segment, index, each, runs)
+          == if Int(each) < done { times_found(segment, polygon, each, settings) } else { 0 }
+      }
+    }
+
+    strokes = Strokes.of(boundary, lines)
+    links = Links.of(strokes, contacts)
+    cells = find_cells(strokes, links)
+    runs.append(Fill { polygon: index, layer, boundary, strokes, links, cells }.runs())
+  }
+
+  runs
+}
+
 fn layers_for(settings: Settings) -> List<(Layer, Lines)> fails Problem {
+  claim if succeeds { are_layers_of(result, settings) }
+
   // The tolerance stops shrinking at the smallest number, so it could swallow finer strokes whole.
   if not (smallest_number <= settings.spacing <= largest_number) { fail :bad_spacing }
   if not is_in_range(settings.origin) { fail :bad_origin }
@@ -154,9 +208,35 @@ fn Polygon.has_only(self, is_allowed: fn(Point) -> Bool) -> Bool {
   @outline.all(is_allowed) and @holes.all(hole => hole.all(is_allowed))
 }
 
+fn Fill.runs(self) -> List<Run> {
+  claim have_points(result), every run in result { run.polygon == @polygon and run.layer == @layer }
+  claim every segment: Segment {
+    result.sum(run => times_in_run(segment, run)) == times_among(segment, @strokes)
+  }
+
+  routes = plan_routes(@strokes, @links, @cells)
+  proof each_is_routed_once(routes, @strokes)
+  var runs = List<Run>()
+  for done, route in routes {
+    invariant have_points(runs),
+      every run in runs { run.polygon == @polygon and run.layer == @layer }
+    invariant every segment: Segment {
+      runs.sum(run => times_in_run(segment, run))
+        == routes[..done].sum(each => times_in_route(segment, each, @strokes))
+    }
+
+    runs.push(@draw(route))
+  }
+
+  runs
+}
+
 fn Fill.draw(self, route: Route) -> Run {
   proved require route.size > 0, is_linked(route, @strokes, @links)
-  claim result.points.size > 0
+  claim result.points.size > 0 and result.polygon == @polygon and result.layer == @layer
+  claim every segment: Segment {
+    times_in_run(segment, result) == times_in_route(segment, route, @strokes)
+  }
 
   // The run has the route's strokes, whole and in order, and no others.
   claim result.strokes.size == route.size
@@ -169,6 +249,11 @@ fn Fill.draw(self, route: Route) -> Run {
 
   var points = List<Point>(), strokes = List<Stroke>()
   for index, entry in route {
+    invariant every segment: Segment {
+      strokes.count(stroke => segment.is_at(stroke.line, stroke.from, stroke.to))
+        == times_in_route(segment, route[..index], @strokes)
+    }
+
     from = @strokes.crossing(entry)
     to = @strokes.crossing(entry.opposite())
     strokes.push(Stroke {
@@ -193,22 +278,25 @@ fn Fill.draw(self, route: Route) -> Run {
 
 fn in_drawing_order(take runs: List<Run>) -> List<Run> {
   proved require have_points(runs)
-  claim have_points(result)
+  claim have_points(result), have_same_strokes(result, old runs)
 
   visits = order_by_travel(runs.map(run => (run.start(), run.finish())))
 
   // With the panic below, this makes sure that no run is lost or repeated.
   if visits.size != runs.size { panic("there's a visit for each run") }
   var waiting = List<Run?>()
-  for run in take runs {
+  for done, run in take runs {
+    invariant waiting.size == done and waiting.count(each => each is not none) == done
     invariant every each in waiting { each is some(held) and held.points.size > 0 }
+    invariant are_split((old runs)[..done], [], waiting)
 
     waiting.push(run)
   }
 
   var ordered = List<Run>()
-  for visit in visits {
-    invariant have_points(ordered)
+  for done, visit in visits {
+    invariant waiting.count(each => each is not none) == visits.size - done
+    invariant have_points(ordered) and are_split(old runs, ordered, waiting)
     invariant every each in waiting {
       if each is some(held) { held.points.size > 0 }
     }
@@ -218,13 +306,15 @@ fn in_drawing_order(take runs: List<Run>) -> List<Run> {
     ordered.push(run)
   }
 
+  prove every each in waiting { each is none }
+  proof nothing_is_waiting(old runs, ordered, waiting)
   ordered
 }
 
 // This comes last, since a path's length may round differently when it's reversed.
 fn measured(take runs: List<Run>) -> Hatching {
   proved require have_points(runs)
-  claim has_true_lengths(result)
+  claim has_true_lengths(result), have_same_strokes(result.runs, old runs)
 
   for index in 0..runs.size {
     invariant every done in 0..index { is_measured(runs, done) }
@@ -247,26 +337,12 @@ fn Run.start(self) -> Point { @points[0] }
 fn Run.finish(self) -> Point { @points[@points.size - 1] }
 
 fn Run.reverse(edit self) {
+  claim @polygon == old @polygon and @layer == old @layer and @points.size == old @points.size
+  claim every segment: Segment {
+    times_in_run(segment, self) == times_in_run(segment, old self)
+  }
+
   @points.reverse()
   @strokes.reverse()
   for edit stroke in @strokes { swap(edit stroke.from, edit stroke.to) }
-}
-
-spec fn have_points(runs: [Run]) -> Bool {
-  every run in runs { run.points.size > 0 }
-}
-
-spec fn has_true_lengths(hatching: Hatching) -> Bool {
-  (every index in 0..hatching.runs.size { is_measured(hatching.runs, index) })
-    and identical(hatching.drawn_length, hatching.runs.sum(run => run.drawn_length))
-    and identical(hatching.travel_length, hatching.runs.sum(run => run.travel_length))
-}
-
-spec fn is_measured(runs: [Run], index: Int) -> Bool {
-  run = runs.get(index) else return false
-  start = run.points.first() else return false
-  if not identical(run.drawn_length, length_along(run.points)) { return false }
-  if index == 0 { return run.travel_length == 0.0 }
-  runs[index - 1].points.last() is some(pen)
-    and identical(run.travel_length, length_between(pen, start))
 }

@@ -1,0 +1,61 @@
+// The terms that `hatch`'s claims are written in. They start again from the caller's polygons and
+// settings, so that a slip in how `hatch` passes those on can't change them too.
+
+part of hatching
+
+// A stroke, whichever way it's drawn.
+spec data Segment { line: Int, a: Point, b: Point }
+
+spec fn Segment.is_at(self, line: Int, from: Point, to: Point) -> Bool {
+  line == @line
+    and ((identical(from, @a) and identical(to, @b)) or (identical(from, @b) and identical(to, @a)))
+}
+
+spec fn times_drawn(segment: Segment, polygon: Int, layer: Layer, runs: [Run]) -> Int {
+  runs.sum(run => if run.polygon == polygon and run.layer == layer {
+    times_in_run(segment, run)
+  } else {
+    0
+  })
+}
+
+spec fn times_in_run(segment: Segment, run: Run) -> Int {
+  run.strokes.count(stroke => segment.is_at(stroke.line, stroke.from, stroke.to))
+}
+
+spec fn times_found(segment: Segment, polygon: Polygon, layer: Layer, settings: Settings) -> Int {
+  boundary = Boundary.of(polygon.outline, polygon.holes, settings.origin) else return 0
+  lines = lines_of(layer, settings) else return 0
+  times_among(segment, Strokes.of(boundary, lines))
+}
+
+spec fn lines_of(layer: Layer, settings: Settings) -> Lines? {
+  angle = if layer == :main { settings.angle } else { try settings.cross_angle }
+  Lines(settings.origin, angle, settings.spacing)
+}
+
+spec fn times_among(segment: Segment, strokes: Strokes) -> Int {
+  range_list(0, strokes.count()).count(stroke => is_stroke(segment, stroke, strokes))
+}
+
+spec fn is_stroke(segment: Segment, stroke: Int, strokes: Strokes) -> Bool {
+  if not 0 <= stroke < strokes.count() { return false }
+  left = strokes.crossing(End { stroke, side: :left })
+  right = strokes.crossing(End { stroke, side: :right })
+  segment.is_at(left.line, left.point, right.point)
+}
+
+spec fn has_true_lengths(hatching: Hatching) -> Bool {
+  (every index in 0..hatching.runs.size { is_measured(hatching.runs, index) })
+    and identical(hatching.drawn_length, hatching.runs.sum(run => run.drawn_length))
+    and identical(hatching.travel_length, hatching.runs.sum(run => run.travel_length))
+}
+
+spec fn is_measured(runs: [Run], index: Int) -> Bool {
+  run = runs.get(index) else return false
+  start = run.points.first() else return false
+  if not identical(run.drawn_length, length_along(run.points)) { return false }
+  if index == 0 { return run.travel_length == 0.0 }
+  runs[index - 1].points.last() is some(pen)
+    and identical(run.travel_length, length_between(pen, start))
+}

@@ -11,11 +11,13 @@ part src/rules, src/proofs/runs
 import ./src/boundary { Boundary }
 import ./src/cells { find_cells }
 import ./src/contacts { find_contacts }
+import ./src/crossings { Crossing }
 import ./src/geometry {
-  distance, is_in_range, largest_number, length_along, length_between, path_length, smallest_number,
+  distance, is_in_range, is_same, largest_number, length_along, length_between, path_length,
+  smallest_number,
 }
 import ./src/lines { Lines, farthest_line }
-import ./src/links { Links }
+import ./src/links { Links, is_along_an_edge }
 import ./src/ordering { order_by_travel }
 import ./src/routes { Route, is_linked, plan_routes, times_in }
 import ./src/strokes { End, Strokes }
@@ -119,6 +121,9 @@ pub fn hatch(polygons: [Polygon], settings: Settings) -> Hatching fails Problem 
     }
   }
 
+  // A run's path has each of its strokes, and between them it stays on an edge of its own polygon.
+  claim if succeeds { keep_to_their_polygons(result.runs, polygons, settings) }
+
   // The lengths are those of the runs that are returned, to the last bit.
   claim if succeeds { has_true_lengths(result) }
 
@@ -127,7 +132,7 @@ pub fn hatch(polygons: [Polygon], settings: Settings) -> Hatching fails Problem 
 
   var runs = List<Run>()
   for index, polygon in polygons {
-    invariant have_points(runs)
+    invariant have_points(runs), keep_to_their_polygons(runs, polygons, settings)
     invariant every each in 0..polygons.size {
       every layer: Layer {
         every segment: Segment {
@@ -140,7 +145,13 @@ pub fn hatch(polygons: [Polygon], settings: Settings) -> Hatching fails Problem 
     runs.append(runs_in(index, polygon, layers, settings))
   }
 
-  measured(in_drawing_order(runs))
+  spec found = runs
+  ordered = in_drawing_order(runs)
+  proof paths_stay_safe(ordered, found, polygons, settings)
+  spec unmeasured = ordered
+  hatching = measured(ordered)
+  proof paths_stay_safe(hatching.runs, unmeasured, polygons, settings)
+  hatching
 }
 
 fn runs_in(
@@ -150,7 +161,8 @@ fn runs_in(
   settings: Settings,
 ) -> List<Run> {
   proved require are_layers_of(layers, settings)
-  claim have_points(result), every run in result { run.polygon == index }
+  claim have_points(result),
+    every run in result { run.polygon == index and keeps_to(run, polygon, settings) }
   claim every layer: Layer {
     every segment: Segment {
       times_drawn(segment, index, layer, result) == times_found(segment, polygon, layer, settings)
@@ -161,7 +173,8 @@ fn runs_in(
   contacts = find_contacts(boundary)
   var runs = List<Run>()
   for done, (layer, lines) in layers {
-    invariant have_points(runs), every run in runs { run.polygon == index }
+    invariant have_points(runs),
+      every run in runs { run.polygon == index and keeps_to(run, polygon, settings) }
     invariant every each: Layer {
       every segment: Segment {
         times_drawn(segment, index, each, runs)
@@ -210,6 +223,7 @@ fn Polygon.has_only(self, is_allowed: fn(Point) -> Bool) -> Bool {
 
 fn Fill.runs(self) -> List<Run> {
   claim have_points(result), every run in result { run.polygon == @polygon and run.layer == @layer }
+  claim every run in result { is_safe_path(run, @boundary, @strokes.crossings) }
   claim every segment: Segment {
     result.sum(run => times_in_run(segment, run)) == times_among(segment, @strokes)
   }
@@ -225,6 +239,8 @@ fn Fill.runs(self) -> List<Run> {
         == routes[..done].sum(each => times_in_route(segment, each, @strokes))
     }
 
+    invariant every run in runs { is_safe_path(run, @boundary, @strokes.crossings) }
+
     runs.push(@draw(route))
   }
 
@@ -234,6 +250,7 @@ fn Fill.runs(self) -> List<Run> {
 fn Fill.draw(self, route: Route) -> Run {
   proved require route.size > 0, is_linked(route, @strokes, @links)
   claim result.points.size > 0 and result.polygon == @polygon and result.layer == @layer
+  claim is_safe_path(result, @boundary, @strokes.crossings)
   claim every segment: Segment {
     times_in_run(segment, result) == times_in_route(segment, route, @strokes)
   }
@@ -253,6 +270,12 @@ fn Fill.draw(self, route: Route) -> Run {
       strokes.count(stroke => segment.is_at(stroke.line, stroke.from, stroke.to))
         == times_in_route(segment, route[..index], @strokes)
     }
+
+    invariant strokes.size == index and (index == 0) == points.is_empty()
+    invariant index == 0
+      or identical(points[points.size - 1], @strokes.crossing(route[index - 1].opposite()).point)
+    invariant has_each_stroke(points, strokes)
+      and has_only_safe_steps(points, strokes, @boundary, @strokes.crossings)
 
     from = @strokes.crossing(entry)
     to = @strokes.crossing(entry.opposite())
@@ -278,7 +301,7 @@ fn Fill.draw(self, route: Route) -> Run {
 
 fn in_drawing_order(take runs: List<Run>) -> List<Run> {
   proved require have_points(runs)
-  claim have_points(result), have_same_strokes(result, old runs)
+  claim have_points(result), have_same_strokes(result, old runs), have_same_paths(result, old runs)
 
   visits = order_by_travel(runs.map(run => (run.start(), run.finish())))
 
@@ -287,7 +310,10 @@ fn in_drawing_order(take runs: List<Run>) -> List<Run> {
   var waiting = List<Run?>()
   for done, run in take runs {
     invariant waiting.size == done and waiting.count(each => each is not none) == done
-    invariant every each in waiting { each is some(held) and held.points.size > 0 }
+    invariant every index, each in waiting {
+      each is some(held) and identical(held, (old runs)[index])
+    }
+
     invariant are_split((old runs)[..done], [], waiting)
 
     waiting.push(run)
@@ -297,8 +323,9 @@ fn in_drawing_order(take runs: List<Run>) -> List<Run> {
   for done, visit in visits {
     invariant waiting.count(each => each is not none) == visits.size - done
     invariant have_points(ordered) and are_split(old runs, ordered, waiting)
-    invariant every each in waiting {
-      if each is some(held) { held.points.size > 0 }
+    invariant waiting.size == visits.size and have_same_paths(ordered, old runs)
+    invariant every index, each in waiting {
+      if each is some(held) { identical(held, (old runs)[index]) }
     }
 
     var run = waiting[visit.run].take() else panic("each run is visited once")
@@ -314,7 +341,9 @@ fn in_drawing_order(take runs: List<Run>) -> List<Run> {
 // This comes last, since a path's length may round differently when it's reversed.
 fn measured(take runs: List<Run>) -> Hatching {
   proved require have_points(runs)
-  claim has_true_lengths(result), have_same_strokes(result.runs, old runs)
+  claim has_true_lengths(result),
+    have_same_strokes(result.runs, old runs),
+    have_same_paths(result.runs, old runs)
 
   for index in 0..runs.size {
     invariant every done in 0..index { is_measured(runs, done) }
@@ -337,7 +366,7 @@ fn Run.start(self) -> Point { @points[0] }
 fn Run.finish(self) -> Point { @points[@points.size - 1] }
 
 fn Run.reverse(edit self) {
-  claim @polygon == old @polygon and @layer == old @layer and @points.size == old @points.size
+  claim @polygon == old @polygon and @layer == old @layer and is_reverse_of(self, old self)
   claim every segment: Segment {
     times_in_run(segment, self) == times_in_run(segment, old self)
   }

@@ -45,6 +45,45 @@ spec fn is_stroke(segment: Segment, stroke: Int, strokes: Strokes) -> Bool {
   segment.is_at(left.line, left.point, right.point)
 }
 
+spec fn keep_to_their_polygons(runs: [Run], polygons: [Polygon], settings: Settings) -> Bool {
+  every run in runs {
+    run.polygon < polygons.size and keeps_to(run, polygons[run.polygon], settings)
+  }
+}
+
+spec fn keeps_to(run: Run, polygon: Polygon, settings: Settings) -> Bool {
+  boundary = Boundary.of(polygon.outline, polygon.holes, settings.origin) else return false
+  lines = lines_of(run.layer, settings) else return false
+  is_safe_path(run, boundary, Strokes.of(boundary, lines).crossings)
+}
+
+spec fn is_safe_path(run: Run, boundary: Boundary, crossings: [Crossing]) -> Bool {
+  has_each_stroke(run.points, run.strokes)
+    and has_only_safe_steps(run.points, run.strokes, boundary, crossings)
+}
+
+spec fn has_each_stroke(points: [Point], strokes: [Stroke]) -> Bool {
+  every stroke in strokes {
+    any step in 1..points.size { stroke.goes(points[step - 1], points[step]) }
+  }
+}
+
+spec fn has_only_safe_steps(
+  points: [Point],
+  strokes: [Stroke],
+  boundary: Boundary,
+  crossings: [Crossing],
+) -> Bool {
+  every step in 1..points.size {
+    is_along_an_edge(points[step - 1], points[step], boundary, crossings)
+      or any stroke in strokes { stroke.goes(points[step - 1], points[step]) }
+  }
+}
+
+spec fn Stroke.goes(self, from: Point, to: Point) -> Bool {
+  is_same(@from, from) and is_same(@to, to)
+}
+
 spec fn has_true_lengths(hatching: Hatching) -> Bool {
   (every index in 0..hatching.runs.size { is_measured(hatching.runs, index) })
     and identical(hatching.drawn_length, hatching.runs.sum(run => run.drawn_length))

@@ -23,6 +23,59 @@ spec fn have_same_strokes(runs: [Run], originals: [Run]) -> Bool {
   }
 }
 
+spec fn have_same_paths(runs: [Run], originals: [Run]) -> Bool {
+  every run in runs {
+    any original in originals { has_same_path(run, original) }
+  }
+}
+
+// It may be drawn the other way, and have other lengths.
+spec fn has_same_path(run: Run, original: Run) -> Bool {
+  run.polygon == original.polygon
+    and run.layer == original.layer
+    and ((identical(run.points, original.points) and identical(run.strokes, original.strokes))
+      or is_reverse_of(run, original))
+}
+
+spec fn is_reverse_of(run: Run, original: Run) -> Bool {
+  identical(run.points, original.points.reversed())
+    and run.strokes.size == original.strokes.size
+    and every index, stroke in run.strokes {
+      was = original.strokes[original.strokes.size - 1 - index]
+      identical(stroke.from, was.to) and identical(stroke.to, was.from)
+    }
+}
+
+proof fn paths_stay_safe(runs: [Run], originals: [Run], polygons: [Polygon], settings: Settings) {
+  require have_same_paths(runs, originals), keep_to_their_polygons(originals, polygons, settings)
+  claim keep_to_their_polygons(runs, polygons, settings)
+
+  prove every run in runs {
+    every original in originals {
+      if has_same_path(run, original) { keeps_to(run, polygons[original.polygon], settings) }
+    }
+  } by {
+    path_stays_safe(run, original, polygons[original.polygon], settings)
+  }
+}
+
+proof fn path_stays_safe(run: Run, original: Run, polygon: Polygon, settings: Settings) {
+  claim if has_same_path(run, original) and keeps_to(original, polygon, settings) {
+    keeps_to(run, polygon, settings)
+  }
+
+  if Boundary.of(polygon.outline, polygon.holes, settings.origin) is some(boundary)
+      and lines_of(run.layer, settings) is some(lines) {
+    reverse_is_safe(run, original, boundary, Strokes.of(boundary, lines).crossings)
+  }
+}
+
+proof fn reverse_is_safe(run: Run, original: Run, boundary: Boundary, crossings: [Crossing]) {
+  claim if is_reverse_of(run, original) and is_safe_path(original, boundary, crossings) {
+    is_safe_path(run, boundary, crossings)
+  }
+}
+
 // Each of the originals' strokes is either in a run that's ordered, or in one that's waiting.
 spec fn are_split(originals: [Run], ordered: [Run], waiting: [Run?]) -> Bool {
   every polygon: Size {

@@ -18,7 +18,7 @@ import ./src/geometry {
 }
 import ./src/lines { Lines, farthest_line }
 import ./src/links { Links, is_along_an_edge }
-import ./src/ordering { order_by_travel }
+import ./src/ordering { order_by_travel, times_visited }
 import ./src/routes { Route, is_linked, plan_routes, times_in }
 import ./src/strokes { End, Strokes }
 
@@ -304,12 +304,9 @@ fn in_drawing_order(take runs: List<Run>) -> List<Run> {
   claim have_points(result), have_same_strokes(result, old runs), have_same_paths(result, old runs)
 
   visits = order_by_travel(runs.map(run => (run.start(), run.finish())))
-
-  // With the panic below, this makes sure that no run is lost or repeated.
-  if visits.size != runs.size { panic("there's a visit for each run") }
   var waiting = List<Run?>()
   for done, run in take runs {
-    invariant waiting.size == done and waiting.count(each => each is not none) == done
+    invariant waiting.size == done
     invariant every index, each in waiting {
       each is some(held) and identical(held, (old runs)[index])
     }
@@ -321,14 +318,17 @@ fn in_drawing_order(take runs: List<Run>) -> List<Run> {
 
   var ordered = List<Run>()
   for done, visit in visits {
-    invariant waiting.count(each => each is not none) == visits.size - done
+    invariant every index, each in waiting {
+      times_visited(index, visits[..done]) == Int(each is none)
+    }
+
     invariant have_points(ordered) and are_split(old runs, ordered, waiting)
-    invariant waiting.size == visits.size and have_same_paths(ordered, old runs)
+    invariant waiting.size == old runs.size and have_same_paths(ordered, old runs)
     invariant every index, each in waiting {
       if each is some(held) { identical(held, (old runs)[index]) }
     }
 
-    var run = waiting[visit.run].take() else panic("each run is visited once")
+    var run = waiting[visit.run].take() else never
     if visit.is_reversed { run.reverse() }
     ordered.push(run)
   }

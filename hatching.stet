@@ -6,6 +6,8 @@
 
 pub module
 
+must only panic explicitly
+
 part src/rules, src/proofs/runs
 
 import ./src/boundary { Boundary }
@@ -16,7 +18,7 @@ import ./src/geometry {
   distance, is_in_range, is_same, largest_number, length_along, length_between, path_length,
   smallest_number,
 }
-import ./src/lines { Lines, farthest_line }
+import ./src/lines { Lines, farthest_line, line_above }
 import ./src/links { Links, is_along_an_edge }
 import ./src/ordering { order_by_travel, times_visited }
 import ./src/routes { Route, is_linked, plan_routes, times_in }
@@ -108,6 +110,9 @@ pub fn point(x: F64, y: F64) -> Point { geometry.point(x, y) }
 
 // Each polygon is filled by itself, and time and memory grow with the number of strokes.
 pub fn hatch(polygons: [Polygon], settings: Settings) -> Hatching fails Problem {
+  claim terminates
+  claim never panics except [line_above]
+
   // Each stroke that's found for a polygon and a layer is in exactly one run, and no other stroke
   // is.
   claim if succeeds {
@@ -361,9 +366,17 @@ fn measured(take runs: List<Run>) -> Hatching {
   Hatching { runs, drawn_length, travel_length }
 }
 
-fn Run.start(self) -> Point { @points[0] }
+fn Run.start(self) -> Point {
+  proved require @points.size > 0
 
-fn Run.finish(self) -> Point { @points[@points.size - 1] }
+  @points[0]
+}
+
+fn Run.finish(self) -> Point {
+  proved require @points.size > 0
+
+  @points[@points.size - 1]
+}
 
 fn Run.reverse(edit self) {
   claim @polygon == old @polygon and @layer == old @layer and is_reverse_of(self, old self)

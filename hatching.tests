@@ -97,6 +97,16 @@ test "a spacing that floats can't resolve is refused" {
   expect hatch([square], Settings { spacing: 1.0, origin: point(1e15, 0.0) }) fails :too_fine(0)
 }
 
+// Nothing proves that the check on a point's distance keeps its line's number in range.
+test "a shape is hatched at the very limit of its distance from the origin" (degrees: u8) {
+  spacing = each(1e-100, 1.0, 1e90)
+  far = point(each(-1e10, 1e10), each(-1e10, 1e10)) * spacing
+  near = far * (1.0 - 1e-9)
+  polygon = Polygon { outline: rectangle(near.x, near.y, far.x, far.y) }
+  settings = Settings { spacing, angle: F64(degrees), origin: -far, cross_angle: 135.5 }
+  expect hatch([polygon], settings).runs.size == 2
+}
+
 test "a problem says what's wrong" {
   expect "{Problem.too_fine(2)}"
     == "the spacing is too fine: polygon 2 or the origin is over 10000000000 spacings from 0"

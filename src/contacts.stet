@@ -34,6 +34,8 @@ pub fn find_contacts(boundary: Boundary) -> List<Contact> {
 
 // Returns both sides of each contact between one ring and some others.
 fn contacts_with(rings: [Ring], index: Size, others: [Size], reach: F64) -> List<Contact> {
+  proved require index < rings.size, every other in others { other < rings.size }
+
   ring = rings[index]
   tree = BoxTree(List.filled_by(ring.corners.size, edge => around_edge(ring.edge(edge), reach)))
 

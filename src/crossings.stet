@@ -5,10 +5,10 @@
 
 import ./boundary { Boundary, Ring, outline_index }
 import ./geometry { Point }
-import ./lines { Lines, line_above }
+import ./lines { LineNumber, Lines, line_above }
 
 pub data Crossing {
-  line: Int,
+  line: LineNumber,
   point: Point,
   ring: Size,
   edge: Size,
@@ -21,7 +21,7 @@ pub data Crossing {
 // The lines from `first` up to, but not including, `end`.
 pub data LineRange { first: Int, end: Int }
 
-data Corner { point: Point, level: F64, line_above: Int }
+data Corner { point: Point, level: F64, line_above: LineNumber }
 
 // Returns the crossings ring by ring, in the order that a walk around each ring meets them.
 pub fn find_crossings(boundary: Boundary, lines: Lines) -> List<Crossing> {
@@ -146,7 +146,12 @@ fn edge_crossings(
   height = high.level - low.level
 
   var crossings = List<Crossing>()
-  for line in max(low.line_above, range.first)..min(high.line_above, range.end) {
+  first = max(low.line_above, range.first)
+  for line in first..min(high.line_above, range.end) {
+    invariant every each: Int {
+      times_crossed(crossings, ring, each) == Int(first <= each < line)
+    }
+
     rise = F64(line) - low.level
 
     // Dividing last keeps round numbers round.

@@ -7,6 +7,11 @@ import ./geometry { Point, point, tolerance_at }
 // Much farther out, the lines would be visibly uneven.
 pub const farthest_line = 1e10
 
+// A point and the origin may each be `farthest_line` spacings from zero along both axes, and so
+// under three times that from each other.
+const highest_line = 30_000_000_000
+pub type LineNumber = Int where -highest_line <= it <= highest_line
+
 // Line 0 passes through the origin, and the numbers rise to the left of `direction`. The other
 // modules say "up" and "above" for that side, and "left" and "right" for the two ends of a stroke,
 // as if the direction were the x axis.
@@ -50,6 +55,7 @@ pub fn Lines.level(self, place: Point) -> F64 {
 
 // The lowest line that's at or above a level. So a corner that's exactly on a line counts as being
 // below it, for both of its edges and for every shape that shares it.
-pub fn line_above(level: F64) -> Int {
-  level.ceil().to_int() else panic("a point's distance is checked before its level is used")
+pub fn line_above(level: F64) -> LineNumber {
+  level.ceil().to_int(-highest_line, highest_line)
+    else panic("a point's distance is checked before its level is used")
 }

@@ -21,11 +21,7 @@ pub fn order_by_travel(ends: [(Point, Point)]) -> List<Visit> {
   var visits = List<Visit>(), next: Size? = if ends.is_empty() { none } else { 0 }
   while next is some(item) {
     invariant tree.size() == 2 * ends.size and every visit in visits { visit.run < ends.size }
-    invariant every run in 0..ends.size {
-      times_visited(run, visits) == Int(not tree.has(2 * run))
-        and tree.has(2 * run + 1) == tree.has(2 * run)
-    }
-
+    invariant has_the_unvisited(tree, visits, ends.size)
     invariant if next is some(each) {
       tree.has(each)
     } else {
@@ -35,15 +31,33 @@ pub fn order_by_travel(ends: [(Point, Point)]) -> List<Visit> {
     decreases tree.items_left()
 
     visit = Visit { run: item / 2, is_reversed: item % 2 == 1 }
-    visits.push(visit)
-    tree.remove(2 * visit.run)
-    tree.remove(2 * visit.run + 1)
+    take_run(visit, edit tree, edit visits)
     (start, finish) = ends[visit.run]
     next = tree.nearest(if visit.is_reversed { start } else { finish })
   }
 
-  prove every run in 0..ends.size { not tree.has(2 * run) }
   visits
+}
+
+fn take_run(visit: Visit, edit tree: BoxTree, edit visits: List<Visit>) {
+  spec runs = (old tree).size() / 2
+
+  proved require tree.size() == 2 * runs and has_the_unvisited(tree, visits, runs)
+  proved require visit.run < runs and tree.has(2 * visit.run + Int(visit.is_reversed))
+  claim visits == old visits + [visit] and has_the_unvisited(tree, visits, runs)
+  claim tree.size() == 2 * runs and tree.items_left() < (old tree).items_left()
+
+  visits.push(visit)
+  tree.remove(2 * visit.run)
+  tree.remove(2 * visit.run + 1)
+}
+
+// The tree has both ends of each run that hasn't been visited, and nothing else.
+spec fn has_the_unvisited(tree: BoxTree, visits: [Visit], runs: Int) -> Bool {
+  every run in 0..runs {
+    times_visited(run, visits) == Int(not tree.has(2 * run))
+      and tree.has(2 * run + 1) == tree.has(2 * run)
+  }
 }
 
 pub spec fn times_visited(run: Int, visits: [Visit]) -> Int {

@@ -24,12 +24,23 @@ spec fn times_in_run(segment: Segment, run: Run) -> Int {
 }
 
 spec fn times_found(segment: Segment, polygon: Polygon, layer: Layer, settings: Settings) -> Int {
-  boundary = Boundary.of(polygon.outline, polygon.holes, settings.origin) else return 0
-  lines = lines_of(layer, settings) else return 0
-  times_among(segment, Strokes.of(boundary, lines))
+  if found_for(polygon, layer, settings) is some(found) {
+    times_among(segment, found.strokes)
+  } else {
+    0
+  }
 }
 
-spec fn lines_of(layer: Layer, settings: Settings) -> Lines? {
+data Found { boundary: Boundary, strokes: Strokes }
+
+// Only claims call this. It's ordinary code so that it has a value even if finding the strokes
+// panics.
+fn found_for(polygon: Polygon, layer: Layer, settings: Settings) -> Found? {
+  boundary = try Boundary.of(polygon.outline, polygon.holes, settings.origin)
+  Found { boundary, strokes: Strokes.of(boundary, try lines_of(layer, settings)) }
+}
+
+fn lines_of(layer: Layer, settings: Settings) -> Lines? {
   angle = if layer == :main { settings.angle } else { try settings.cross_angle }
   Lines(settings.origin, angle, settings.spacing)
 }
@@ -52,12 +63,13 @@ spec fn keep_to_their_polygons(runs: [Run], polygons: [Polygon], settings: Setti
 }
 
 spec fn keeps_to(run: Run, polygon: Polygon, settings: Settings) -> Bool {
-  boundary = Boundary.of(polygon.outline, polygon.holes, settings.origin) else return false
-  lines = lines_of(run.layer, settings) else return false
-  is_safe_path(run, boundary, Strokes.of(boundary, lines).crossings)
+  found_for(polygon, run.layer, settings) is some(found)
+    and is_safe_path(run, found.boundary, found.strokes.crossings)
 }
 
 spec fn is_safe_path(run: Run, boundary: Boundary, crossings: [Crossing]) -> Bool {
+  opaque
+
   has_each_stroke(run.points, run.strokes)
     and has_only_safe_steps(run.points, run.strokes, boundary, crossings)
 }

@@ -71,7 +71,23 @@ pub fn Strokes.of(boundary: Boundary, lines: Lines) -> Strokes {
 
     proof chunk_is_whole_line(stops, done)
     proof line_has_its_stops(stops, on_line[0].line, crossings, lines)
-    spans.append(spans_on_line(on_line, crossings, boundary, lines, edit surroundings))
+    more = spans_on_line(on_line, crossings, boundary, lines, edit surroundings)
+    prove every place: Place {
+      times_covered(place, spans + more, crossings, lines)
+        == times_covered(place, spans, crossings, lines)
+          + times_covered(place, more, crossings, lines)
+    }
+
+    spans.append(more)
+  }
+
+  prove every place: Place {
+    if times_covered(place, spans, crossings, lines) == 0
+        and (every crossing in crossings { crossing.line != place.line }) {
+      is_hatched_right(place, spans, crossings, boundary, lines)
+    }
+  } by {
+    missed_line_is_empty(place, crossings, boundary, lines)
   }
 
   Strokes { crossings, spans }
@@ -275,6 +291,8 @@ spec fn is_hatched_right(
 
 // Inside the outline, and outside every hole.
 spec fn is_filled(place: Place, crossings: [Crossing], boundary: Boundary, lines: Lines) -> Bool {
+  opaque
+
   every ring in 0..boundary.rings.size {
     (times_passed(place, ring, crossings, lines) % 2 == 1) == (ring == outline_index)
   }
@@ -304,6 +322,8 @@ spec fn is_too_close_to_call(
   boundary: Boundary,
   lines: Lines,
 ) -> Bool {
+  opaque
+
   any a in crossings {
     any b in crossings {
       is_between(place, a, b, lines)
@@ -318,6 +338,8 @@ spec fn is_in_sliver(
   boundary: Boundary,
   lines: Lines,
 ) -> Bool {
+  opaque
+
   any a in crossings {
     any b in crossings {
       is_between(place, a, b, lines)

@@ -38,6 +38,8 @@ spec fn has_same_path(run: Run, original: Run) -> Bool {
 }
 
 spec fn is_reverse_of(run: Run, original: Run) -> Bool {
+  opaque
+
   identical(run.points, original.points.reversed())
     and run.strokes.size == original.strokes.size
     and every index, stroke in run.strokes {
@@ -64,14 +66,13 @@ proof fn path_stays_safe(run: Run, original: Run, polygon: Polygon, settings: Se
     keeps_to(run, polygon, settings)
   }
 
-  if Boundary.of(polygon.outline, polygon.holes, settings.origin) is some(boundary)
-      and lines_of(run.layer, settings) is some(lines) {
-    reverse_is_safe(run, original, boundary, Strokes.of(boundary, lines).crossings)
+  if found_for(polygon, run.layer, settings) is some(found) {
+    copy_is_safe(run, original, found.boundary, found.strokes.crossings)
   }
 }
 
-proof fn reverse_is_safe(run: Run, original: Run, boundary: Boundary, crossings: [Crossing]) {
-  claim if is_reverse_of(run, original) and is_safe_path(original, boundary, crossings) {
+proof fn copy_is_safe(run: Run, original: Run, boundary: Boundary, crossings: [Crossing]) {
+  claim if has_same_path(run, original) and is_safe_path(original, boundary, crossings) {
     is_safe_path(run, boundary, crossings)
   }
 }

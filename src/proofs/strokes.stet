@@ -208,3 +208,17 @@ proof fn one_more_stop(stops: [Stop], done: Int, rings: Int) {
     }
   }
 }
+
+proof fn missed_line_is_empty(
+  place: Place,
+  crossings: [Crossing],
+  boundary: Boundary,
+  lines: Lines,
+) {
+  claim if every crossing in crossings { crossing.line != place.line } {
+    not is_filled(place, crossings, boundary, lines)
+  }
+
+  prove times_passed(place, outline_index, crossings, lines) == 0
+    or any crossing in crossings { crossing.line == place.line }
+}

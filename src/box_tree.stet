@@ -56,6 +56,7 @@ fn Bounds.squared_distance(self, place: Point) -> F64 {
 }
 
 pub fn BoxTree.new(boxes: [Bounds]) -> BoxTree {
+  claim result.items_left() == boxes.size
   claim result.size() == boxes.size and every item in 0..boxes.size { result.has(item) }
 
   items = in_curve_order(boxes.map(bounds => bounds.center()))
@@ -92,10 +93,11 @@ pub fn BoxTree.overlapping(self, bounds: Bounds) -> List<Size> {
   claim every item in result { item < @size() }
 
   var found = List<Size>(), waiting = @root()
-  while waiting.pop() is some(node) {
+  for step in 0..@longest_search() {
     invariant every each in waiting { @has_node(each) }
-    decreases waiting.sum(each => most_nodes_from(each.level))
+    invariant most_nodes_under(waiting) <= @longest_search() - step
 
+    node = waiting.pop() else break
     held = @bounds(node) else continue
     if not held.overlaps(bounds) { continue }
     if node.level == 0 {
@@ -105,29 +107,28 @@ pub fn BoxTree.overlapping(self, bounds: Bounds) -> List<Size> {
     }
   }
 
+  // The limit on steps never cuts a search short.
+  prove waiting.is_empty()
   found
 }
 
 // Returns the item whose box is nearest to a place, or none if they've all been removed.
 pub fn BoxTree.nearest(self, place: Point) -> Size? {
-  claim if result is some(item) {
-    @has(item)
-  } else {
-    every item in 0..@size() { not @has(item) }
-  }
+  claim if result is some(item) { @has(item) } else { @items_left() == 0 }
 
   var best: Size? = none, best_distance = F64.infinity(), waiting = @root()
   proof items_are_under_each_level(self, @levels.size - 1)
-  while waiting.pop() is some(node) {
+  for step in 0..@longest_search() {
     invariant every each in waiting { @has_node(each) }
     invariant if best is some(item) {
       @has(item)
     } else {
-      (every item in 0..@size() { not @has(item) }) or waiting.count(each => @is_in_use(each)) > 0
+      @items_left() == 0 or waiting.count(each => @is_in_use(each)) > 0
     }
 
-    decreases waiting.sum(each => most_nodes_from(each.level))
+    invariant most_nodes_under(waiting) <= @longest_search() - step
 
+    node = waiting.pop() else break
     if @bounds(node) is none { continue }
     distance = @squared_distance(node, place)
     if best is not none and distance >= best_distance { continue }
@@ -145,6 +146,8 @@ pub fn BoxTree.nearest(self, place: Point) -> Size? {
     }
   }
 
+  // The limit on steps never cuts a search short.
+  prove waiting.is_empty()
   best
 }
 
@@ -184,6 +187,14 @@ fn BoxTree.squared_distance(self, node: Node, place: Point) -> F64 {
   proved require @has_node(node)
 
   if @bounds(node) is some(bounds) { bounds.squared_distance(place) } else { F64.infinity() }
+}
+
+// A search looks at each box at most once, and the tree has fewer boxes than this.
+fn BoxTree.longest_search(self) -> Int {
+  claim @items.is_empty() or most_nodes_from(@levels.size - 1) <= result
+
+  proof if @levels.size > 1 { levels_halve(self, 0) }
+  4 * @items.size
 }
 
 // The list is empty if the tree is.
@@ -257,7 +268,13 @@ fn place_on_curve(column: Int, row: Int) -> Int {
 // The number of items, including those that have been removed.
 pub spec fn BoxTree.size(self) -> Int { @items.size }
 
-pub spec fn BoxTree.items_left(self) -> Int { @levels[0].count(bounds => bounds is not none) }
+pub spec fn BoxTree.items_left(self) -> Int {
+  claim if result == 0 {
+    every item in 0..@size() { not @has(item) }
+  }
+
+  @levels[0].count(bounds => bounds is not none)
+}
 
 pub spec fn BoxTree.has(self, item: Int) -> Bool {
   opaque

@@ -18,24 +18,21 @@ pub fn order_by_travel(ends: [(Point, Point)]) -> List<Visit> {
     Bounds.around([if item % 2 == 0 { start } else { finish }])
   }))
 
-  var visits = List<Visit>(), next: Size? = if ends.is_empty() { none } else { 0 }
-  while next is some(item) {
+  var visits = List<Visit>(), pen: Point? = none
+  for done in 0..ends.size {
     invariant tree.size() == 2 * ends.size and every visit in visits { visit.run < ends.size }
     invariant has_the_unvisited(tree, visits, ends.size)
-    invariant if next is some(each) {
-      tree.has(each)
-    } else {
-      every each in 0..tree.size() { not tree.has(each) }
-    }
+    invariant tree.items_left() == 2 * (ends.size - done)
+    invariant pen is not none or every item in 0..tree.size() { tree.has(item) }
 
-    decreases tree.items_left()
-
+    item: Size = if pen is some(place) { tree.nearest(place) else never } else { 0 }
     visit = Visit { run: item / 2, is_reversed: item % 2 == 1 }
     take_run(visit, edit tree, edit visits)
     (start, finish) = ends[visit.run]
-    next = tree.nearest(if visit.is_reversed { start } else { finish })
+    pen = if visit.is_reversed { start } else { finish }
   }
 
+  prove every run in 0..ends.size { not tree.has(2 * run) }
   visits
 }
 
@@ -45,7 +42,7 @@ fn take_run(visit: Visit, edit tree: BoxTree, edit visits: List<Visit>) {
   proved require tree.size() == 2 * runs and has_the_unvisited(tree, visits, runs)
   proved require visit.run < runs and tree.has(2 * visit.run + Int(visit.is_reversed))
   claim visits == old visits + [visit] and has_the_unvisited(tree, visits, runs)
-  claim tree.size() == 2 * runs and tree.items_left() < (old tree).items_left()
+  claim tree.size() == 2 * runs and tree.items_left() == (old tree).items_left() - 2
 
   visits.push(visit)
   tree.remove(2 * visit.run)

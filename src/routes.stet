@@ -85,15 +85,19 @@ fn Planner.walk_from(self, exit: End, edit is_drawn: [Bool]) -> Route {
   claim if result.first() is some(first) { @links.joins(exit, first) }
 
   var route = Route(), pen = exit
-  while @next_entry(pen, is_drawn) is some(entry) {
-    invariant pen == if route.last() is some(last) { last.opposite() } else { exit }
-    decreases is_drawn.count(is_done => not is_done)
 
+  for step in 0..is_drawn.size {
+    invariant is_drawn.count(is_done => not is_done) <= is_drawn.size - step
+    invariant pen == if route.last() is some(last) { last.opposite() } else { exit }
+
+    entry = @next_entry(pen, is_drawn) else break
     is_drawn[entry.stroke] = true
     route.push(entry)
     pen = entry.opposite()
   }
 
+  // The limit on passes never cuts a route short.
+  prove @next_entry(pen, is_drawn) is none
   route
 }
 

@@ -11,9 +11,11 @@ spec fn BoxTree.is_in_use(self, node: Node) -> Bool {
 }
 
 spec fn is_level_over(parents: [Bounds?], children: [Bounds?]) -> Bool {
-  parents.size == (children.size + 1) / 2 and every parent in 0..parents.size {
-    (parents[parent] is not none) == has_children(children, parent)
-  }
+  children.size > 1
+    and parents.size == (children.size + 1) / 2
+    and every parent in 0..parents.size {
+      (parents[parent] is not none) == has_children(children, parent)
+    }
 }
 
 spec fn has_children(level: [Bounds?], parent: Int) -> Bool {
@@ -31,10 +33,22 @@ spec fn most_nodes_from(level: Int) -> Int {
   if level <= 0 { 1 } else { 1 + 2 * most_nodes_from(level - 1) }
 }
 
+spec fn most_nodes_under(nodes: [Node]) -> Int { nodes.sum(node => most_nodes_from(node.level)) }
+
+proof fn levels_halve(tree: BoxTree, level: Int) {
+  spec top = tree.levels.size - 1
+
+  require 0 <= level < top
+  decreases top - level
+
+  claim most_nodes_from(top - level) + 5 <= 4 * tree.levels[level].size
+
+  if level + 1 < top { levels_halve(tree, level + 1) }
+}
+
 proof fn items_are_under_each_level(tree: BoxTree, level: Int) {
   require 0 <= level < tree.levels.size
-  claim (every item in 0..tree.size() { not tree.has(item) })
-    or any bounds in tree.levels[level] { bounds is not none }
+  claim tree.items_left() == 0 or any bounds in tree.levels[level] { bounds is not none }
 
   if level > 0 {
     items_are_under_each_level(tree, level - 1)

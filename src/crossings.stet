@@ -21,11 +21,13 @@ pub data Crossing {
 // The lines from `first` up to, but not including, `end`.
 pub data LineRange { first: Int, end: Int }
 
-data Corner { point: Point, level: F64, line_above: LineNumber }
+type Corner { point: Point, level: F64, line_above: LineNumber }
+  claim -1e11 < @level < 1e11 and @level.ceil() == F64(@line_above)
 
 // Returns the crossings ring by ring, in the order that a walk around each ring meets them.
 pub fn find_crossings(boundary: Boundary, lines: Lines) -> List<Crossing> {
   claim every crossing in result { boundary.has_edge(crossing.ring, crossing.edge) }
+  claim is_in_walk_order(result)
 
   // An edge crosses a line once if it has just one corner above it, and otherwise never. That
   // leaves out the lines that miss the outline.
@@ -48,6 +50,7 @@ pub fn find_crossings(boundary: Boundary, lines: Lines) -> List<Crossing> {
   // A hole that strays far outside the outline would otherwise cost time and memory for nothing.
   range = lines_through(boundary.rings[outline_index], lines)
   for index, ring in boundary.rings {
+    invariant is_in_walk_order(crossings), every crossing in crossings { crossing.ring < index }
     invariant every each: Size {
       every edge: Size {
         every line: Int {
@@ -94,6 +97,7 @@ fn ring_crossings(ring: Size, corners: [Corner], range: LineRange) -> List<Cross
   require corners.size > 0
 
   claim every crossing in result { crossing.ring == ring and crossing.edge < corners.size }
+  claim is_in_walk_order(result)
   claim every line: Int { times_crossed(result, ring, line) % 2 == 0 }
   claim every edge: Size {
     every line: Int {
@@ -106,6 +110,8 @@ fn ring_crossings(ring: Size, corners: [Corner], range: LineRange) -> List<Cross
 
   var crossings = List<Crossing>()
   for edge, from in corners {
+    invariant is_in_walk_order(crossings),
+      every crossing in crossings { crossing.ring == ring and crossing.edge < edge }
     invariant every line: Int {
       reached = corners[if edge == corners.size { 0 } else { edge }]
       times_crossed(crossings, ring, line) % 2 == Int(separates(line, corners[0], reached, range))
@@ -135,6 +141,7 @@ fn edge_crossings(
   range: LineRange,
 ) -> List<Crossing> {
   claim every crossing in result { crossing.ring == ring and crossing.edge == edge }
+  claim is_in_walk_order(result)
   claim every line: Int {
     times_crossed(result, ring, line) == Int(separates(line, from, to, range))
   }
@@ -152,12 +159,29 @@ fn edge_crossings(
       times_crossed(crossings, ring, each) == Int(first <= each < line)
     }
 
+    invariant crossings.size == line - first
+    invariant every index, crossing in crossings {
+      identical(crossing.fraction, fraction_at(first + index, low, high, is_rising))
+    }
+
     rise = F64(line) - low.level
 
     // Dividing last keeps round numbers round.
     point = low.point + ((high.point - low.point) * rise).map(part => part / height)
     fraction = if is_rising { rise / height } else { 1.0 - rise / height }
     crossings.push(Crossing { line, point, ring, edge, fraction, is_rising })
+  }
+
+  prove every later in 0..crossings.size {
+    every earlier in 0..later + 1 {
+      if is_rising {
+        crossings[earlier].fraction <= crossings[later].fraction
+      } else {
+        crossings[later].fraction <= crossings[earlier].fraction
+      }
+    }
+  } by {
+    fractions_keep_order(first + earlier, first + later, low, high)
   }
 
   if not is_rising { crossings.reverse() }
@@ -200,4 +224,37 @@ spec fn following(corner: Int, count: Int) -> Int {
 // Whether a line is in the range, and has one corner above it but not the other.
 spec fn separates(line: Int, a: Corner, b: Corner, range: LineRange) -> Bool {
   range.first <= line < range.end and (a.line_above > line) != (b.line_above > line)
+}
+
+// Ring by ring, then edge by edge, and then along each edge.
+pub spec fn is_in_walk_order(crossings: [Crossing]) -> Bool {
+  every later in 0..crossings.size {
+    every earlier in 0..later + 1 { crossings[earlier].is_no_later_than(crossings[later]) }
+  }
+}
+
+pub spec fn Crossing.is_no_later_than(self, other: Crossing) -> Bool {
+  @ring < other.ring
+    or (@ring == other.ring
+      and (@edge < other.edge or (@edge == other.edge and @fraction <= other.fraction)))
+}
+
+spec fn fraction_at(line: Int, low: Corner, high: Corner, is_rising: Bool) -> F64 {
+  if not low.line_above <= line < high.line_above { return 0.0 }
+  share = (F64(line) - low.level) / (high.level - low.level)
+  if is_rising { share } else { 1.0 - share }
+}
+
+// Rounding may make two fractions equal, but never swaps them.
+proof fn fractions_keep_order(lower: Int, upper: Int, low: Corner, high: Corner) {
+  require low.line_above <= lower <= upper < high.line_above
+  claim fraction_at(lower, low, high, true) <= fraction_at(upper, low, high, true)
+  claim fraction_at(upper, low, high, false) <= fraction_at(lower, low, high, false)
+
+  prove low.level.ceil() < high.level.ceil()
+  prove low.level < high.level
+  prove high.level - low.level > 0.0
+
+  if lower < upper { prove F64(lower) < F64(upper) }
+  prove F64(lower) - low.level <= F64(upper) - low.level
 }

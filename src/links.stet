@@ -1,6 +1,8 @@
 // Finds the links that a run may use. A link follows a ring from one stroke's end to the next end
 // on that ring, so each end has at most two, and no two links share any of the ring.
 
+part proofs/links
+
 import ./boundary { Boundary, Ring }
 import ./contacts { Contact }
 import ./crossings { Crossing }
@@ -19,6 +21,9 @@ pub type Links { neighbors: List<Neighbors> }
 pub fn Links.of(strokes: Strokes, contacts: [Contact]) -> Links {
   claim result.fits(strokes)
 
+  // No other ring was found to touch or cross a link, even at its ends.
+  claim are_clear(result.neighbors, strokes, contacts)
+
   ends = in_ring_order(strokes)
   is_blocked = find_blocked(ends, strokes, contacts)
 
@@ -30,7 +35,10 @@ pub fn Links.of(strokes: Strokes, contacts: [Contact]) -> Links {
       ring_of(ends[each], strokes) == ring_of(ends[first], strokes)
     }
 
-    invariant are_paired(neighbors, strokes)
+    invariant are_paired(neighbors, strokes), are_clear(neighbors, strokes, contacts)
+    invariant first == 0
+      or first == ends.size
+      or ring_of(ends[first - 1], strokes) != ring_of(ends[first], strokes)
     invariant every each in index..ends.size {
       neighbors[slot(ends[each])].forward is none
         and (first < each == index or neighbors[slot(ends[each])].backward is none)
@@ -98,6 +106,7 @@ fn slot(end: End) -> Int { 2 * end.stroke + Int(end.side) }
 // Returns every end, ring by ring, in the order that a walk around each ring meets them.
 fn in_ring_order(strokes: Strokes) -> List<End> {
   claim every end in result { end.stroke < strokes.count() }
+  claim are_in_walk_order(result, strokes)
   claim every later in 0..result.size {
     every earlier in 0..later {
       strokes.crossing_index(result[earlier]) < strokes.crossing_index(result[later])
@@ -124,25 +133,51 @@ fn in_ring_order(strokes: Strokes) -> List<End> {
 // For each of the ends, says whether there's a contact between it and the next on its ring.
 fn find_blocked(ends: [End], strokes: Strokes, contacts: [Contact]) -> List<Bool> {
   proved require every end in ends { end.stroke < strokes.count() }
+  proved require are_in_walk_order(ends, strokes)
   claim result.size == ends.size
+  claim every contact in contacts { is_marked(contact, ends, strokes, result) }
 
   var is_blocked = List.filled(ends.size, false)
-  for contact in contacts {
-    first = ends.partition_point(end => strokes.crossing(end).ring < contact.ring)
-    rest = ends[first..]
-    on_ring = rest[..rest.partition_point(end => strokes.crossing(end).ring <= contact.ring)]
-    if on_ring.is_empty() { continue }
+  for done, contact in contacts {
+    invariant is_blocked.size == ends.size
+    invariant every each in contacts[..done] { is_marked(each, ends, strokes, is_blocked) }
 
-    from = (contact.edge, contact.from)
-    to = (contact.edge, contact.to)
-    before = on_ring.partition_point(end => place_on_ring(strokes.crossing(end)) < from)
-    through = on_ring.partition_point(end => place_on_ring(strokes.crossing(end)) <= to)
-
-    // A contact that comes before the ring's first end is on the link from its last.
-    for index in before - 1..through { is_blocked[first + index.floor_mod(on_ring.size)] = true }
+    block(contact, ends, strokes, edit is_blocked)
   }
 
   is_blocked
+}
+
+fn block(contact: Contact, ends: [End], strokes: Strokes, edit is_blocked: [Bool]) {
+  proved require every end in ends { end.stroke < strokes.count() }
+  proved require are_in_walk_order(ends, strokes), is_blocked.size == ends.size
+  claim is_marked(contact, ends, strokes, is_blocked)
+  claim every index in 0..ends.size { is_blocked[index] or not (old is_blocked)[index] }
+
+  first = ends.partition_point(end => strokes.crossing(end).ring < contact.ring)
+  rest = ends[first..]
+  on_ring = rest[..rest.partition_point(end => strokes.crossing(end).ring <= contact.ring)]
+  prove every index, end in ends {
+    (ring_of(end, strokes) == contact.ring) == (first <= index < first + on_ring.size)
+  }
+
+  if on_ring.is_empty() { return }
+
+  from = (contact.edge, contact.from)
+  to = (contact.edge, contact.to)
+  before = on_ring.partition_point(end => place_on_ring(strokes.crossing(end)) < from)
+  through = on_ring.partition_point(end => place_on_ring(strokes.crossing(end)) <= to)
+  prove every index, end in on_ring {
+    if starts_by(contact, strokes.crossing(end)) { before <= index }
+  }
+
+  prove every index, end in on_ring {
+    if lasts_until(contact, strokes.crossing(end)) { index < through }
+  }
+
+  // A contact that comes before the ring's first end is on the link from its last.
+  if before == 0 { is_blocked[first + on_ring.size - 1] = true }
+  for index in max(before - 1, 0)..through { is_blocked[first + index] = true }
 }
 
 fn place_on_ring(crossing: Crossing) -> (Size, F64) { (crossing.edge, crossing.fraction) }
@@ -221,12 +256,6 @@ spec fn is_corner_of(place: Point, ring: Ring, edge: Int) -> Bool {
       or is_same(place, ring.corners[if edge + 1 == ring.corners.size { 0 } else { edge + 1 }]))
 }
 
-spec fn is_passed(place: Point, ring: Ring, edge: Int, from: Crossing, to: Crossing) -> Bool {
-  is_corner_of(place, ring, edge)
-    or (edge == from.edge and is_same(place, from.point))
-    or (edge == to.edge and is_same(place, to.point))
-}
-
 pub spec fn Links.fits(self, strokes: Strokes) -> Bool { are_paired(@neighbors, strokes) }
 
 pub spec fn Links.joins(self, a: End, b: End) -> Bool { @leads(a, b) and @leads(b, a) }
@@ -258,4 +287,37 @@ spec fn ring_of(end: End, strokes: Strokes) -> Int {
   require end.stroke < strokes.count()
 
   strokes.crossing(end).ring
+}
+
+spec fn are_clear(neighbors: [Neighbors], strokes: Strokes, contacts: [Contact]) -> Bool {
+  every end: End {
+    if end.stroke < strokes.count()
+        and neighbors.get(slot(end)) is some(each)
+        and each.forward is some(next)
+        and next.stroke < strokes.count() {
+      every contact in contacts {
+        not is_on_link(contact, strokes.crossing(end), strokes.crossing(next))
+      }
+    }
+  }
+}
+
+// The link goes with its ring's corners, and so passes corner 0 if it ends before it starts.
+spec fn is_on_link(contact: Contact, from: Crossing, to: Crossing) -> Bool {
+  contact.ring == from.ring
+    and if from.is_no_later_than(to) {
+      lasts_until(contact, from) and starts_by(contact, to)
+    } else {
+      lasts_until(contact, from) or starts_by(contact, to)
+    }
+}
+
+spec fn starts_by(contact: Contact, crossing: Crossing) -> Bool {
+  contact.edge < crossing.edge
+    or (contact.edge == crossing.edge and contact.from <= crossing.fraction)
+}
+
+spec fn lasts_until(contact: Contact, crossing: Crossing) -> Bool {
+  contact.edge > crossing.edge
+    or (contact.edge == crossing.edge and contact.to >= crossing.fraction)
 }

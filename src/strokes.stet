@@ -3,7 +3,7 @@
 part proofs/strokes
 
 import ./boundary { Boundary, outline_index }
-import ./crossings { Crossing, find_crossings, times_crossed }
+import ./crossings { Crossing, find_crossings, is_in_walk_order, times_crossed }
 import ./geometry { distance_to_edge }
 import ./lines { Lines }
 
@@ -17,7 +17,7 @@ data Span { left: Size, right: Size }
 
 pub type Strokes { pub readonly crossings: List<Crossing>, spans: List<Span> }
   claim every span in @spans { is_on_one_line(span, @crossings) }
-  claim is_in_line_order(@spans, @crossings)
+  claim is_in_line_order(@spans, @crossings) and is_in_walk_order(@crossings)
 
 // What's needed to sort a crossing into its place.
 data Stop { line: Int, position: F64, ring: Size, crossing: Size }

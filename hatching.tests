@@ -95,6 +95,19 @@ test "a spacing that floats can't resolve is refused" {
   square = Polygon { outline: rectangle(0.0, 0.0, 5.0, 5.0) }
   expect hatch([square], Settings { spacing: 1e-12 }) fails :too_fine(0)
   expect hatch([square], Settings { spacing: 1.0, origin: point(1e15, 0.0) }) fails :too_fine(0)
+
+  far_hole = Polygon { ..square, holes: [rectangle(1.0, 1.0, 2.0, 1e11)] }
+  expect hatch([square, far_hole], Settings { spacing: 1.0 }) fails :too_fine(1)
+}
+
+test "coordinates and the spacing may be up to 1e100, and no more" {
+  largest = Polygon { outline: rectangle(-1e100, -1e100, 1e100, 1e100) }
+  settings = Settings { spacing: 1e100 }
+  expect hatch([largest], settings).drawn_length == 5e100
+
+  beyond = each(point(2e100, 0.0), point(0.0, -2e100))
+  expect hatch([Polygon { outline: largest.outline + [beyond] }], settings) fails :bad_point(0)
+  expect hatch([largest], Settings { ..settings, origin: beyond }) fails :bad_origin
 }
 
 // Nothing proves that the check on a point's distance keeps its line's number in range.

@@ -24,6 +24,13 @@ test "a corner that touches an edge is a contact, even if rounding leaves a gap"
     == ["0.0: 0.4..0.4", "0.0: 0.4..0.4", "1.0: 0..0", "1.3: 1..1"]
 }
 
+test "holes are in contact if their corners could meet by moving within the tolerance" {
+  gap = 2.0 * boundary_of(rectangle(0.0, 0.0, 10.0, 10.0)).tolerance
+  found =
+    contacts_in_square([rectangle(1.0, 1.0, 3.0, 3.0), rectangle(3.0 + gap, 3.0 + gap, 5.0, 5.0)])
+  expect Set.of(found) == Set.of(["1.1: 1..1", "1.2: 0..0", "2.0: 0..0", "2.3: 1..1"])
+}
+
 test "holes that share part of an edge are in contact all along it" {
   found = contacts_in_square([rectangle(1.0, 1.0, 3.0, 5.0), rectangle(3.0, 2.0, 5.0, 4.0)])
   expect found.has("1.1: 0.25..0.75") and found.has("2.3: 0..1")

@@ -38,3 +38,10 @@ test "there's no link where a hole straddles the edge between two lines" {
   expect link_from(shape, 0, :left, :up) is not none
   expect link_from(shape, 1, :right, :up) is not none
 }
+
+test "a link to an earlier place on its own edge goes all the way around" {
+  shape = boundary_of(rectangle(0.0, 0.0, 9.0, 3.0))
+  crossings = Strokes.of(shape, unit_lines()).crossings
+  expect along_ring(shape.rings[0], crossings[2], crossings[1])
+    == points([(9, 2), (9, 3), (0, 3), (0, 0), (9, 0), (9, 1)])
+}

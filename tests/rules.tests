@@ -104,6 +104,46 @@ test "nothing strays on map coordinates, or when the origin is far away" (seed: 
   }
 }
 
+test "the strokes are the same on map coordinates, or when the origin is far away" (seed: u32) {
+  var rng = random.new(seed)
+
+  // Both are points of the grid, so the lines still meet corners, but only to within rounding.
+  (near, far) = (point(0.0, 0.0), point(616_001.0, 7_731_285.0) * 0.7)
+  for (offset, origin) in [(far, near), (far, far), (near, far)] {
+    grid = through_grid(rng.below(7) - 3, rng.below(3))
+    settings = Settings { ..grid, spacing: 0.7 * grid.spacing }
+    polygon = random_polygon(edit rng, 0.7, near)
+    moved = Polygon {
+      outline: polygon.outline.map(corner => corner + offset),
+      holes: polygon.holes.map(hole => hole.map(corner => corner + offset)),
+    }
+
+    level = model.direction_of(settings.angle).cross(offset - origin) / settings.spacing
+    shift = level.round().to_int() else panic("it's a few million")
+    strokes = hatch([moved], Settings { ..settings, origin }).runs.flat_map(run => run.strokes)
+    moved_back = strokes.map(each => Stroke {
+      ..each,
+      from: each.from - offset,
+      to: each.to - offset,
+      line: each.line - shift,
+    })
+
+    expect_each_stroke_once(moved_back, polygon, settings)
+  }
+}
+
+// With coordinates of this size, the tolerance is about 6e-14.
+test "a shape or a hole is ignored only if it's as thin as rounding" {
+  (width, is_seen) = each((0.0, false), (2e-14, false), (3e-13, true))
+  strip = [point(1.0, 0.5), point(1.0 + width, 0.5), point(1.0 + width, 1.5), point(1.0, 1.5)]
+  outline = ring_of([(2, 0), (2, 2), (0, 2), (0, 0)])
+  settings = Settings { spacing: 1.0 }
+  expect hatch([Polygon { outline: strip }], settings).runs.size == Int(is_seen)
+
+  runs = hatch([Polygon { outline, holes: [strip] }], settings).runs
+  expect runs.sum(run => run.strokes.count(stroke => stroke.line == 1)) == 1 + Int(is_seen)
+}
+
 fn ring_of(corners: Corners) -> List<Point> { corners.map(((x, y)) => point(F64(x), F64(y))) }
 
 fn through_grid(x: Int, y: Int) -> Settings {
@@ -215,6 +255,9 @@ fn expect_whole_cells(runs: [Run], settings: Settings) {
       }
     }
   }
+
+  // They're numbered from 0, with no gaps.
+  expect seen.all(cell => cell < seen.size)
 }
 
 // The first run has the lowest line of the first polygon and layer with any. After that, no run

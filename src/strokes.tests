@@ -65,6 +65,19 @@ test "a shape that lies between two lines has no strokes" {
   expect strokes_in(rectangle(0.0, 0.2, 9.0, 0.8)) == []
 }
 
+test "two crossings make a sliver only if each is on the other's edge" {
+  // The hole's corner touches the outline's left edge, and its first edge leads away from it.
+  shape = boundary_of(rectangle(0.0, 0.0, 9.0, 4.0), [points([(0, 1), (3, 2), (3, 3)])])
+  on_outline = crossing_at(point(0.0, 1.0), 0, 3)
+  expect is_sliver(on_outline, crossing_at(point(0.0, 1.0), 1, 0), shape)
+  expect not is_sliver(on_outline, crossing_at(point(3.0, 2.0), 1, 0), shape)
+  expect not is_sliver(crossing_at(point(3.0, 2.0), 1, 0), on_outline, shape)
+}
+
+fn crossing_at(place: Point, ring: Size, edge: Size) -> Crossing {
+  Crossing { line: 0, point: place, ring, edge, fraction: 0.0, is_rising: true }
+}
+
 test "a hole that's flush with a slanting outline leaves no specks along it" {
   for step in 0..400 {
     degrees = F64(step) * 21.2

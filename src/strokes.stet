@@ -93,7 +93,12 @@ pub fn Strokes.of(boundary: Boundary, lines: Lines) -> Strokes {
   Strokes { crossings, spans }
 }
 
-pub fn Strokes.count(self) -> Size { @spans.size }
+// The claims on this and `crossing` tie what `hatch` claims to what's claimed of the spans.
+pub fn Strokes.count(self) -> Size {
+  claim result == @spans.size
+
+  @spans.size
+}
 
 pub fn Strokes.crossing_index(self, end: End) -> Size {
   require end.stroke < @count()
@@ -104,6 +109,8 @@ pub fn Strokes.crossing_index(self, end: End) -> Size {
 
 pub fn Strokes.crossing(self, end: End) -> Crossing {
   require end.stroke < @count()
+  claim if end.side == :left { identical(result, @crossings[@spans[end.stroke].left]) }
+  claim if end.side == :right { identical(result, @crossings[@spans[end.stroke].right]) }
 
   @crossings[@crossing_index(end)]
 }

@@ -237,14 +237,10 @@ fn Fill.runs(self) -> List<Run> {
   proof each_is_routed_once(routes, @strokes)
   var runs = List<Run>()
   for done, route in routes {
-    invariant have_points(runs),
-      every run in runs { run.polygon == @polygon and run.layer == @layer }
     invariant every segment: Segment {
       runs.sum(run => times_in_run(segment, run))
         == routes[..done].sum(each => times_in_route(segment, each, @strokes))
     }
-
-    invariant every run in runs { is_safe_path(run, @boundary, @strokes.crossings) }
 
     runs.push(@draw(route))
   }
@@ -316,8 +312,6 @@ fn in_drawing_order(take runs: List<Run>) -> List<Run> {
       each is some(held) and identical(held, (old runs)[index])
     }
 
-    invariant are_split((old runs)[..done], [], waiting)
-
     waiting.push(run)
   }
 
@@ -339,7 +333,6 @@ fn in_drawing_order(take runs: List<Run>) -> List<Run> {
   }
 
   prove every each in waiting { each is none }
-  proof nothing_is_waiting(old runs, ordered, waiting)
   ordered
 }
 
@@ -351,8 +344,6 @@ fn measured(take runs: List<Run>) -> Hatching {
     have_same_paths(result.runs, old runs)
 
   for index in 0..runs.size {
-    invariant every done in 0..index { is_measured(runs, done) }
-
     runs[index].drawn_length = path_length(runs[index].points)
     runs[index].travel_length = if index == 0 {
       0.0

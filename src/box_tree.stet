@@ -160,11 +160,7 @@ pub fn BoxTree.remove(edit self, item: Size) {
 
   var index = @leaves[item]
   @levels[0][index] = none
-  spec bottom = @levels[0]
   for level in 1..@levels.size {
-    invariant @levels.size == old @levels.size and identical(@levels[0], bottom)
-    invariant every each in 0..@levels.size { @levels[each].size == (old @levels)[each].size }
-    invariant index < @levels[level - 1].size
     invariant every each in 1..@levels.size {
       every parent in 0..@levels[each].size {
         (each == level and parent == index / 2)

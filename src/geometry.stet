@@ -37,11 +37,7 @@ pub fn path_length(path: [Point]) -> F64 {
   claim identical(result, length_along(path))
 
   var length = 0.0
-  for index in 1..path.size {
-    invariant identical(length, length_along(path[..min(index, path.size)]))
-
-    length += distance(path[index - 1], path[index])
-  }
+  for index in 1..path.size { length += distance(path[index - 1], path[index]) }
 
   length
 }

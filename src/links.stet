@@ -138,12 +138,7 @@ fn find_blocked(ends: [End], strokes: Strokes, contacts: [Contact]) -> List<Bool
   claim every contact in contacts { is_marked(contact, ends, strokes, result) }
 
   var is_blocked = List.filled(ends.size, false)
-  for done, contact in contacts {
-    invariant is_blocked.size == ends.size
-    invariant every each in contacts[..done] { is_marked(each, ends, strokes, is_blocked) }
-
-    block(contact, ends, strokes, edit is_blocked)
-  }
+  for contact in contacts { block(contact, ends, strokes, edit is_blocked) }
 
   is_blocked
 }

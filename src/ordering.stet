@@ -20,7 +20,7 @@ pub fn order_by_travel(ends: [(Point, Point)]) -> List<Visit> {
 
   var visits = List<Visit>(), pen: Point? = none
   for done in 0..ends.size {
-    invariant tree.size() == 2 * ends.size and every visit in visits { visit.run < ends.size }
+    // So the nearest item is always an end of a new run.
     invariant has_the_unvisited(tree, visits, ends.size)
     invariant tree.items_left() == 2 * (ends.size - done)
     invariant pen is not none or every item in 0..tree.size() { tree.has(item) }
@@ -32,7 +32,6 @@ pub fn order_by_travel(ends: [(Point, Point)]) -> List<Visit> {
     pen = if visit.is_reversed { start } else { finish }
   }
 
-  prove every run in 0..ends.size { not tree.has(2 * run) }
   visits
 }
 

@@ -45,22 +45,20 @@ pub fn Strokes.of(boundary: Boundary, lines: Lines) -> Strokes {
   stops = stops_by_line(crossings, lines)
   chunks = stops.chunks_by(stop => stop.line)
   proof chunks_are_lines(stops)
-  prove every index in 0..crossings.size { is_among(stops_at(crossings, lines)[index], stops) }
   prove every crossing in crossings {
     any chunk in chunks { chunk[0].line == crossing.line }
   }
 
-  // Each ring crosses a line an even number of times, so every line starts outside them all.
   var surroundings = Surroundings { is_inside: List.filled(boundary.rings.size, false) }
   var spans = List<Span>()
   for done, on_line in chunks {
+    // Each ring crosses a line an even number of times, so every line starts outside them all.
     invariant surroundings.is_outside_all(boundary.rings.size)
     invariant every span in spans {
       is_on_one_line(span, crossings)
         and (done == chunks.size or crossings[span.left].line < chunks[done][0].line)
     }
 
-    invariant is_in_line_order(spans, crossings)
     invariant every place: Place {
       if any index in 0..done { chunks[index][0].line == place.line } {
         is_hatched_right(place, spans, crossings, boundary, lines)
@@ -71,14 +69,8 @@ pub fn Strokes.of(boundary: Boundary, lines: Lines) -> Strokes {
 
     proof chunk_is_whole_line(stops, done)
     proof line_has_its_stops(stops, on_line[0].line, crossings, lines)
-    more = spans_on_line(on_line, crossings, boundary, lines, edit surroundings)
-    prove every place: Place {
-      times_covered(place, spans + more, crossings, lines)
-        == times_covered(place, spans, crossings, lines)
-          + times_covered(place, more, crossings, lines)
-    }
 
-    spans.append(more)
+    spans.append(spans_on_line(on_line, crossings, boundary, lines, edit surroundings))
   }
 
   prove every place: Place {
@@ -125,7 +117,6 @@ fn stops_by_line(crossings: [Crossing], lines: Lines) -> List<Stop> {
     Stop { line: crossing.line, position, ring: crossing.ring, crossing: index }
   })
 
-  prove identical(stops, stops_at(crossings, lines))
   stops.sort_by_int(stop => stop.line)
   stops
 }
@@ -157,9 +148,6 @@ fn spans_on_line(
   in_order = stops.sorted_by(stop => stop.position)
   spec line = stops[0].line
   prove are_stops_of(in_order, line, crossings, lines)
-  prove not is_inside_after(in_order, boundary.rings.size) by {
-    prove stops_on(outline_index, in_order) % 2 == 0
-  }
 
   stretches = stretches_inside(in_order, boundary.tolerance, edit surroundings)
   prove every stretch in stretches {
@@ -180,10 +168,6 @@ fn spans_on_line(
 
   var spans = List<Span>()
   for done, (left, right) in stretches {
-    invariant every span in spans {
-      is_on_one_line(span, crossings) and crossings[span.left].line == line
-    }
-
     invariant every place: Place {
       times = times_covered(place, spans, crossings, lines)
       most = if place.line == line { times_stretched(place.position, stretches[..done]) } else { 0 }

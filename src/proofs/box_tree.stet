@@ -50,10 +50,5 @@ proof fn items_are_under_each_level(tree: BoxTree, level: Int) {
   require 0 <= level < tree.levels.size
   claim tree.items_left() == 0 or any bounds in tree.levels[level] { bounds is not none }
 
-  if level > 0 {
-    items_are_under_each_level(tree, level - 1)
-    prove every index, bounds in tree.levels[level - 1] {
-      if bounds is not none { tree.levels[level][index / 2] is not none }
-    }
-  }
+  if level > 0 { items_are_under_each_level(tree, level - 1) }
 }

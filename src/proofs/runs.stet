@@ -96,11 +96,6 @@ spec fn are_split(originals: [Run], ordered: [Run], waiting: [Run?]) -> Bool {
   }
 }
 
-proof fn nothing_is_waiting(originals: [Run], ordered: [Run], waiting: [Run?]) {
-  require are_split(originals, ordered, waiting), every each in waiting { each is none }
-  claim have_same_strokes(ordered, originals)
-}
-
 spec fn times_in_route(segment: Segment, route: [End], strokes: Strokes) -> Int {
   route.count(entry => is_stroke(segment, entry.stroke, strokes))
 }

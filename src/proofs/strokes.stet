@@ -118,10 +118,8 @@ proof fn chunk_is_whole_line(stops: [Stop], index: Int) {
   prove identical(chunks, [first] + rest.chunks_by(stop => stop.line))
   prove every stop in first { stop.line == stops[0].line }
   prove every stop in rest { stop.line > stops[0].line }
-  prove identical(stops, first + rest)
   prove identical(stops_along(line, stops), stops_along(line, first) + stops_along(line, rest))
   if index == 0 {
-    prove identical(stops_along(line, first), first)
     prove stops_along(line, rest).size == 0
   } else {
     chunk_is_whole_line(rest, index - 1)
@@ -138,12 +136,9 @@ proof fn line_has_its_stops(stops: [Stop], line: Int, crossings: [Crossing], lin
   claim are_stops_of(stops_along(line, stops), line, crossings, lines)
 
   all = stops_at(crossings, lines)
-  prove every stop in all { is_stop_of(stop, crossings, lines) }
   prove every stop in stops { is_stop_of(stop, crossings, lines) }
   prove every ring: Size {
     stops_on(ring, stops_along(line, all)) == times_crossed(crossings, ring, line)
-  } by {
-    counts_agree(0.0, ring, line, crossings, lines)
   }
 
   prove every ring: Size {
@@ -218,7 +213,4 @@ proof fn missed_line_is_empty(
   claim if every crossing in crossings { crossing.line != place.line } {
     not is_filled(place, crossings, boundary, lines)
   }
-
-  prove times_passed(place, outline_index, crossings, lines) == 0
-    or any crossing in crossings { crossing.line == place.line }
 }

@@ -56,9 +56,27 @@ It fails with a `Problem` if a number isn't finite, a coordinate or the spacing 
 - A million strokes take about a second and 300 MB, and nothing limits their number. Thousands of long, slanting holes side by side are slower, since each pair is compared: 2,000 take 1.5 seconds.
 
 ## What's proved
-- Each stroke that was found for a polygon is put in exactly one run, once, with both of its ends.
-- The list of a ring's crossings has each line an even number of times, however the line meets the ring's corners. So a line that goes into an outline or a hole always comes out again.
+These hold of whatever `hatch` returns, after the runs have been ordered and reversed. src/rules.stet has their exact terms.
+- **Each stroke is in exactly one run.** That's each stroke found for any polygon and layer, with its ends and its line. The runs have no others.
+- **The pen only draws strokes and edges.** A run's path has each of its strokes, and every other step joins two points on one edge of its own polygon.
+- **The lengths are those of the runs,** to the last bit, and so are their totals.
 
-Two things are checked on every call: that putting the runs in order loses and repeats none, and that the pen only goes from one stroke to the next by a link that was found for them.
+These hold of the stages that find the strokes and links. A *crossing* is where an edge was found to meet a line.
+- **No crossing is missed or made up.** On a line that meets the outline, an edge has one crossing if just one of its corners is above the line, and otherwise none. So a line that goes into a ring always comes out again, however it meets the corners.
+- **Strokes keep out of holes, and cover the rest once.** A place on a line is in one stroke if the crossings before it put it inside the outline and outside every hole, and otherwise in none. That says nothing of a place between two crossings that differ only by rounding, and it lets a sliver between two edges that coincide go undrawn.
+- **No link passes a place where another ring was found to touch its own.**
 
-The rest is only tested: where the strokes are, that strokes and links keep out of holes, that a grazed corner doesn't break or make a stroke, that adjoining shapes line up, the cells, the order and the lengths. Most of that is compared with a plain model (tests/), on generated shapes whose rings cross, touch and lie along the lines. test/large.stet checks the area covered in large drawings.
+`hatch` always ends, and no index or sum in it can go out of range. It has one panic, for a line's number that's too large, which is checked on every call. Refusing a spacing that's too fine should rule that out, but this is only tested. The proofs take std's claims as given.
+
+A project that imports the package proves the indexes and sums again, which adds most of a minute to its first `stet prove` or release.
+
+## What's only tested
+The proofs stop at the geometry, which is done in floats. So these are only tested:
+- Tidying the rings, which side of a line a corner is on, and that a crossing's point is on its edge and its line.
+- The size of the tolerance and what counts as a sliver, and so that a grazed corner doesn't break or make a stroke.
+- That links keep out of holes. Beyond what's proved, that takes finding every place where rings touch, and going the right way around a ring.
+- That adjoining shapes line up, including those with holes and an island in a hole, in both layers.
+- The cells, that the pen stays down through each, that there are few lifts, and that the nearest run is next.
+- Which inputs are refused, and that all others are accepted.
+
+Most of that is compared with a plain model (tests/), on one or several generated polygons whose rings cross, touch and lie along the lines. test/large.stet checks the area covered in large drawings.

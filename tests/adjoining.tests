@@ -73,6 +73,16 @@ test "a shared edge that lies along a line is drawn once" {
   expect strokes_of(upper, settings).map(stroke => stroke.line) == [3, 4, 5]
 }
 
+test "a shared edge is drawn once where it passes through zero" {
+  almost_zero = 0.1 + 0.2 - 0.3
+  (top, bottom) = each((0.0, almost_zero), (almost_zero, 0.0))
+  lower = [point(0.0, -0.3), point(1.0, -0.3), point(1.0, top), point(0.0, top)]
+  upper = [point(0.0, bottom), point(1.0, bottom), point(1.0, 0.3), point(0.0, 0.3)]
+  settings = Settings { spacing: 0.1 }
+  expect strokes_of(lower, settings).map(stroke => stroke.line) == [-3, -2, -1]
+  expect strokes_of(upper, settings).map(stroke => stroke.line) == [0, 1, 2]
+}
+
 fn Site.ring(self, corners: [(Int, Int)]) -> List<Point> {
   corners.map(((x, y)) => point(F64(x), F64(y)) * 0.3 + point(@x, @y))
 }

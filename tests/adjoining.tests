@@ -83,6 +83,36 @@ test "a shared edge is drawn once where it passes through zero" {
   expect strokes_of(upper, settings).map(stroke => stroke.line) == [0, 1, 2]
 }
 
+// The tiles are a few of a large floor's, and each works out its own corners from the floor's, so
+// neighbors disagree by rounding. The spacing divides a tile, so lines lie along their edges.
+test "tiles cover each line once, wherever they are and however their corners round" (seed: u32) {
+  var rng = random.new(seed)
+  lines_per_tile = 1 + rng.below(3)
+  width = F64(1 + rng.below(99)) / 100.0
+  angle = F64(15 * rng.below(12))
+  turn = direction_of(angle)
+  skipped = rng.below(each(10, 10_000))
+  start = -F64(skipped) * width
+  (first_column, first_row) = each((-2, -2), (0, -2), (-2, 50), (50, -2))
+
+  var tiles = List<Polygon>()
+  for row in first_row..first_row + 4 {
+    for column in first_column..first_column + 4 {
+      (left, bottom) = (start + F64(skipped + column) * width, start + F64(skipped + row) * width)
+      (right, top) = (left + width, bottom + width)
+      corners = [point(left, bottom), point(right, bottom), point(right, top), point(left, top)]
+      tiles.push(Polygon { outline: corners.map(corner => corner.rotate(turn)) })
+    }
+  }
+
+  strokes = strokes_in(:main, tiles, Settings { spacing: width / F64(lines_per_tile), angle })
+  expect strokes.size == 16 * lines_per_tile
+  for line in first_row * lines_per_tile..(first_row + 4) * lines_per_tile {
+    on_line = strokes.filter(stroke => stroke.line == line)
+    expect on_line.sum(stroke => (stroke.to - stroke.from).length()).is_near(4.0 * width, 1e-9)
+  }
+}
+
 fn Site.ring(self, corners: [(Int, Int)]) -> List<Point> {
   corners.map(((x, y)) => point(F64(x), F64(y)) * 0.3 + point(@x, @y))
 }

@@ -15,7 +15,7 @@
 7. The drawn length and the travel are those of the runs that are returned.
 
 ## Other rules
-- Places count as the same if they differ only by rounding, which is about 1.4e-14 of the size of the coordinates and the origin, each taken as at least 1e-100. The rules above hold to within a few times that.
+- Places count as the same if they differ only by rounding, which is 1e-10 of the spacing, plus about 1.4e-14 of the size of the coordinates and the origin, each taken as at least 1e-100. If a polygon and the origin are both within one spacing of zero, the first part is 1e-10 of their coordinates' size instead. The rules above hold to within a few times that.
 - A line along an edge is drawn if the shape is on the side of the higher line numbers. At an angle of 0, that's the edge with the lower y.
 - Angles that differ by 180 degrees give the same result.
 - A ring that crosses itself encloses what's inside it an odd number of times. One with fewer than three corners encloses nothing, and isn't an error.

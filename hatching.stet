@@ -174,7 +174,8 @@ fn runs_in(
     }
   }
 
-  boundary = Boundary.of(polygon.outline, polygon.holes, settings.origin) else return []
+  boundary =
+    Boundary.of(polygon.outline, polygon.holes, settings.origin, settings.spacing) else return []
   contacts = find_contacts(boundary)
   var runs = List<Run>()
   for done, (layer, lines) in layers {

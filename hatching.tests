@@ -79,6 +79,16 @@ test "a tiny unit is hatched or refused, and never left blank" {
   expect hatch([tinier], Settings { spacing: 1e-119 }) fails :bad_spacing
 }
 
+test "a spacing that dwarfs a shape still draws the line through the origin" {
+  plate = Polygon {
+    outline: rectangle(-2.0, -2.0, 2.0, 2.0),
+    holes: [rectangle(0.0, -1.0, 1.0, 1.0)],
+  }
+
+  strokes = hatch([plate], Settings { spacing: each(1e9, 1e100) }).runs.flat_map(run => run.strokes)
+  expect strokes.map(stroke => (stroke.to - stroke.from).length()).sorted() == [1.0, 2.0]
+}
+
 test "angles and points have to be numbers" {
   bad = each(F64.infinity(), -F64.infinity(), F64.nan())
   expect hatch([], Settings { spacing: 1.0, angle: bad }) fails :bad_angle

@@ -8,9 +8,15 @@ pub type Ring { pub readonly corners: List<Point> } where corners.size >= 3
 // The index of the outline among a boundary's rings. The rest are holes.
 pub const outline_index = 0
 
+// This covers the rounding of numbers that are a hundred thousand spacings in size.
+const slack_in_spacings = 1e-10
+
 pub type Boundary {
   pub readonly rings: List<Ring>,
-  // Places that are closer than this count as one.
+  // How far off any corner may be, however small its coordinates are. One that's near zero is often
+  // the difference of much larger numbers, and has their rounding.
+  pub readonly slack: F64,
+  // Places that are closer than this count as one. It includes the slack.
   pub readonly tolerance: F64,
 } where rings.size >= 1
 
@@ -36,16 +42,27 @@ pub fn Ring.edge(self, edge: Size) -> (Point, Point) {
 
 // Returns none if the outline encloses nothing. Corners are measured from the origin of the lines,
 // so its rounding counts toward the tolerance.
-pub fn Boundary.of(outline: [Point], holes: [List<Point>], origin: Point) -> Boundary? {
+pub fn Boundary.of(
+  outline: [Point],
+  holes: [List<Point>],
+  origin: Point,
+  spacing: F64,
+) -> Boundary? {
   var rings: List<Ring> = [try Ring.of(outline)]
   rings.append(holes.filter_map(hole => Ring.of(hole)))
 
-  var tolerance = 0.0
+  var tolerance = 0.0, size = origin.max_abs_component()
   for ring in rings {
-    for corner in ring.corners { tolerance = max(tolerance, tolerance_at(corner)) }
+    for corner in ring.corners {
+      tolerance = max(tolerance, tolerance_at(corner))
+      size = max(size, corner.max_abs_component())
+    }
   }
 
-  Boundary { rings, tolerance: tolerance + tolerance_at(origin) }
+  // Shapes that share a corner need the same slack, so it comes from the spacing. The exception is
+  // a shape that's within one spacing of zero, which that could swallow whole.
+  slack = slack_in_spacings * min(spacing, size)
+  Boundary { rings, slack, tolerance: tolerance + tolerance_at(origin) + slack }
 }
 
 pub spec fn Boundary.has_edge(self, ring: Int, edge: Int) -> Bool {

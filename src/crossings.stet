@@ -48,7 +48,7 @@ pub fn find_crossings(boundary: Boundary, lines: Lines) -> List<Crossing> {
   var crossings = List<Crossing>()
 
   // A hole that strays far outside the outline would otherwise cost time and memory for nothing.
-  range = lines_through(boundary.rings[outline_index], lines)
+  range = lines_through(boundary.rings[outline_index], lines, boundary.slack)
   for index, ring in boundary.rings {
     invariant is_in_walk_order(crossings), every crossing in crossings { crossing.ring < index }
     invariant every each: Size {
@@ -60,36 +60,37 @@ pub fn find_crossings(boundary: Boundary, lines: Lines) -> List<Crossing> {
       }
     }
 
-    corners = ring.corners.map(point => place_corner(point, lines))
+    corners = ring.corners.map(point => place_corner(point, lines, boundary.slack))
     crossings.append(ring_crossings(index, corners, range))
   }
 
   crossings
 }
 
-fn lines_through(ring: Ring, lines: Lines) -> LineRange {
+fn lines_through(ring: Ring, lines: Lines, slack: F64) -> LineRange {
   claim every line: Int {
-    (result.first <= line < result.end) == meets(line, ring, lines)
+    (result.first <= line < result.end) == meets(line, ring, lines, slack)
   }
 
   var range = LineRange { first: Int.max_value(), end: Int.min_value() }
   for done, corner in ring.corners {
     invariant every line: Int {
-      (line < range.end) == (any index in 0..done { is_above(ring.corners[index], line, lines) })
+      (line < range.end)
+          == (any index in 0..done { is_above(ring.corners[index], line, lines, slack) })
         and (line == Int.max_value()
           or (range.first <= line)
-            == any index in 0..done { not is_above(ring.corners[index], line, lines) })
+            == any index in 0..done { not is_above(ring.corners[index], line, lines, slack) })
     }
 
-    line = line_above(lines.level(corner))
+    line = line_above(lines.level(corner, slack))
     range = LineRange { first: min(range.first, line), end: max(range.end, line) }
   }
 
   range
 }
 
-fn place_corner(point: Point, lines: Lines) -> Corner {
-  level = lines.level(point)
+fn place_corner(point: Point, lines: Lines, slack: F64) -> Corner {
+  level = lines.level(point, slack)
   Corner { point, level, line_above: line_above(level) }
 }
 
@@ -201,20 +202,20 @@ spec fn times_on_edge(crossings: [Crossing], ring: Int, edge: Int, line: Int) ->
 spec fn should_cross(boundary: Boundary, lines: Lines, ring: Int, edge: Int, line: Int) -> Bool {
   if not boundary.has_edge(ring, edge) { return false }
   corners = boundary.rings[ring].corners
-  meets(line, boundary.rings[outline_index], lines)
-    and is_above(corners[edge], line, lines)
-      != is_above(corners[following(edge, corners.size)], line, lines)
+  meets(line, boundary.rings[outline_index], lines, boundary.slack)
+    and is_above(corners[edge], line, lines, boundary.slack)
+      != is_above(corners[following(edge, corners.size)], line, lines, boundary.slack)
 }
 
-spec fn meets(line: Int, ring: Ring, lines: Lines) -> Bool {
-  (any corner in ring.corners { is_above(corner, line, lines) })
-    and any corner in ring.corners { not is_above(corner, line, lines) }
+spec fn meets(line: Int, ring: Ring, lines: Lines, slack: F64) -> Bool {
+  (any corner in ring.corners { is_above(corner, line, lines, slack) })
+    and any corner in ring.corners { not is_above(corner, line, lines, slack) }
 }
 
-// This depends on nothing but the corner and the settings, so shapes that share a corner agree on
-// it.
-spec fn is_above(corner: Point, line: Int, lines: Lines) -> Bool {
-  lines.level(corner).ceil().to_int() is some(next) and next > line
+// This depends on nothing but the corner, the lines and the slack, so shapes that share a corner
+// agree on it.
+spec fn is_above(corner: Point, line: Int, lines: Lines, slack: F64) -> Bool {
+  lines.level(corner, slack).ceil().to_int() is some(next) and next > line
 }
 
 spec fn following(corner: Int, count: Int) -> Int {

@@ -46,10 +46,10 @@ pub fn Lines.position(self, place: Point) -> F64 { place.dot(@direction) }
 
 // The number of the line that a point is on, with a fraction if it's between two. A point that
 // misses a line only by rounding, as y = 0.3 misses the third line at a spacing of 0.1, is on it.
-pub fn Lines.level(self, place: Point) -> F64 {
+pub fn Lines.level(self, place: Point, slack: F64) -> F64 {
   level = @direction.cross(place - @origin) / @spacing
   nearest = level.round()
-  tolerance = tolerance_at(place) + tolerance_at(@origin)
+  tolerance = tolerance_at(place) + tolerance_at(@origin) + slack
   if (level - nearest).abs() * @spacing <= tolerance { nearest } else { level }
 }
 

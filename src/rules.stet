@@ -36,7 +36,7 @@ data Found { boundary: Boundary, strokes: Strokes }
 // Only claims call this. It's ordinary code so that it has a value even if finding the strokes
 // panics.
 fn found_for(polygon: Polygon, layer: Layer, settings: Settings) -> Found? {
-  boundary = try Boundary.of(polygon.outline, polygon.holes, settings.origin)
+  boundary = try Boundary.of(polygon.outline, polygon.holes, settings.origin, settings.spacing)
   Found { boundary, strokes: Strokes.of(boundary, try lines_of(layer, settings)) }
 }
 

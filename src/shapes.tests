@@ -14,8 +14,9 @@ pub fn diamond(x: F64, y: F64, radius: F64) -> List<Point> {
   [point(x, y - radius), point(x + radius, y), point(x, y + radius), point(x - radius, y)]
 }
 
+// It has next to no slack, so that a test of a stage sees all of the rounding.
 pub fn boundary_of(outline: [Point], holes: [List<Point>] = []) -> Boundary {
-  Boundary.of(outline, holes, point(0.0, 0.0)) else panic("the outline encloses nothing")
+  Boundary.of(outline, holes, point(0.0, 0.0), 1e-100) else panic("the outline encloses nothing")
 }
 
 // Line n is y = n.

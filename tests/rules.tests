@@ -132,16 +132,24 @@ test "the strokes are the same on map coordinates, or when the origin is far awa
   }
 }
 
-// With coordinates of this size, the tolerance is about 6e-14.
+// The tolerance is about 6e-14 for coordinates of this size, plus 1e-10 of the spacing.
 test "a shape or a hole is ignored only if it's as thin as rounding" {
-  (width, is_seen) = each((0.0, false), (2e-14, false), (3e-13, true))
+  (lines_per_unit, width, is_seen) = each(
+    (1, 0.0, false),
+    (1, 5e-11, false),
+    (1, 2e-10, true),
+    (10_000, 2e-14, false),
+    (10_000, 3e-13, true),
+  )
+
   strip = [point(1.0, 0.5), point(1.0 + width, 0.5), point(1.0 + width, 1.5), point(1.0, 1.5)]
   outline = ring_of([(2, 0), (2, 2), (0, 2), (0, 0)])
-  settings = Settings { spacing: 1.0 }
+  settings = Settings { spacing: 1.0 / F64(lines_per_unit) }
   expect hatch([Polygon { outline: strip }], settings).runs.size == Int(is_seen)
 
   runs = hatch([Polygon { outline, holes: [strip] }], settings).runs
-  expect runs.sum(run => run.strokes.count(stroke => stroke.line == 1)) == 1 + Int(is_seen)
+  expect runs.sum(run => run.strokes.count(stroke => stroke.line == lines_per_unit))
+    == 1 + Int(is_seen)
 }
 
 fn ring_of(corners: Corners) -> List<Point> { corners.map(((x, y)) => point(F64(x), F64(y))) }

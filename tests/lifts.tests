@@ -3,6 +3,7 @@
 import hatching { Point, Polygon, Settings, hatch, point }
 import math { tau }
 import random
+import ../src/shapes { rectangle }
 
 test "a convex shape is one run at any angle" (seed: u32, angle: i16) {
   var rng = random.new(seed)
@@ -21,6 +22,20 @@ test "a convex hole adds at most three cells and one run" (seed: u32, angle: i16
   cells = Set.of(runs.flat_map(run => run.strokes.map(stroke => stroke.cell)))
   expect cells.size <= 1 + 3 * holes.size
   expect runs.size <= 1 + holes.size
+}
+
+test "rings that run along each other cost a few lifts, and not one for every turn" {
+  (holes, most_runs) = each(
+    // The same bed twice.
+    ([rectangle(2.0, 2.0, 4.0, 8.0), rectangle(2.0, 2.0, 4.0, 8.0)], 2),
+    // An L-shaped house, as two rectangles that overlap.
+    ([rectangle(2.0, 2.0, 4.0, 8.0), rectangle(2.0, 2.0, 8.0, 4.0)], 5),
+    // A shed on either side of the lawn, flush with its edge.
+    ([rectangle(-2.0, 1.0, 0.0, 9.0), rectangle(10.0, 1.0, 12.0, 9.0)], 5),
+  )
+
+  lawn = Polygon { outline: rectangle(0.0, 0.0, 10.0, 10.0), holes }
+  expect hatch([lawn], Settings { spacing: 0.01, angle: each(0.0, 30.0) }).runs.size <= most_runs
 }
 
 // Its corners are on a circle, one in each of its equal sectors.

@@ -38,6 +38,18 @@ test "rings that run along each other cost a few lifts, and not one for every tu
   expect hatch([lawn], Settings { spacing: 0.01, angle: each(0.0, 30.0) }).runs.size <= most_runs
 }
 
+test "repeating a hole changes nothing, wherever its ring starts" (seed: u32, angle: i16) {
+  var rng = random.new(seed)
+  hole = convex(edit rng, point(1.0, 2.0), 5.0)
+  start = rng.below(hole.size)
+  var again = hole[start..] + hole[..start]
+  if rng.below(2) == 0 { again.reverse() }
+
+  once = Polygon { outline: rectangle(-9.0, -9.0, 9.0, 9.0), holes: [hole] }
+  settings = Settings { spacing: 0.4, angle: F64(angle) }
+  expect hatch([Polygon { ..once, holes: [hole, again] }], settings) == hatch([once], settings)
+}
+
 // Its corners are on a circle, one in each of its equal sectors.
 fn convex(edit rng: random.Rng, center: Point, radius: F64) -> List<Point> {
   count = 5 + rng.below(8)

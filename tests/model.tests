@@ -73,6 +73,37 @@ pub fn follows_an_edge(from: Point, to: Point, polygon: Polygon) -> Bool {
   edges_of(polygon).any(edge => is_on_edge(from, edge) and is_on_edge(to, edge))
 }
 
+// Whether a segment has the shape beside it all the way, as a seam between two holes doesn't.
+pub fn borders_the_shape(from: Point, to: Point, polygon: Polygon) -> Bool {
+  step = to - from
+  aside = step.perpendicular() * (shortest / step.length())
+  cuts = [from + aside, from - aside].flat_map(base => cuts_along(base, step, edges_of(polygon)))
+  stops = [0.0] + cuts.filter(cut => 0.0 < cut < 1.0).sorted_by(cut => cut) + [1.0]
+  for index in 1..stops.size {
+    if (stops[index] - stops[index - 1]) * step.length() < slack { continue }
+    place = from.mix(to, (stops[index - 1] + stops[index]) / 2.0)
+    if not is_filled(place + aside, polygon) and not is_filled(place - aside, polygon) {
+      return false
+    }
+  }
+
+  true
+}
+
+// Returns the corners, and the points where two edges cross.
+pub fn landmarks_of(polygon: Polygon) -> List<Point> {
+  edges = edges_of(polygon)
+  var landmarks = edges.map(edge => edge.0)
+  for (a, b) in edges {
+    across = edges.filter(((c, d)) => (b - a).cross(d - c).abs() > slack)
+    for cut in cuts_along(a, b - a, across) {
+      if 0.0 < cut < 1.0 { landmarks.push(a.mix(b, cut)) }
+    }
+  }
+
+  landmarks
+}
+
 fn is_filled(place: Point, polygon: Polygon) -> Bool {
   encloses(polygon.outline, place) and not polygon.holes.any(hole => encloses(hole, place))
 }

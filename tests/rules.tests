@@ -132,6 +132,42 @@ test "the strokes are the same on map coordinates, or when the origin is far awa
   }
 }
 
+test "a cell only ends at a corner or where edges cross, however rings overlap" (seed: u32) {
+  var rng = random.new(seed)
+  polygon = if rng.below(2) == 0 {
+    blocky_polygon(edit rng)
+  } else {
+    random_polygon(edit rng, 0.7, point(100.1, -30.3))
+  }
+
+  settings = Settings { ..through_grid(rng.below(7) - 3, rng.below(3)), spacing: 0.013 }
+  direction = model.direction_of(settings.angle)
+  levels = model.landmarks_of(polygon).map(place => direction.cross(place) / settings.spacing)
+  for run in hatch([polygon], settings).runs {
+    for cell in run.strokes.chunks_by(stroke => stroke.cell) {
+      for last in [cell[0], cell[cell.size - 1]] {
+        expect levels.any(level => (level - F64(last.line)).abs() <= 1.0 + slack)
+      }
+    }
+  }
+}
+
+test "no link goes between two holes, or behind one that's flush with the outline" (seed: u32) {
+  var rng = random.new(seed)
+  for _ in 0..10 {
+    polygon = blocky_polygon(edit rng)
+    grid = through_grid(rng.below(7) - 3, rng.below(3))
+    spacing = 0.7 * grid.spacing * F64(1 + rng.below(3))
+    settings = Settings { ..grid, spacing, origin: point(100.1, -30.3) }
+    expect_rules([polygon], settings)
+    for run in hatch([polygon], settings).runs {
+      for index in 1..run.points.size {
+        expect model.borders_the_shape(run.points[index - 1], run.points[index], polygon)
+      }
+    }
+  }
+}
+
 // The tolerance is about 6e-14 for coordinates of this size, plus 1e-10 of the spacing.
 test "a shape or a hole is ignored only if it's as thin as rounding" {
   (lines_per_unit, width, is_seen) = each(
@@ -169,6 +205,22 @@ fn random_polygon(edit rng: random.Rng, scale: F64, offset: Point) -> Polygon {
   }
 
   Polygon { outline: outline.map(corner => corner * scale + offset), holes }
+}
+
+// Its holes are boxes and halves of boxes, in and around a square, so they often share edges.
+fn blocky_polygon(edit rng: random.Rng) -> Polygon {
+  var rings: List<List<Point>> = [ring_of([(1, 1), (7, 1), (7, 7), (1, 7)])]
+  for _ in 0..1 + rng.below(8) {
+    (left, bottom) = (rng.below(6), rng.below(6))
+    (right, top) = (left + 1 + rng.below(3), bottom + 1 + rng.below(3))
+    var hole = ring_of([(left, bottom), (right, bottom), (right, top), (left, top)])
+    if rng.below(2) == 0 { _ = hole.remove(rng.below(4)) }
+    if rng.below(2) == 0 { hole.reverse() }
+    rings.push(hole)
+  }
+
+  placed = rings.map(ring => ring.map(corner => corner * 0.7 + point(100.1, -30.3)))
+  Polygon { outline: placed[0], holes: placed[1..] }
 }
 
 fn random_ring(edit rng: random.Rng, width: Int) -> List<Point> {

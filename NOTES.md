@@ -20,7 +20,8 @@
 - Angles that differ by 180 degrees give the same result.
 - A ring that crosses itself encloses what's inside it an odd number of times. One with fewer than three corners encloses nothing, and isn't an error.
 - A hole or a notch that lies wholly between two lines doesn't split a cell, unless it's a hole that touches the cell's edge.
-- A link isn't used if another ring touches or crosses it. The cell ends there, which may cost a pen lift.
+- A link isn't used if another ring crosses it, touches it, or starts or stops running along it. The cell ends there, which may cost a pen lift.
+- Where two rings run along each other, links follow them, and a cell ends only at a corner that they don't both have. Repeating a hole changes nothing. Rounding may still end a few cells where the lines are within a degree or so of such an edge.
 - A link follows every turn of the edge between two strokes, however long that is. Where the edge lies along a line, the link may go over part of that line's stroke.
 - A run may pass through several cells, but stays in one polygon and one layer.
 - Drawing starts with the run that has the lowest stroke of the first polygon with any. After that the nearest run is next, whatever its polygon or layer.

@@ -64,7 +64,7 @@ These hold of whatever `hatch` returns, after the runs have been ordered and rev
 These hold of the stages that find the strokes and links. A *crossing* is where an edge was found to meet a line.
 - **No crossing is missed or made up.** On a line that meets the outline, an edge has one crossing if just one of its corners is above the line, and otherwise none. So a line that goes into a ring always comes out again, however it meets the corners.
 - **Strokes keep out of holes, and cover the rest once.** A place on a line is in one stroke if the crossings before it put it inside the outline and outside every hole, and otherwise in none. That says nothing of a place between two crossings that differ only by rounding, and it lets a sliver between two edges that coincide go undrawn.
-- **No link passes a place where another ring was found to touch its own.**
+- **No link passes a place where another ring was found to meet its own, or to part from it.**
 
 `hatch` always ends, and no index or sum in it can go out of range. It has one panic, for a line's number that's too large, which is checked on every call. Refusing a spacing that's too fine should rule that out, but this is only tested. The proofs take std's claims as given.
 
@@ -74,7 +74,7 @@ A project that imports the package proves the indexes and sums again, which adds
 The proofs stop at the geometry, which is done in floats. So these are only tested:
 - Tidying the rings, which side of a line a corner is on, and that a crossing's point is on its edge and its line.
 - The size of the tolerance and what counts as a sliver, and so that a grazed corner doesn't break or make a stroke.
-- That links keep out of holes. Beyond what's proved, that takes finding every place where rings touch, and going the right way around a ring.
+- That links keep out of holes. Beyond what's proved, that takes finding every place where rings meet or part, and going the right way around a ring.
 - That adjoining shapes line up, including those with holes and an island in a hole, in both layers.
 - The cells, that the pen stays down through each, that there are few lifts, and that the nearest run is next.
 - Which inputs are refused, and that all others are accepted.

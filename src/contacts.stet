@@ -1,11 +1,12 @@
-// Finds where one ring of a polygon touches or crosses another.
+// Finds where one ring of a polygon meets another, or parts from it.
 //
 // A link follows one ring, so it can only get into a hole or out of the outline by way of such a
 // place. A tidy polygon has none, but a flower bed that was traced across the lawn's edge does.
+// Where two rings run along each other, a link is on the edge of both, so only the ends count.
 
 import ./boundary { Boundary, Ring }
 import ./box_tree { Bounds, BoxTree }
-import ./geometry { Point }
+import ./geometry { Point, distance }
 
 // A stretch of an edge, in fractions of its length.
 pub data Contact { ring: Size, edge: Size, from: F64, to: F64 }
@@ -44,18 +45,54 @@ fn contacts_with(rings: [Ring], index: Size, others: [Size], reach: F64) -> List
     for other_edge in 0..rings[other].corners.size {
       theirs = rings[other].edge(other_edge)
       for edge in tree.overlapping(around_edge(theirs, reach)) {
-        if stretch_near(ring.edge(edge), theirs, reach) is some((from, to)) {
-          contacts.push(Contact { ring: index, edge, from, to })
+        ours = ring.edge(edge)
+        on_ours = stretch_near(ours, theirs, reach)
+        on_theirs = stretch_near(theirs, ours, reach)
+        if on_ours is none and on_theirs is none { continue }
+
+        // Rings that have the same corners don't part at them.
+        if has_nearby(ring, edge, theirs, reach)
+            and has_nearby(rings[other], other_edge, ours, reach) {
+          continue
         }
 
-        if stretch_near(theirs, ring.edge(edge), reach) is some((from, to)) {
-          contacts.push(Contact { ring: other, edge: other_edge, from, to })
+        if on_ours is some((from, to)) {
+          contacts.append(Contact { ring: index, edge, from, to }.ends(ours, reach))
+        }
+
+        if on_theirs is some((from, to)) {
+          contacts.append(Contact { ring: other, edge: other_edge, from, to }.ends(theirs, reach))
         }
       }
     }
   }
 
   contacts
+}
+
+// Leaves out the middle of a long contact. What's left of each end still covers the corner that the
+// rings part at, or a link could start there and go down the seam between two holes.
+fn Contact.ends(self, edge: (Point, Point), reach: F64) -> List<Contact> {
+  margin = 2.0 * reach / distance(edge.0, edge.1)
+  if @to - @from <= 4.0 * margin { return [self] }
+  [Contact { ..self, to: @from + margin }, Contact { ..self, from: @to - margin }]
+}
+
+// Whether one of a ring's edges, or one next to it, is the same as another ring's edge.
+fn has_nearby(ring: Ring, edge: Size, other: (Point, Point), reach: F64) -> Bool {
+  proved require edge < ring.corners.size
+
+  before = if edge == 0 { ring.corners.size - 1 } else { edge - 1 }
+  is_same_edge(ring.edge(before), other, reach)
+    or is_same_edge(ring.edge(edge), other, reach)
+    or is_same_edge(ring.edge(ring.next_corner(edge)), other, reach)
+}
+
+// Their corners have to be well within reach, so that whatever parts from one is found on both.
+fn is_same_edge(a: (Point, Point), b: (Point, Point), reach: F64) -> Bool {
+  forward = max(distance(a.0, b.0), distance(a.1, b.1))
+  backward = max(distance(a.0, b.1), distance(a.1, b.0))
+  min(forward, backward) <= reach / reach_in_tolerances
 }
 
 fn around_edge(edge: (Point, Point), reach: F64) -> Bounds {

@@ -1,4 +1,4 @@
-import ./shapes { boundary_of, diamond, rectangle }
+import ./shapes { boundary_of, diamond, points, rectangle }
 
 // Lists the contacts of a 10 by 10 square and its holes, as "ring.edge: from..to".
 fn contacts_in_square(holes: [List<Point>]) -> List<Text> {
@@ -31,7 +31,17 @@ test "holes are in contact if their corners could meet by moving within the tole
   expect Set.of(found) == Set.of(["1.1: 1..1", "1.2: 0..0", "2.0: 0..0", "2.3: 1..1"])
 }
 
-test "holes that share part of an edge are in contact all along it" {
+test "holes that share part of an edge are in contact only at the ends of that part" {
   found = contacts_in_square([rectangle(1.0, 1.0, 3.0, 5.0), rectangle(3.0, 2.0, 5.0, 4.0)])
-  expect found.has("1.1: 0.25..0.75") and found.has("2.3: 0..1")
+  expect Set.of(found) == Set.of([
+    "1.1: 0.25..0.25", "1.1: 0.75..0.75", "2.0: 0..0", "2.2: 1..1", "2.3: 0..0", "2.3: 1..1",
+  ])
+}
+
+test "holes that share several edges are in contact only where they part" {
+  first = points([(1, 1), (3, 1), (3, 3), (1, 3)])
+  found = contacts_in_square([first, points([(1, 1), (3, 1), (3, 3), (2, 2)])])
+  expect Set.of(found.filter(each => each.starts_with("1.")))
+    == Set.of(["1.0: 0..0", "1.1: 1..1", "1.2: 0..0", "1.3: 1..1"])
+  expect contacts_in_square([first, first.reversed()]) == []
 }

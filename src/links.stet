@@ -21,7 +21,7 @@ pub type Links { neighbors: List<Neighbors> }
 pub fn Links.of(strokes: Strokes, contacts: [Contact]) -> Links {
   claim result.fits(strokes)
 
-  // No other ring was found to touch or cross a link, even at its ends.
+  // No other ring was found to meet a link or part from it, even at its ends.
   claim are_clear(result.neighbors, strokes, contacts)
 
   ends = in_ring_order(strokes)

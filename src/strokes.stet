@@ -171,14 +171,38 @@ fn spans_on_line(
     invariant every place: Place {
       times = times_covered(place, spans, crossings, lines)
       most = if place.line == line { times_stretched(place.position, stretches[..done]) } else { 0 }
-      times == most or (times < most and is_in_sliver(place, crossings, boundary, lines))
+      is_too_close_to_call(place, crossings, boundary, lines)
+        or times == most
+        or (times < most and is_in_sliver(place, crossings, boundary, lines))
     }
 
     if is_sliver(crossings[left.crossing], crossings[right.crossing], boundary) { continue }
-    spans.push(Span { left: left.crossing, right: right.crossing })
+    spans.push(Span {
+      left: preferred_stop(left, right, in_order, boundary.tolerance).crossing,
+      right: preferred_stop(right, left, in_order, boundary.tolerance).crossing,
+    })
   }
 
   spans
+}
+
+// Where edges run along each other, rounding decides which of them a stretch ends on, but a link
+// needs both its ends on the same one. So of the stops that are in the same place as an end, this
+// picks the one that was found first. It keeps clear of the other end, so that a stroke is left.
+fn preferred_stop(end: Stop, other_end: Stop, stops: [Stop], tolerance: F64) -> Stop {
+  claim identical(result, end) or (is_among(result, stops) and result.is_near(end, tolerance))
+
+  var best = end
+  for stop in stops[stops.partition_point(each => end.position - each.position > tolerance)..] {
+    if not stop.is_near(end, tolerance) { break }
+    if stop.crossing < best.crossing and not stop.is_near(other_end, tolerance) { best = stop }
+  }
+
+  best
+}
+
+fn Stop.is_near(self, other: Stop, tolerance: F64) -> Bool {
+  @position - other.position <= tolerance and other.position - @position <= tolerance
 }
 
 // Returns the first and last stop of each stretch of one line that's inside the shape. Where the

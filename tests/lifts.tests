@@ -3,7 +3,7 @@
 import hatching { Point, Polygon, Settings, hatch, point }
 import math { tau }
 import random
-import ../src/shapes { rectangle }
+import ../src/shapes { points, rectangle }
 
 test "a convex shape is one run at any angle" (seed: u32, angle: i16) {
   var rng = random.new(seed)
@@ -36,6 +36,15 @@ test "rings that run along each other cost a few lifts, and not one for every tu
 
   lawn = Polygon { outline: rectangle(0.0, 0.0, 10.0, 10.0), holes }
   expect hatch([lawn], Settings { spacing: 0.01, angle: each(0.0, 30.0) }).runs.size <= most_runs
+}
+
+test "a ring that goes over its own edge again doesn't cost a lift for every turn" {
+  place = point(100.1, -30.3)
+  hole =
+    points([(5, 5), (7, 7), (5, 7), (5, 6), (6, 6), (7, 7)]).map(corner => corner * 0.7 + place)
+  outline = rectangle(0.0, 0.0, 5.6, 5.6).map(corner => corner + place)
+  runs = hatch([Polygon { outline, holes: [hole] }], Settings { spacing: 0.013, angle: 90.0 }).runs
+  expect runs.size <= 2 and runs.all(run => run.strokes.all(stroke => stroke.cell < 4))
 }
 
 test "repeating a hole changes nothing, wherever its ring starts" (seed: u32, angle: i16) {

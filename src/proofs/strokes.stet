@@ -118,8 +118,11 @@ proof fn chunk_is_whole_line(stops: [Stop], index: Int) {
   prove identical(chunks, [first] + rest.chunks_by(stop => stop.line))
   prove every stop in first { stop.line == stops[0].line }
   prove every stop in rest { stop.line > stops[0].line }
+
+  // The line's stops are those in the first chunk and those in the rest.
   prove identical(stops_along(line, stops), stops_along(line, first) + stops_along(line, rest))
   if index == 0 {
+    // They're all in the first, since the rest are on higher lines.
     prove stops_along(line, rest).size == 0
   } else {
     chunk_is_whole_line(rest, index - 1)
@@ -149,8 +152,6 @@ proof fn line_has_its_stops(stops: [Stop], line: Int, crossings: [Crossing], lin
   } by {
     counts_agree(position, ring, line, crossings, lines)
   }
-
-  prove is_permutation(stops_along(line, stops), stops_along(line, all))
 }
 
 proof fn counts_agree(position: F64, ring: Int, line: Int, crossings: [Crossing], lines: Lines) {

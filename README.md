@@ -52,8 +52,9 @@ It fails with a `Problem` if a number isn't finite, a coordinate or the spacing 
 - Each polygon is filled by itself, so an island in a hole is just another polygon.
 - Strokes and links go right up to the edge. To allow for the width of a pen or a blade, shrink the shape first.
 - **Travel is a straight line with the pen up, and may cross a hole.**
-- Pen lifts and travel are kept low by greedy searches, and aren't always the least possible.
-- A million strokes take about a second and 300 MB, and nothing limits their number. Thousands of long, slanting holes side by side are slower, since each pair is compared: 2,000 take 1.5 seconds.
+- Pen lifts and travel are kept low by greedy searches, and aren't always the least possible. Each place where two rings meet or part may cost a lift.
+- A million strokes take about a second and 300 MB. **Nothing limits their number,** so check a spacing that comes from a user.
+- Holes whose bounding boxes overlap are compared pair by pair. So 2,000 long, slanting slots take about a second and 8,000 take ten, and 1,000 concentric arcs of 200 corners each take four.
 
 ## What's proved
 These hold of whatever `hatch` returns, after the runs have been ordered and reversed. src/rules.stet has their exact terms.
@@ -66,7 +67,7 @@ These hold of the stages that find the strokes and links. A *crossing* is where 
 - **Strokes keep out of holes, and cover the rest once.** A place on a line is in one stroke if the crossings before it put it inside the outline and outside every hole, and otherwise in none. That says nothing of a place between two crossings that differ only by rounding, and it lets a sliver between two edges that coincide go undrawn.
 - **No link passes a place where another ring was found to meet its own, or to part from it.**
 
-`hatch` always ends, and no index or sum in it can go out of range. It has one panic, for a line's number that's too large, which is checked on every call. Refusing a spacing that's too fine should rule that out, but this is only tested. The proofs take std's claims as given.
+Given enough memory, `hatch` always ends, and no index or sum in it can go out of range. It has one panic, for a line's number that's too large, which is checked on every call. Refusing a spacing that's too fine should rule that out, but this is only tested. The proofs take std's claims as given.
 
 A project that imports the package proves the indexes and sums again, which adds most of a minute to its first `stet prove` or release.
 
@@ -74,8 +75,9 @@ A project that imports the package proves the indexes and sums again, which adds
 The proofs stop at the geometry, which is done in floats. So these are only tested:
 - Tidying the rings, which side of a line a corner is on, and that a crossing's point is on its edge and its line.
 - The size of the tolerance and what counts as a sliver, and so that a grazed corner doesn't break or make a stroke.
-- That links keep out of holes. Beyond what's proved, that takes finding every place where rings meet or part, and going the right way around a ring.
-- That adjoining shapes line up, including those with holes and an island in a hole, in both layers.
+- That links keep out of holes. Beyond what's proved, that takes finding every place where rings meet or part, handing those to the stage that makes the links, and going the right way around a ring.
+- That a run's path draws its strokes once each, and in the order that they're listed.
+- That adjoining shapes line up, including those with holes and an island in a hole, in both layers, and that an edge which they share is drawn once.
 - The cells, that the pen stays down through each, that there are few lifts, and that the nearest run is next.
 - Which inputs are refused, and that all others are accepted.
 

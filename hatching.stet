@@ -108,7 +108,8 @@ type Fill {
 
 pub fn point(x: F64, y: F64) -> Point { geometry.point(x, y) }
 
-// Each polygon is filled by itself, and time and memory grow with the number of strokes.
+// Each polygon is filled by itself. Time and memory grow with the number of strokes, which nothing
+// limits, and time also grows with the pairs of rings whose bounding boxes overlap.
 pub fn hatch(polygons: [Polygon], settings: Settings) -> Hatching fails Problem {
   claim terminates
   claim never panics except [line_above]

@@ -4,6 +4,9 @@ import vectors
 
 pub type Point = vectors.Vec2<F64>
 
+// A straight step from one corner to another.
+pub type Edge = (Point, Point)
+
 // Between these sizes, a product of two distances neither overflows nor rounds to zero.
 pub const largest_number = 1e100
 pub const smallest_number = 1e-100
@@ -31,6 +34,11 @@ pub fn distance_to_edge(place: Point, edge: (Point, Point)) -> F64 {
   if (place - from).dot(to - from) <= 0.0 { return distance(place, from) }
   if (place - to).dot(from - to) <= 0.0 { return distance(place, to) }
   (to - from).cross(place - from).abs() / distance(from, to)
+}
+
+// The last edge returns to the first corner.
+pub fn edges_around(corners: [Point]) -> List<Edge> {
+  List.filled_by(corners.size, index => (corners[index], corners[(index + 1) % corners.size]))
 }
 
 pub fn path_length(path: [Point]) -> F64 {

@@ -1,0 +1,130 @@
+// Cuts edges wherever they cross or touch, so that they only meet at their ends.
+//
+// Edges that coincide apart from rounding come out exactly the same, and all others come out more
+// than a tolerance apart. So the stages that follow can trust floats to say which side of an edge a
+// corner is on.
+
+import ./box_tree { Bounds, BoxTree }
+import ./geometry { Edge, Point, distance, distance_to_edge }
+
+// A cut bends its edge a little, which may call for more cuts. Two or three rounds usually do.
+const most_rounds = 12
+
+// After this many, the tolerance is wider than the shape that it's for, and no edge is left.
+const most_doublings = 64
+
+// With corners over the square root of 2 tolerances apart, bending an edge to a corner that's
+// within one tolerance always makes two shorter edges. So such cuts can't undo each other.
+const corner_gap_in_tolerances = 1.5
+
+// The corners so far, in a grid whose cells are `gap` wide. Each cell that has been used stands for
+// one corner, which is in it or beside it.
+type Corners { gap: F64, by_cell: Map<(u64, u64), Point> = Map() }
+
+// The edges have to make up closed loops, in any order, and so does the result.
+pub fn untangled(edges: [Edge], tolerance: F64) -> List<Edge> {
+  // Where many corners are crowded within a few tolerances, the cuts may never settle. A wider
+  // tolerance merges those corners.
+  for doublings in 0..most_doublings {
+    if settled(edges, tolerance.ldexp(doublings)) is some(pieces) { return pieces }
+  }
+
+  []
+}
+
+fn settled(edges: [Edge], tolerance: F64) -> List<Edge>? {
+  var corners = Corners { gap: corner_gap_in_tolerances * tolerance }
+  var pieces = edges.map(((from, to)) => (corners.snap(from), corners.snap(to)))
+  pieces.retain(((from, to)) => from != to)
+
+  for _ in 0..most_rounds {
+    shorter = cut_once(pieces, tolerance, edit corners)
+    if shorter.size == pieces.size { return shorter }
+    pieces = shorter
+  }
+
+  none
+}
+
+fn cut_once(edges: [Edge], tolerance: F64, edit corners: Corners) -> List<Edge> {
+  boxes = edges.map(((from, to)) => Bounds.around([from, to]))
+  tree = BoxTree(boxes)
+
+  var pieces = List<Edge>()
+  for index, edge in edges {
+    var cuts = List<Point>()
+    for item in tree.overlapping(boxes[index].grown(tolerance)) {
+      // Every corner is the start of some edge, so the other end needn't be tried.
+      other = edges[item]
+      if distance_to_edge(other.0, edge) <= tolerance { cuts.push(other.0) }
+      if crossing_of(edge, other, tolerance) is some(place) { cuts.push(corners.snap(place)) }
+    }
+
+    add_pieces(edge, cuts, edit pieces)
+  }
+
+  pieces
+}
+
+fn add_pieces(edge: Edge, take cuts: List<Point>, edit pieces: List<Edge>) {
+  (from, to) = edge
+  cuts.retain(cut => cut != from and cut != to)
+  cuts.sort_by(cut => ((cut - from).dot(to - from), cut.x, cut.y))
+  cuts.dedup()
+
+  var start = from
+  for cut in cuts {
+    pieces.push((start, cut))
+    start = cut
+  }
+
+  pieces.push((start, to))
+}
+
+// Returns none unless the edges clearly cross. If they barely do, a corner of one is within the
+// tolerance of the other, and cuts it.
+fn crossing_of(a: Edge, b: Edge, tolerance: F64) -> Point? {
+  if not (straddles(a, b, tolerance) and straddles(b, a, tolerance)) { return none }
+
+  // Both edges have to be cut at the same point, so the rounding mustn't depend on which is which.
+  is_a_first = (a.0.x, a.0.y) < (b.0.x, b.0.y)
+  (edge, other) = if is_a_first { (a, b) } else { (b, a) }
+  (before, after) = (side_of(edge.0, other), side_of(edge.1, other))
+  place = edge.0 + (edge.1 - edge.0) * (before / (before - after))
+
+  // This makes a crossing exact where the other edge is level or upright.
+  place.max(other.0.min(other.1)).min(other.0.max(other.1))
+}
+
+// Whether an edge's ends are on opposite sides of another's line, by more than rounding.
+fn straddles(edge: Edge, other: Edge, tolerance: F64) -> Bool {
+  (a, b) = (side_of(edge.0, other), side_of(edge.1, other))
+  (a > 0.0) != (b > 0.0) and min(a.abs(), b.abs()) > 0.5 * tolerance * distance(other.0, other.1)
+}
+
+// This is positive on the edge's left. It's the distance from its line, times its length.
+pub fn side_of(place: Point, edge: Edge) -> F64 { (edge.1 - edge.0).cross(place - edge.0) }
+
+// Returns the corner that stands for a place, which is always the same one.
+fn Corners.snap(edit self, place: Point) -> Point {
+  cell = place.map(part => (part / @gap).floor())
+  if @by_cell.get(key_of(cell)) is some(corner) { return corner }
+
+  corner = @corner_beside(cell, place) else place
+  @by_cell[key_of(cell)] = corner
+  corner
+}
+
+fn Corners.corner_beside(self, cell: Point, place: Point) -> Point? {
+  for x in [-1.0, 0.0, 1.0] {
+    for y in [-1.0, 0.0, 1.0] {
+      corner = @by_cell.get(key_of(cell + Point { x, y })) else continue
+      if (corner - place).max_abs_component() <= @gap { return corner }
+    }
+  }
+
+  none
+}
+
+// Adding zero turns -0 into 0.
+fn key_of(cell: Point) -> (u64, u64) { ((cell.x + 0.0).bits(), (cell.y + 0.0).bits()) }

@@ -1,0 +1,87 @@
+// Finds the real edge of what some loops enclose, however they cross and overlap.
+
+import ./geometry { Edge, Point }
+import ./untangle { side_of, untangled }
+
+// The edges around a part of the plane, in any order, each with that part on its left.
+pub type Region = List<Edge>
+
+// Which places are inside, by their winding number. That's how many times the loops go around a
+// place counterclockwise, less the times that they go clockwise.
+pub type Rule = odd | positive
+
+// One end of an edge. The sweep meets corners in order of x, and then of y, so an upright edge
+// counts as leading up and to the right.
+data Event { corner: Point, other_end: Point, is_start: Bool }
+
+// An edge that the sweep has reached but not passed.
+data Open { left: Point, right: Point, winding_above: Int }
+
+// The edges have to make up closed loops, in any order.
+pub fn region_inside(edges: [Edge], rule: Rule, tolerance: F64) -> Region {
+  events = events_of(untangled(edges, tolerance))
+
+  // No edges cross, so the open ones keep their order, which is from the bottom up.
+  var open = List<Open>(), region = Region()
+  for at_corner in events.chunks_by(event => event.corner) {
+    corner = at_corner[0].corner
+    first = open.partition_point(edge => edge.is_below(corner))
+    var end = first
+    while end < open.size and open[end].right == corner { end += 1 }
+
+    var winding = if first == 0 { 0 } else { open[first - 1].winding_above }
+    var opened = List<Open>()
+    for copies in at_corner.chunks_by(event => event.other_end) {
+      right = copies[0].other_end
+      if not is_before(corner, right) { continue }
+
+      was_inside = rule.includes(winding)
+      winding += copies.count(each => each.is_start) - copies.count(each => not each.is_start)
+      if rule.includes(winding) != was_inside {
+        region.push(if was_inside { (right, corner) } else { (corner, right) })
+      }
+
+      opened.push(Open { left: corner, right, winding_above: winding })
+    }
+
+    open.replace_range(first, end, opened)
+  }
+
+  region
+}
+
+// The edges at each corner are in order of slope, so copies of one edge are side by side.
+fn events_of(edges: [Edge]) -> List<Event> {
+  var events = List<Event>()
+  for (from, to) in edges {
+    events.push(Event { corner: from, other_end: to, is_start: true })
+    events.push(Event { corner: to, other_end: from, is_start: false })
+  }
+
+  events.sort_with((a, b) => if a.corner == b.corner {
+    a.slope() < b.slope()
+  } else {
+    is_before(a.corner, b.corner)
+  })
+
+  events
+}
+
+// An edge that the sweep is leaving has no slope that matters, and goes first.
+fn Event.slope(self) -> (Bool, F64) {
+  step = @other_end - @corner
+  if is_before(@corner, @other_end) { (true, step.y / step.x.abs()) } else { (false, 0.0) }
+}
+
+fn is_before(a: Point, b: Point) -> Bool { a.x < b.x or (a.x == b.x and a.y < b.y) }
+
+fn Open.is_below(self, corner: Point) -> Bool {
+  @right != corner and side_of(corner, (@left, @right)) > 0.0
+}
+
+fn Rule.includes(self, winding: Int) -> Bool {
+  match self {
+    :odd => winding % 2 != 0
+    :positive => winding > 0
+  }
+}

@@ -27,6 +27,9 @@ pub fn tolerance_at(point: Point) -> F64 {
   relative_tolerance * max(point.x.abs() + point.y.abs(), smallest_number)
 }
 
+// In order of x, and then of y.
+pub fn is_before(a: Point, b: Point) -> Bool { a.x < b.x or (a.x == b.x and a.y < b.y) }
+
 pub fn distance(from: Point, to: Point) -> F64 { (to - from).length() }
 
 pub fn distance_to_edge(place: Point, edge: (Point, Point)) -> F64 {

@@ -1,6 +1,6 @@
 // Finds the real edge of what some loops enclose, however they cross and overlap.
 
-import ./geometry { Edge, Point }
+import ./geometry { Edge, Point, is_before }
 import ./untangle { side_of, untangled }
 
 // The edges around a part of the plane, in any order, each with that part on its left.
@@ -72,8 +72,6 @@ fn Event.slope(self) -> (Bool, F64) {
   step = @other_end - @corner
   if is_before(@corner, @other_end) { (true, step.y / step.x.abs()) } else { (false, 0.0) }
 }
-
-fn is_before(a: Point, b: Point) -> Bool { a.x < b.x or (a.x == b.x and a.y < b.y) }
 
 fn Open.is_below(self, corner: Point) -> Bool {
   @right != corner and side_of(corner, (@left, @right)) > 0.0

@@ -5,7 +5,7 @@
 // corner is on.
 
 import ./box_tree { Bounds, BoxTree }
-import ./geometry { Edge, Point, distance, distance_to_edge }
+import ./geometry { Edge, Point, distance, distance_to_edge, is_before }
 
 // A cut bends its edge a little, which may call for more cuts. Two or three rounds usually do.
 const most_rounds = 12
@@ -87,8 +87,7 @@ fn crossing_of(a: Edge, b: Edge, tolerance: F64) -> Point? {
   if not (straddles(a, b, tolerance) and straddles(b, a, tolerance)) { return none }
 
   // Both edges have to be cut at the same point, so the rounding mustn't depend on which is which.
-  is_a_first = (a.0.x, a.0.y) < (b.0.x, b.0.y)
-  (edge, other) = if is_a_first { (a, b) } else { (b, a) }
+  (edge, other) = if is_before(a.0, b.0) { (a, b) } else { (b, a) }
   (before, after) = (side_of(edge.0, other), side_of(edge.1, other))
   place = edge.0 + (edge.1 - edge.0) * (before / (before - after))
 

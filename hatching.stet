@@ -10,7 +10,8 @@ must only panic explicitly
 
 part src/rules, src/proofs/runs
 
-import ./src/boundary { Boundary }
+import ./src/area { loops_around }
+import ./src/boundary { Boundary, Ring }
 import ./src/cells { find_cells }
 import ./src/contacts { find_contacts }
 import ./src/crossings { Crossing }
@@ -20,7 +21,7 @@ import ./src/geometry {
 }
 import ./src/lines { Lines, farthest_line, line_above }
 import ./src/links { Links, is_along_an_edge }
-import ./src/ordering { order_by_travel, times_visited }
+import ./src/ordering { order_by_travel, order_loops, times_visited }
 import ./src/routes { Route, is_linked, plan_routes, times_in }
 import ./src/strokes { End, Strokes }
 
@@ -40,10 +41,12 @@ pub data Settings {
   origin: Point = point(0.0, 0.0),
   // The direction of a second set of lines, for crossed strokes.
   cross_angle: F64? = none,
+  // Whether to finish by going once around each loop of the area's edge.
+  edge_pass: Bool = false,
 }
 
-// Which set of lines a run is on: those at `angle`, or those at `cross_angle`.
-pub type Layer = main | cross
+// What a run is on: the lines at `angle`, those at `cross_angle`, or for an edge pass, the edge.
+pub type Layer = main | cross | edge
 
 // A stretch of one line that's inside a polygon, in the direction that it's drawn.
 pub data Stroke {
@@ -62,7 +65,7 @@ pub data Run {
   layer: Layer,
   // The whole path: the strokes, and the links between them.
   points: List<Point>,
-  // Just the strokes, in the same order.
+  // Just the strokes, in the same order. An edge pass has none.
   strokes: List<Stroke>,
   drawn_length: F64,
   // The straight distance from the end of the run before. It's 0 for the first.
@@ -106,6 +109,9 @@ type Fill {
 }
   claim @strokes.is_on(@boundary) and @links.fits(@strokes) and @cells.size == @strokes.count()
 
+// One loop of the edge of a polygon's area.
+data Loop { polygon: Size, ring: Ring }
+
 pub fn point(x: F64, y: F64) -> Point { geometry.point(x, y) }
 
 // Each polygon is filled by itself. Time and memory grow with the number of strokes, which nothing
@@ -136,7 +142,7 @@ pub fn hatch(polygons: [Polygon], settings: Settings) -> Hatching fails Problem 
   layers = layers_for(settings)
   for index, polygon in polygons { check_polygon(index, polygon, settings) }
 
-  var runs = List<Run>()
+  var runs = List<Run>(), loops = List<Loop>()
   for index, polygon in polygons {
     invariant have_points(runs), keep_to_their_polygons(runs, polygons, settings)
     invariant every each in 0..polygons.size {
@@ -148,12 +154,18 @@ pub fn hatch(polygons: [Polygon], settings: Settings) -> Hatching fails Problem 
       }
     }
 
-    runs.append(runs_in(index, polygon, layers, settings))
+    boundary =
+      Boundary.of(polygon.outline, polygon.holes, settings.origin, settings.spacing) else continue
+    runs.append(runs_in(index, polygon, boundary, layers, settings))
+    if settings.edge_pass {
+      loops.append(loops_around(boundary).map(ring => Loop { polygon: index, ring }))
+    }
   }
 
   spec found = runs
-  ordered = in_drawing_order(runs)
+  var ordered = in_drawing_order(runs)
   proof paths_stay_safe(ordered, found, polygons, settings)
+  ordered.append(edge_passes(loops, ordered.last().map(run => run.finish())))
   spec unmeasured = ordered
   hatching = measured(ordered)
   proof paths_stay_safe(hatching.runs, unmeasured, polygons, settings)
@@ -163,6 +175,7 @@ pub fn hatch(polygons: [Polygon], settings: Settings) -> Hatching fails Problem 
 fn runs_in(
   index: Size,
   polygon: Polygon,
+  boundary: Boundary,
   layers: [(Layer, Lines)],
   settings: Settings,
 ) -> List<Run> {
@@ -175,8 +188,6 @@ fn runs_in(
     }
   }
 
-  boundary =
-    Boundary.of(polygon.outline, polygon.holes, settings.origin, settings.spacing) else return []
   contacts = find_contacts(boundary)
   var runs = List<Run>()
   for done, (layer, lines) in layers {
@@ -336,6 +347,25 @@ fn in_drawing_order(take runs: List<Run>) -> List<Run> {
 
   prove every each in waiting { each is none }
   ordered
+}
+
+// The pen is none if nothing has been drawn.
+fn edge_passes(loops: [Loop], pen: Point?) -> List<Run> {
+  order_loops(loops.map(each => each.ring), pen).map(start => loops[start.ring].draw(start.corner))
+}
+
+fn Loop.draw(self, start: Size) -> Run {
+  proved require start < @ring.corners.size
+
+  points = @ring.corners[start..] + @ring.corners[..start + 1]
+  Run {
+    polygon: @polygon,
+    layer: :edge,
+    points,
+    strokes: [],
+    drawn_length: 0.0,
+    travel_length: 0.0,
+  }
 }
 
 // This comes last, since a path's length may round differently when it's reversed.

@@ -1,9 +1,13 @@
 // Puts the runs in an order that keeps the travel between them short.
 
+import ./boundary { Ring }
 import ./box_tree { Bounds, BoxTree }
 import ./geometry { Point }
 
 pub data Visit { run: Size, is_reversed: Bool }
+
+// The corner that a pass around a ring starts and ends at.
+pub data Start { ring: Size, corner: Size }
 
 // Takes each run's start and finish. It begins with the first run, and always goes on to the
 // nearest end of any that's left.
@@ -46,6 +50,30 @@ fn take_run(visit: Visit, edit tree: BoxTree, edit visits: List<Visit>) {
   visits.push(visit)
   tree.remove(2 * visit.run)
   tree.remove(2 * visit.run + 1)
+}
+
+// Always goes on to the nearest corner of any ring that's left. If the pen is none, it begins with
+// the first ring.
+pub fn order_loops(rings: [Ring], pen: Point?) -> List<Start> {
+  // Each corner is an item, and a ring's items begin at its entry in `firsts`.
+  var items = List<Start>(), firsts = List<Size>()
+  for index, ring in rings {
+    firsts.push(items.size)
+    items.append(List.filled_by(ring.corners.size, corner => Start { ring: index, corner }))
+  }
+
+  var tree = BoxTree(items.map(item => Bounds.around([rings[item.ring].corners[item.corner]])))
+  var starts = List<Start>(), place = pen
+  for _ in 0..rings.size {
+    start = items[if place is some(from) { tree.nearest(from) else never } else { 0 }]
+    corners = rings[start.ring].corners
+    for corner in 0..corners.size { tree.remove(firsts[start.ring] + corner) }
+
+    starts.push(start)
+    place = corners[start.corner]
+  }
+
+  starts
 }
 
 // The tree has both ends of each run that hasn't been visited, and nothing else.

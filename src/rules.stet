@@ -41,7 +41,12 @@ fn found_for(polygon: Polygon, layer: Layer, settings: Settings) -> Found? {
 }
 
 fn lines_of(layer: Layer, settings: Settings) -> Lines? {
-  angle = if layer == :main { settings.angle } else { try settings.cross_angle }
+  angle = match layer {
+    :main => settings.angle
+    :cross => try settings.cross_angle
+    :edge => return none
+  }
+
   Lines(settings.origin, angle, settings.spacing)
 }
 

@@ -104,6 +104,44 @@ pub fn landmarks_of(polygon: Polygon) -> List<Point> {
   landmarks
 }
 
+// Returns the middle of each piece of a ring that has the shape on just one side.
+pub fn places_on_the_border(polygon: Polygon) -> List<Point> {
+  landmarks = landmarks_of(polygon)
+  var places = List<Point>()
+  for (a, b) in edges_of(polygon) {
+    stops =
+      landmarks.filter(each => is_on_edge(each, (a, b))).sorted_by(each => (each - a).length())
+    for index in 1..stops.size {
+      (from, to) = (stops[index - 1], stops[index])
+      if (to - from).length() > 10.0 * slack
+          and sides_filled(from, to, polygon) is (true, false) | (false, true) {
+        places.push(from.mix(to, 0.5))
+      }
+    }
+  }
+
+  places
+}
+
+// Whether the shape is on the left of a segment's middle, and whether it's on the right.
+fn sides_filled(from: Point, to: Point, polygon: Polygon) -> (Bool, Bool) {
+  aside = (to - from).perpendicular() * (shortest / (to - from).length())
+  middle = from.mix(to, 0.5)
+  (is_filled(middle + aside, polygon), is_filled(middle - aside, polygon))
+}
+
+// Whether a segment has the shape on its left all the way, and nowhere on its right.
+pub fn has_the_shape_on_its_left(from: Point, to: Point, polygon: Polygon) -> Bool {
+  stops = landmarks_of(polygon).filter(each => is_on_edge(each, (from, to))) + [from, to]
+  in_order = stops.sorted_by(each => (each - from).length())
+  for index in 1..in_order.size {
+    (a, b) = (in_order[index - 1], in_order[index])
+    if (b - a).length() > slack and sides_filled(a, b, polygon) != (true, false) { return false }
+  }
+
+  true
+}
+
 fn is_filled(place: Point, polygon: Polygon) -> Bool {
   encloses(polygon.outline, place) and not polygon.holes.any(hole => encloses(hole, place))
 }
@@ -122,7 +160,7 @@ fn is_on_ring(place: Point, ring: [Point]) -> Bool {
   ring_edges(ring).any(edge => is_on_edge(place, edge))
 }
 
-fn is_on_edge(place: Point, edge: (Point, Point)) -> Bool {
+pub fn is_on_edge(place: Point, edge: (Point, Point)) -> Bool {
   (a, b) = edge
   share = if a == b { 0.0 } else { (place - a).dot(b - a) / (b - a).length_squared() }
   (a.mix(b, share.clamp(0.0, 1.0)) - place).length() < slack

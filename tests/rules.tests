@@ -2,17 +2,11 @@
 
 import hatching { Hatching, Layer, Point, Polygon, Run, Settings, Stroke, hatch, point }
 import random
+import ./awkward { Corners, Holes, blocky_polygon, random_polygon, ring_of, square, through_grid }
 import ./model { Stretch, slack }
-
-// On so small a grid, rings often cross and share edges, and lines often meet their corners.
-type Coordinate = Int where 0 <= it <= 8
-type Corners = List<(Coordinate, Coordinate)> where it.size <= 12
-type Holes = List<Corners> where it.size <= 4
 
 // The lines follow this step across the grid, and pass through its points.
 data Step { x: Int where -3 <= it <= 3, y: Int where 1 <= it <= 3 }
-
-const square: List<Point> = ring_of([(0, 0), (8, 0), (8, 8), (0, 8)])
 
 test "the rules hold for any rings on a small grid" (outline: Corners, holes: Holes, step: Step) {
   polygon = Polygon { outline: ring_of(outline), holes: holes.map(hole => ring_of(hole)) }
@@ -188,51 +182,6 @@ test "a shape or a hole is ignored only if it's as thin as rounding" {
     == 1 + Int(is_seen)
 }
 
-fn ring_of(corners: Corners) -> List<Point> { corners.map(((x, y)) => point(F64(x), F64(y))) }
-
-fn through_grid(x: Int, y: Int) -> Settings {
-  step = point(F64(x), F64(y))
-  Settings { spacing: 1.0 / max(step.length(), 1.0), angle: step.y.atan2(step.x).to_degrees() }
-}
-
-// Half of these have a square outline, so that most of their holes are inside it.
-fn random_polygon(edit rng: random.Rng, scale: F64, offset: Point) -> Polygon {
-  outline = if rng.below(2) == 0 { square } else { random_ring(edit rng, 8) }
-  var holes = List<List<Point>>()
-  for _ in 0..rng.below(6) {
-    width = 1 + rng.below(4)
-    holes.push(random_ring(edit rng, width).map(corner => corner * scale + offset))
-  }
-
-  Polygon { outline: outline.map(corner => corner * scale + offset), holes }
-}
-
-// Its holes are boxes and halves of boxes, in and around a square, so they often share edges.
-fn blocky_polygon(edit rng: random.Rng) -> Polygon {
-  var rings: List<List<Point>> = [ring_of([(1, 1), (7, 1), (7, 7), (1, 7)])]
-  for _ in 0..1 + rng.below(8) {
-    (left, bottom) = (rng.below(6), rng.below(6))
-    (right, top) = (left + 1 + rng.below(3), bottom + 1 + rng.below(3))
-    var hole = ring_of([(left, bottom), (right, bottom), (right, top), (left, top)])
-    if rng.below(2) == 0 { _ = hole.remove(rng.below(4)) }
-    if rng.below(2) == 0 { hole.reverse() }
-    rings.push(hole)
-  }
-
-  placed = rings.map(ring => ring.map(corner => corner * 0.7 + point(100.1, -30.3)))
-  Polygon { outline: placed[0], holes: placed[1..] }
-}
-
-fn random_ring(edit rng: random.Rng, width: Int) -> List<Point> {
-  (left, bottom) = (rng.below(9 - width), rng.below(9 - width))
-  var ring = List<Point>()
-  for _ in 0..3 + rng.below(5) {
-    ring.push(point(F64(left + rng.below(width + 1)), F64(bottom + rng.below(width + 1))))
-  }
-
-  ring
-}
-
 fn expect_rules(polygons: [Polygon], settings: Settings) {
   result = hatch(polygons, settings)
   expect result.runs.all(run => run.polygon < polygons.size)
@@ -336,7 +285,7 @@ fn expect_drawing_order(runs: [Run]) {
   }
 }
 
-fn expect_lengths(result: Hatching) {
+pub fn expect_lengths(result: Hatching) {
   var pen: Point? = none, drawn = 0.0, travel = 0.0
   for run in result.runs {
     gap = (run.points[0] - (pen else run.points[0])).length()

@@ -1,0 +1,56 @@
+// Shapes whose rings cross, touch and run along each other, for the tests to share.
+
+import hatching { Point, Polygon, Settings, point }
+import random
+
+// On so small a grid, rings often cross and share edges, and lines often meet their corners.
+pub type Coordinate = Int where 0 <= it <= 8
+pub type Corners = List<(Coordinate, Coordinate)> where it.size <= 12
+pub type Holes = List<Corners> where it.size <= 4
+
+pub const square: List<Point> = ring_of([(0, 0), (8, 0), (8, 8), (0, 8)])
+
+pub fn ring_of(corners: Corners) -> List<Point> { corners.map(((x, y)) => point(F64(x), F64(y))) }
+
+pub fn through_grid(x: Int, y: Int) -> Settings {
+  step = point(F64(x), F64(y))
+  Settings { spacing: 1.0 / max(step.length(), 1.0), angle: step.y.atan2(step.x).to_degrees() }
+}
+
+// Half of these have a square outline, so that most of their holes are inside it.
+pub fn random_polygon(edit rng: random.Rng, scale: F64, offset: Point) -> Polygon {
+  outline = if rng.below(2) == 0 { square } else { random_ring(edit rng, 8) }
+  var holes = List<List<Point>>()
+  for _ in 0..rng.below(6) {
+    width = 1 + rng.below(4)
+    holes.push(random_ring(edit rng, width).map(corner => corner * scale + offset))
+  }
+
+  Polygon { outline: outline.map(corner => corner * scale + offset), holes }
+}
+
+// Its holes are boxes and halves of boxes, in and around a square, so they often share edges.
+pub fn blocky_polygon(edit rng: random.Rng) -> Polygon {
+  var rings: List<List<Point>> = [ring_of([(1, 1), (7, 1), (7, 7), (1, 7)])]
+  for _ in 0..1 + rng.below(8) {
+    (left, bottom) = (rng.below(6), rng.below(6))
+    (right, top) = (left + 1 + rng.below(3), bottom + 1 + rng.below(3))
+    var hole = ring_of([(left, bottom), (right, bottom), (right, top), (left, top)])
+    if rng.below(2) == 0 { _ = hole.remove(rng.below(4)) }
+    if rng.below(2) == 0 { hole.reverse() }
+    rings.push(hole)
+  }
+
+  placed = rings.map(ring => ring.map(corner => corner * 0.7 + point(100.1, -30.3)))
+  Polygon { outline: placed[0], holes: placed[1..] }
+}
+
+fn random_ring(edit rng: random.Rng, width: Int) -> List<Point> {
+  (left, bottom) = (rng.below(9 - width), rng.below(9 - width))
+  var ring = List<Point>()
+  for _ in 0..3 + rng.below(5) {
+    ring.push(point(F64(left + rng.below(width + 1)), F64(bottom + rng.below(width + 1))))
+  }
+
+  ring
+}

@@ -5,7 +5,7 @@ import ./geometry { Point, tolerance_at }
 // Edge i runs from corner i to the next, and the last edge returns to corner 0.
 pub type Ring { pub readonly corners: List<Point> } where corners.size >= 3
 
-// The index of the outline among a boundary's rings. The rest are holes.
+// The index of the outline's first ring.
 pub const outline_index = 0
 
 // This covers the rounding of numbers that are a hundred thousand spacings in size.
@@ -13,12 +13,15 @@ const slack_in_spacings = 1e-10
 
 pub type Boundary {
   pub readonly rings: List<Ring>,
+  // This many of the rings make up the outline, and the rest are holes. The outline encloses what's
+  // inside an odd number of its rings, so it can have several pieces, and islands.
+  pub readonly outline_rings: Size,
   // How far off any corner may be, however small its coordinates are. One that's near zero is often
   // the difference of much larger numbers, and has their rounding.
   pub readonly slack: F64,
   // Places that are closer than this count as one. It includes the slack.
   pub readonly tolerance: F64,
-} where rings.size >= 1
+} where 1 <= outline_rings <= rings.size
 
 // Leaves out repeated corners, and returns none if the rest are too few to enclose anything.
 pub fn Ring.of(points: [Point]) -> Ring? {
@@ -62,7 +65,18 @@ pub fn Boundary.of(
   // Shapes that share a corner need the same slack, so it comes from the spacing. The exception is
   // a shape that's within one spacing of zero, which that could swallow whole.
   slack = slack_in_spacings * min(spacing, size)
-  Boundary { rings, slack, tolerance: tolerance + tolerance_at(origin) + slack }
+  Boundary { rings, outline_rings: 1, slack, tolerance: tolerance + tolerance_at(origin) + slack }
+}
+
+// Returns the boundary of a part of this one's shape, or none if that has no loops around it.
+pub fn Boundary.of_part(self, take loops: List<Ring>) -> Boundary? {
+  if loops.is_empty() { return none }
+  Boundary { outline_rings: loops.size, rings: loops, slack: @slack, tolerance: @tolerance }
+}
+
+// To tell inside from outside, all of the outline's rings count as its first.
+pub fn Boundary.counted_as(self, ring: Size) -> Size {
+  if ring < @outline_rings { outline_index } else { ring }
 }
 
 pub spec fn Boundary.has_edge(self, ring: Int, edge: Int) -> Bool {

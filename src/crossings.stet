@@ -45,10 +45,14 @@ pub fn find_crossings(boundary: Boundary, lines: Lines) -> List<Crossing> {
     every line: Int { times_crossed(result, ring, line) % 2 == 0 }
   }
 
+  claim every ring: Size {
+    every line: Int { times_counted(result, ring, line, boundary) % 2 == 0 }
+  }
+
   var crossings = List<Crossing>()
 
   // A hole that strays far outside the outline would otherwise cost time and memory for nothing.
-  range = lines_through(boundary.rings[outline_index], lines, boundary.slack)
+  range = lines_through_outline(boundary, lines)
   for index, ring in boundary.rings {
     invariant is_in_walk_order(crossings), every crossing in crossings { crossing.ring < index }
     invariant every each: Size {
@@ -67,9 +71,24 @@ pub fn find_crossings(boundary: Boundary, lines: Lines) -> List<Crossing> {
   crossings
 }
 
+fn lines_through_outline(boundary: Boundary, lines: Lines) -> LineRange {
+  claim every line: Int {
+    (result.first <= line < result.end) == meets(line, boundary, lines)
+  }
+
+  var range = LineRange { first: Int.max_value(), end: Int.min_value() }
+  for ring in boundary.rings[..boundary.outline_rings] {
+    own = lines_through(ring, lines, boundary.slack)
+    range = LineRange { first: min(range.first, own.first), end: max(range.end, own.end) }
+  }
+
+  range
+}
+
 fn lines_through(ring: Ring, lines: Lines, slack: F64) -> LineRange {
   claim every line: Int {
-    (result.first <= line < result.end) == meets(line, ring, lines, slack)
+    (line < result.end) == rises_above(line, ring, lines, slack)
+      and (result.first <= line) == comes_down_to(line, ring, lines, slack)
   }
 
   var range = LineRange { first: Int.max_value(), end: Int.min_value() }
@@ -193,6 +212,15 @@ pub spec fn times_crossed(crossings: [Crossing], ring: Int, line: Int) -> Int {
   crossings.count(crossing => crossing.ring == ring and crossing.line == line)
 }
 
+// The same, with the outline's rings taken together.
+pub spec fn times_counted(crossings: [Crossing], ring: Int, line: Int, boundary: Boundary) -> Int {
+  crossings.count(crossing => counts_as(crossing, ring, boundary) and crossing.line == line)
+}
+
+pub spec fn counts_as(crossing: Crossing, ring: Int, boundary: Boundary) -> Bool {
+  ring == if crossing.ring < boundary.outline_rings { outline_index } else { crossing.ring }
+}
+
 spec fn times_on_edge(crossings: [Crossing], ring: Int, edge: Int, line: Int) -> Int {
   crossings.count(
     crossing => crossing.ring == ring and crossing.edge == edge and crossing.line == line
@@ -202,14 +230,24 @@ spec fn times_on_edge(crossings: [Crossing], ring: Int, edge: Int, line: Int) ->
 spec fn should_cross(boundary: Boundary, lines: Lines, ring: Int, edge: Int, line: Int) -> Bool {
   if not boundary.has_edge(ring, edge) { return false }
   corners = boundary.rings[ring].corners
-  meets(line, boundary.rings[outline_index], lines, boundary.slack)
+  meets(line, boundary, lines)
     and is_above(corners[edge], line, lines, boundary.slack)
       != is_above(corners[following(edge, corners.size)], line, lines, boundary.slack)
 }
 
-spec fn meets(line: Int, ring: Ring, lines: Lines, slack: F64) -> Bool {
-  (any corner in ring.corners { is_above(corner, line, lines, slack) })
-    and any corner in ring.corners { not is_above(corner, line, lines, slack) }
+// The outline has a corner above the line, and one that isn't.
+spec fn meets(line: Int, boundary: Boundary, lines: Lines) -> Bool {
+  outline = boundary.rings[..boundary.outline_rings]
+  (any ring in outline { rises_above(line, ring, lines, boundary.slack) })
+    and any ring in outline { comes_down_to(line, ring, lines, boundary.slack) }
+}
+
+spec fn rises_above(line: Int, ring: Ring, lines: Lines, slack: F64) -> Bool {
+  any corner in ring.corners { is_above(corner, line, lines, slack) }
+}
+
+spec fn comes_down_to(line: Int, ring: Ring, lines: Lines, slack: F64) -> Bool {
+  any corner in ring.corners { not is_above(corner, line, lines, slack) }
 }
 
 // This depends on nothing but the corner, the lines and the slack, so shapes that share a corner

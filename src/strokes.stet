@@ -3,7 +3,7 @@
 part proofs/strokes
 
 import ./boundary { Boundary, outline_index }
-import ./crossings { Crossing, find_crossings, is_in_walk_order, times_crossed }
+import ./crossings { Crossing, counts_as, find_crossings, is_in_walk_order, times_counted }
 import ./geometry { distance_to_edge }
 import ./lines { Lines }
 
@@ -19,7 +19,7 @@ pub type Strokes { pub readonly crossings: List<Crossing>, spans: List<Span> }
   claim every span in @spans { is_on_one_line(span, @crossings) }
   claim is_in_line_order(@spans, @crossings) and is_in_walk_order(@crossings)
 
-// What's needed to sort a crossing into its place.
+// What's needed to sort a crossing into its place. Its ring is the one that it counts as.
 data Stop { line: Int, position: F64, ring: Size, crossing: Size }
 
 // Which rings a walk along a line is inside. Each ring is tracked by itself, so that the overlap of
@@ -42,7 +42,7 @@ pub fn Strokes.of(boundary: Boundary, lines: Lines) -> Strokes {
   }
 
   crossings = find_crossings(boundary, lines)
-  stops = stops_by_line(crossings, lines)
+  stops = stops_by_line(crossings, boundary, lines)
   chunks = stops.chunks_by(stop => stop.line)
   proof chunks_are_lines(stops)
   prove every crossing in crossings {
@@ -68,7 +68,7 @@ pub fn Strokes.of(boundary: Boundary, lines: Lines) -> Strokes {
     }
 
     proof chunk_is_whole_line(stops, done)
-    proof line_has_its_stops(stops, on_line[0].line, crossings, lines)
+    proof line_has_its_stops(stops, on_line[0].line, crossings, boundary, lines)
 
     spans.append(spans_on_line(on_line, crossings, boundary, lines, edit surroundings))
   }
@@ -107,14 +107,19 @@ pub fn Strokes.crossing(self, end: End) -> Crossing {
   @crossings[@crossing_index(end)]
 }
 
-fn stops_by_line(crossings: [Crossing], lines: Lines) -> List<Stop> {
+fn stops_by_line(crossings: [Crossing], boundary: Boundary, lines: Lines) -> List<Stop> {
   claim result.sorted((a, b) => a.line < b.line)
-  claim is_permutation(result, stops_at(crossings, lines))
+  claim is_permutation(result, stops_at(crossings, boundary, lines))
 
   var stops = List.filled_by(crossings.size, index => {
     crossing = crossings[index]
     position = lines.position(crossing.point)
-    Stop { line: crossing.line, position, ring: crossing.ring, crossing: index }
+    Stop {
+      line: crossing.line,
+      position,
+      ring: boundary.counted_as(crossing.ring),
+      crossing: index,
+    }
   })
 
   stops.sort_by_int(stop => stop.line)
@@ -128,9 +133,12 @@ fn spans_on_line(
   lines: Lines,
   edit surroundings: Surroundings,
 ) -> List<Span> {
-  proved require stops.size > 0, are_stops_of(stops, stops[0].line, crossings, lines)
+  proved require stops.size > 0, are_stops_of(stops, stops[0].line, crossings, boundary, lines)
   proved require every crossing in crossings { boundary.has_edge(crossing.ring, crossing.edge) }
-  proved require every ring: Size { times_crossed(crossings, ring, stops[0].line) % 2 == 0 }
+  proved require every ring: Size {
+    times_counted(crossings, ring, stops[0].line, boundary) % 2 == 0
+  }
+
   proved require surroundings.is_outside_all(boundary.rings.size)
   claim surroundings.is_outside_all(boundary.rings.size)
   claim every span in result {
@@ -147,14 +155,14 @@ fn spans_on_line(
 
   in_order = stops.sorted_by(stop => stop.position)
   spec line = stops[0].line
-  prove are_stops_of(in_order, line, crossings, lines)
+  prove are_stops_of(in_order, line, crossings, boundary, lines)
 
   stretches = stretches_inside(in_order, boundary.tolerance, edit surroundings)
   prove every stretch in stretches {
     stretch.0.line == line
       and stretch.1.line == line
-      and is_stop_of(stretch.0, crossings, lines)
-      and is_stop_of(stretch.1, crossings, lines)
+      and is_stop_of(stretch.0, crossings, boundary, lines)
+      and is_stop_of(stretch.1, crossings, boundary, lines)
   }
 
   prove every place: Place {
@@ -309,14 +317,20 @@ spec fn is_filled(place: Place, crossings: [Crossing], boundary: Boundary, lines
   opaque
 
   every ring in 0..boundary.rings.size {
-    (times_passed(place, ring, crossings, lines) % 2 == 1) == (ring == outline_index)
+    (times_passed(place, ring, crossings, boundary, lines) % 2 == 1) == (ring == outline_index)
   }
 }
 
 // How often a ring crosses the place's line before it.
-spec fn times_passed(place: Place, ring: Int, crossings: [Crossing], lines: Lines) -> Int {
+spec fn times_passed(
+  place: Place,
+  ring: Int,
+  crossings: [Crossing],
+  boundary: Boundary,
+  lines: Lines,
+) -> Int {
   crossings.count(
-    each => each.ring == ring
+    each => counts_as(each, ring, boundary)
       and each.line == place.line
       and lines.position(each.point) < place.position
   )

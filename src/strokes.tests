@@ -1,9 +1,14 @@
+import ./boundary { Ring }
 import ./geometry { Point, point }
 import ./shapes { boundary_of, diamond, points, rectangle, unit_lines }
 
 // Lists the strokes on the lines y = n, as "y: from..to".
 fn strokes_in(outline: [Point], holes: [List<Point>] = []) -> List<Text> {
-  strokes = Strokes.of(boundary_of(outline, holes), unit_lines())
+  strokes_inside(boundary_of(outline, holes))
+}
+
+fn strokes_inside(boundary: Boundary) -> List<Text> {
+  strokes = Strokes.of(boundary, unit_lines())
   List.filled_by(strokes.count(), stroke => {
     left = strokes.crossing(End { stroke, side: :left })
     right = strokes.crossing(End { stroke, side: :right })
@@ -14,6 +19,19 @@ fn strokes_in(outline: [Point], holes: [List<Point>] = []) -> List<Text> {
 test "a hole splits the lines that pass through it" {
   found = strokes_in(rectangle(0.0, 0.5, 9.0, 3.5), [rectangle(3.0, 1.5, 5.0, 2.5)])
   expect found == ["1: 0..9", "2: 0..3", "2: 5..9", "3: 0..9"]
+}
+
+test "an outline of several rings may have pieces, and an island inside a gap" {
+  loops = [
+    rectangle(3.0, 0.7, 4.0, 1.3),
+    rectangle(0.0, 0.5, 9.0, 1.5),
+    rectangle(2.0, 0.6, 5.0, 1.4),
+    rectangle(1.0, 2.5, 2.0, 3.5),
+  ]
+
+  part = boundary_of(rectangle(0.0, 0.0, 9.0, 9.0)).of_part(loops.filter_map(each => Ring.of(each)))
+  expect part is some(found)
+    and strokes_inside(found) == ["1: 0..2", "1: 3..4", "1: 5..9", "3: 1..2"]
 }
 
 test "grazing a corner of the outline makes no stroke" {

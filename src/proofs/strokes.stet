@@ -2,35 +2,43 @@
 
 part of strokes
 
-spec fn stops_at(crossings: [Crossing], lines: Lines) -> List<Stop> {
+spec fn stops_at(crossings: [Crossing], boundary: Boundary, lines: Lines) -> List<Stop> {
   range_list(0, crossings.size).map(index => {
     crossing = crossings[index]
     Stop {
       line: crossing.line,
       position: lines.position(crossing.point),
-      ring: crossing.ring,
+      ring: boundary.counted_as(crossing.ring),
       crossing: index,
     }
   })
 }
 
-spec fn is_stop_of(stop: Stop, crossings: [Crossing], lines: Lines) -> Bool {
+spec fn is_stop_of(stop: Stop, crossings: [Crossing], boundary: Boundary, lines: Lines) -> Bool {
   crossings.get(stop.crossing) is some(crossing)
     and stop.line == crossing.line
-    and stop.ring == crossing.ring
+    and counts_as(crossing, stop.ring, boundary)
     and identical(stop.position, lines.position(crossing.point))
 }
 
 // There's a stop for each crossing of the line, and there are no others.
-spec fn are_stops_of(stops: [Stop], line: Int, crossings: [Crossing], lines: Lines) -> Bool {
-  (every stop in stops { stop.line == line and is_stop_of(stop, crossings, lines) })
+spec fn are_stops_of(
+  stops: [Stop],
+  line: Int,
+  crossings: [Crossing],
+  boundary: Boundary,
+  lines: Lines,
+) -> Bool {
+  (every stop in stops {
+    stop.line == line and is_stop_of(stop, crossings, boundary, lines)
+  })
     and (every ring: Size {
-      stops_on(ring, stops) == times_crossed(crossings, ring, line)
+      stops_on(ring, stops) == times_counted(crossings, ring, line, boundary)
     })
     and every ring: Size {
       every position: F64 {
         stops_before(position, ring, stops)
-          == times_passed(Place { line, position }, ring, crossings, lines)
+          == times_passed(Place { line, position }, ring, crossings, boundary, lines)
       }
     }
 }
@@ -134,41 +142,54 @@ spec fn stops_along(line: Int, stops: [Stop]) -> List<Stop> {
   stops.filter(stop => stop.line == line)
 }
 
-proof fn line_has_its_stops(stops: [Stop], line: Int, crossings: [Crossing], lines: Lines) {
-  require is_permutation(stops, stops_at(crossings, lines))
-  claim are_stops_of(stops_along(line, stops), line, crossings, lines)
+proof fn line_has_its_stops(
+  stops: [Stop],
+  line: Int,
+  crossings: [Crossing],
+  boundary: Boundary,
+  lines: Lines,
+) {
+  require is_permutation(stops, stops_at(crossings, boundary, lines))
+  claim are_stops_of(stops_along(line, stops), line, crossings, boundary, lines)
 
-  all = stops_at(crossings, lines)
-  prove every stop in stops { is_stop_of(stop, crossings, lines) }
+  all = stops_at(crossings, boundary, lines)
+  prove every stop in stops { is_stop_of(stop, crossings, boundary, lines) }
   prove every ring: Size {
-    stops_on(ring, stops_along(line, all)) == times_crossed(crossings, ring, line)
+    stops_on(ring, stops_along(line, all)) == times_counted(crossings, ring, line, boundary)
   }
 
   prove every ring: Size {
     every position: F64 {
       stops_before(position, ring, stops_along(line, all))
-        == times_passed(Place { line, position }, ring, crossings, lines)
+        == times_passed(Place { line, position }, ring, crossings, boundary, lines)
     }
   } by {
-    counts_agree(position, ring, line, crossings, lines)
+    counts_agree(position, ring, line, crossings, boundary, lines)
   }
 }
 
-proof fn counts_agree(position: F64, ring: Int, line: Int, crossings: [Crossing], lines: Lines) {
-  spec stops = stops_along(line, stops_at(crossings, lines))
+proof fn counts_agree(
+  position: F64,
+  ring: Int,
+  line: Int,
+  crossings: [Crossing],
+  boundary: Boundary,
+  lines: Lines,
+) {
+  spec stops = stops_along(line, stops_at(crossings, boundary, lines))
 
   decreases crossings.size
 
-  claim stops_on(ring, stops) == times_crossed(crossings, ring, line)
+  claim stops_on(ring, stops) == times_counted(crossings, ring, line, boundary)
   claim stops_before(position, ring, stops)
-    == times_passed(Place { line, position }, ring, crossings, lines)
+    == times_passed(Place { line, position }, ring, crossings, boundary, lines)
 
   if crossings.size > 0 {
     last = crossings.size - 1
-    counts_agree(position, ring, line, crossings[..last], lines)
+    counts_agree(position, ring, line, crossings[..last], boundary, lines)
     prove identical(
-      stops_at(crossings, lines),
-      stops_at(crossings[..last], lines) + [stops_at(crossings, lines)[last]],
+      stops_at(crossings, boundary, lines),
+      stops_at(crossings[..last], boundary, lines) + [stops_at(crossings, boundary, lines)[last]],
     )
   }
 }
@@ -181,7 +202,7 @@ proof fn stops_stand_for_crossings(
   boundary: Boundary,
   lines: Lines,
 ) {
-  require are_stops_of(stops, place.line, crossings, lines)
+  require are_stops_of(stops, place.line, crossings, boundary, lines)
   claim is_inside_at(place.position, stops, boundary.rings.size)
     == is_filled(place, crossings, boundary, lines)
   claim if is_between_close_stops(place.position, stops, boundary.tolerance) {

@@ -1,6 +1,6 @@
 import random
 import ./geometry { edges_around, point }
-import ./shapes { points, rectangle }
+import ./shapes { points, rectangle, winding_at }
 
 test "squares that overlap have one edge" {
   edges = edges_around(rectangle(0.0, 0.0, 2.0, 2.0)) + edges_around(rectangle(1.0, 1.0, 3.0, 3.0))
@@ -29,11 +29,4 @@ test "a region goes once around each place that its rule includes" (seed: u32, r
   }
 
   expect found.all(((from, to)) => not found.has((to, from)))
-}
-
-fn winding_at(place: Point, edges: [Edge]) -> Int {
-  edges.sum(((from, to)) => {
-    is_on_left = (to - from).cross(place - from) > 0.0
-    Int(from.y <= place.y < to.y and is_on_left) - Int(to.y <= place.y < from.y and not is_on_left)
-  })
 }

@@ -1,7 +1,7 @@
 // Shapes for the tests to share.
 
 import ./boundary { Boundary }
-import ./geometry { Point, point }
+import ./geometry { Edge, Point, point }
 import ./lines { Lines }
 
 pub fn points(pairs: [(Int, Int)]) -> List<Point> { pairs.map(((x, y)) => point(F64(x), F64(y))) }
@@ -21,3 +21,11 @@ pub fn boundary_of(outline: [Point], holes: [List<Point>] = []) -> Boundary {
 
 // Line n is y = n.
 pub fn unit_lines() -> Lines { Lines(point(0.0, 0.0), 0.0, 1.0) }
+
+// How many times some loops go around a place counterclockwise.
+pub fn winding_at(place: Point, edges: [Edge]) -> Int {
+  edges.sum(((from, to)) => {
+    is_on_left = (to - from).cross(place - from) > 0.0
+    Int(from.y <= place.y < to.y and is_on_left) - Int(to.y <= place.y < from.y and not is_on_left)
+  })
+}

@@ -41,6 +41,8 @@ pub data Settings {
   origin: Point = point(0.0, 0.0),
   // The direction of a second set of lines, for crossed strokes.
   cross_angle: F64? = none,
+  // How far to keep from every edge of a polygon, in the same unit as the points.
+  margin: F64 = 0.0,
   // Whether to finish by going once around each loop of the area's edge.
   edge_pass: Bool = false,
 }
@@ -48,7 +50,7 @@ pub data Settings {
 // What a run is on: the lines at `angle`, those at `cross_angle`, or for an edge pass, the edge.
 pub type Layer = main | cross | edge
 
-// A stretch of one line that's inside a polygon, in the direction that it's drawn.
+// A stretch of one line that's inside a polygon's area, in the direction that it's drawn.
 pub data Stroke {
   from: Point,
   to: Point,
@@ -81,6 +83,7 @@ pub type Problem =
   | bad_angle
   | same_angle
   | bad_origin
+  | bad_margin
   | bad_point(Size)
   | too_fine(Size)
 
@@ -91,6 +94,7 @@ Problem is Shown {
       :bad_angle => "an angle has to be a finite number"
       :same_angle => "the cross angle gives the same lines as the angle"
       :bad_origin => "the origin's coordinates have to be numbers within {largest_number} of 0"
+      :bad_margin => "the margin has to be from 0 to {largest_number}"
       :bad_point(polygon) =>
         "polygon {polygon} has a coordinate that isn't a number within {largest_number} of 0"
       :too_fine(polygon) => "the spacing is too fine: polygon {polygon} or the origin is over {farthest_line} spacings from 0"
@@ -140,6 +144,7 @@ pub fn hatch(polygons: [Polygon], settings: Settings) -> Hatching fails Problem 
   claim if succeeds { has_true_lengths(result) }
 
   layers = layers_for(settings)
+  if not (0.0 <= settings.margin <= largest_number) { fail :bad_margin }
   for index, polygon in polygons { check_polygon(index, polygon, settings) }
 
   var runs = List<Run>(), loops = List<Loop>()
@@ -154,11 +159,12 @@ pub fn hatch(polygons: [Polygon], settings: Settings) -> Hatching fails Problem 
       }
     }
 
-    boundary =
-      Boundary.of(polygon.outline, polygon.holes, settings.origin, settings.spacing) else continue
+    boundary = boundary_to_fill(polygon, settings) else continue
     runs.append(runs_in(index, polygon, boundary, layers, settings))
     if settings.edge_pass {
-      loops.append(loops_around(boundary).map(ring => Loop { polygon: index, ring }))
+      // A margin has already found the loops.
+      rings = if settings.margin > 0.0 { boundary.rings } else { loops_around(boundary, 0.0) }
+      loops.append(rings.map(ring => Loop { polygon: index, ring }))
     }
   }
 
@@ -170,6 +176,12 @@ pub fn hatch(polygons: [Polygon], settings: Settings) -> Hatching fails Problem 
   hatching = measured(ordered)
   proof paths_stay_safe(hatching.runs, unmeasured, polygons, settings)
   hatching
+}
+
+// Returns none if there's nothing to fill. With no margin, the polygon's own rings will do.
+fn boundary_to_fill(polygon: Polygon, settings: Settings) -> Boundary? {
+  shape = try Boundary.of(polygon.outline, polygon.holes, settings.origin, settings.spacing)
+  if settings.margin > 0.0 { shape.of_part(loops_around(shape, settings.margin)) } else { shape }
 }
 
 fn runs_in(
@@ -188,7 +200,8 @@ fn runs_in(
     }
   }
 
-  contacts = find_contacts(boundary)
+  // The loops that a margin leaves have the area beside them all the way, so every link is safe.
+  contacts = if settings.margin > 0.0 { [] } else { find_contacts(boundary) }
   var runs = List<Run>()
   for done, (layer, lines) in layers {
     invariant have_points(runs),

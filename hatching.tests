@@ -71,6 +71,11 @@ test "a spacing has to be positive and in range" {
   expect hatch([], Settings { spacing }) fails :bad_spacing
 }
 
+test "a margin can't be negative, or out of range" {
+  margin = each(-1.0, F64.infinity(), 1e101, F64.nan())
+  expect hatch([], Settings { spacing: 1.0, margin }) fails :bad_margin
+}
+
 test "a tiny unit is hatched or refused, and never left blank" {
   tiny = Polygon { outline: rectangle(0.0, 0.0, 1e-99, 1e-99) }
   expect hatch([tiny], Settings { spacing: 1e-100 }).runs.map(run => run.strokes.size) == [10]
@@ -133,4 +138,5 @@ test "a shape is hatched at the very limit of its distance from the origin" (deg
 test "a problem says what's wrong" {
   expect "{Problem.too_fine(2)}"
     == "the spacing is too fine: polygon 2 or the origin is over 10000000000 spacings from 0"
+  expect "{Problem.bad_margin}" == "the margin has to be from 0 to {1e100}"
 }

@@ -11,7 +11,7 @@ test "holes that overlap have one loop, and one that pokes out is part of the ou
     rectangle(4.0, 4.0, 7.0, 7.0),
     rectangle(8.0, 4.0, 12.0, 6.0),
   ]
-  expect lengths_of(loops_around(boundary_of(rectangle(0.0, 0.0, 10.0, 10.0), holes)))
+  expect lengths_of(loops_around(boundary_of(rectangle(0.0, 0.0, 10.0, 10.0), holes), 0.0))
     == [20.0, 44.0]
 }
 
@@ -23,5 +23,5 @@ test "a seam, a slit and a hole inside another don't border the area" {
   )
 
   shape = boundary_of(rectangle(0.0, 0.0, 10.0, 10.0), [rectangle(2.0, 2.0, 5.0, 5.0), extra])
-  expect lengths_of(loops_around(shape)) == [12.0, 40.0]
+  expect lengths_of(loops_around(shape, 0.0)) == [12.0, 40.0]
 }

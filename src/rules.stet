@@ -36,8 +36,14 @@ data Found { boundary: Boundary, strokes: Strokes }
 // Only claims call this. It's ordinary code so that it has a value even if finding the strokes
 // panics.
 fn found_for(polygon: Polygon, layer: Layer, settings: Settings) -> Found? {
-  boundary = try Boundary.of(polygon.outline, polygon.holes, settings.origin, settings.spacing)
+  boundary = try area_of(polygon, settings)
   Found { boundary, strokes: Strokes.of(boundary, try lines_of(layer, settings)) }
+}
+
+fn area_of(polygon: Polygon, settings: Settings) -> Boundary? {
+  shape = try Boundary.of(polygon.outline, polygon.holes, settings.origin, settings.spacing)
+  if settings.margin == 0.0 { return shape }
+  shape.of_part(loops_around(shape, settings.margin))
 }
 
 fn lines_of(layer: Layer, settings: Settings) -> Lines? {

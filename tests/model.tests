@@ -142,7 +142,69 @@ pub fn has_the_shape_on_its_left(from: Point, to: Point, polygon: Polygon) -> Bo
   true
 }
 
-fn is_filled(place: Point, polygon: Polygon) -> Bool {
+// The polygon without its rings that have fewer than three corners, not counting repeats.
+pub fn tidied(polygon: Polygon) -> Polygon {
+  if not has_three_corners(polygon.outline) { return Polygon { outline: [] } }
+  Polygon { ..polygon, holes: polygon.holes.filter(hole => has_three_corners(hole)) }
+}
+
+fn has_three_corners(ring: [Point]) -> Bool { ring_edges(ring).count(((a, b)) => a != b) >= 3 }
+
+// The least distance from a segment, which may be just a point, to any of the polygon's edges.
+pub fn clearance(from: Point, to: Point, polygon: Polygon) -> F64 {
+  edges = edges_of(polygon)
+  if cuts_along(from, to - from, edges).any(cut => 0.0 <= cut <= 1.0) { return 0.0 }
+
+  var least = F64.infinity()
+  for edge in edges {
+    least = min(least, min(gap_to(from, edge), gap_to(to, edge)))
+    least = min(least, gap_to(edge.0, (from, to)))
+  }
+
+  least
+}
+
+// Returns the stretches of the lines that are in the polygon, and over `reach` from every edge.
+pub fn stretches_beyond(reach: F64, polygon: Polygon, settings: Settings) -> List<Stretch> {
+  direction = direction_of(settings.angle)
+  var stretches = List<Stretch>()
+  for whole_stretch in stretches_in(polygon, settings) {
+    line = whole_stretch.line
+    base = settings.origin + direction.perpendicular() * (F64(line) * settings.spacing)
+    stops = cuts_at_distance(reach, base, direction, polygon)
+      .filter(cut => whole_stretch.from < cut < whole_stretch.to)
+
+    for index in 1..stops.size {
+      (from, to) = (stops[index - 1], stops[index])
+      middle = base + direction * ((from + to) / 2.0)
+      if to - from > slack and clearance(middle, middle, polygon) > reach + slack {
+        stretches.push(Stretch { line, from, to })
+      }
+    }
+  }
+
+  stretches
+}
+
+// Returns, in order, every place along a line that's at this distance from an edge, and some more.
+fn cuts_at_distance(reach: F64, base: Point, direction: Point, polygon: Polygon) -> List<F64> {
+  var cuts = List<F64>()
+  for (a, b) in edges_of(polygon) {
+    if a == b { continue }
+    aside = (b - a).perpendicular() * (reach / (b - a).length())
+    cuts.append(cuts_along(base, direction, [(a + aside, b + aside), (a - aside, b - aside)]))
+
+    (along, across) = (direction.dot(a - base), direction.cross(a - base))
+    if across.abs() <= reach + slack {
+      half_chord = max(reach * reach - across * across, 0.0).sqrt()
+      cuts.extend([along - half_chord, along + half_chord])
+    }
+  }
+
+  cuts.sorted_by(cut => cut)
+}
+
+pub fn is_filled(place: Point, polygon: Polygon) -> Bool {
   encloses(polygon.outline, place) and not polygon.holes.any(hole => encloses(hole, place))
 }
 
@@ -160,10 +222,12 @@ fn is_on_ring(place: Point, ring: [Point]) -> Bool {
   ring_edges(ring).any(edge => is_on_edge(place, edge))
 }
 
-pub fn is_on_edge(place: Point, edge: (Point, Point)) -> Bool {
+pub fn is_on_edge(place: Point, edge: (Point, Point)) -> Bool { gap_to(place, edge) < slack }
+
+fn gap_to(place: Point, edge: (Point, Point)) -> F64 {
   (a, b) = edge
   share = if a == b { 0.0 } else { (place - a).dot(b - a) / (b - a).length_squared() }
-  (a.mix(b, share.clamp(0.0, 1.0)) - place).length() < slack
+  (a.mix(b, share.clamp(0.0, 1.0)) - place).length()
 }
 
 // Returns, in order, each t for which an edge crosses the line at base + t * step.

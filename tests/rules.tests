@@ -209,7 +209,8 @@ fn expect_layer(runs: [Run], polygon: Polygon, settings: Settings) {
   for run in runs { expect_safe_path(run, polygon) }
 }
 
-fn expect_each_stroke_once(strokes: [Stroke], polygon: Polygon, settings: Settings) {
+// Returns the strokes in order, once it has checked that each is on its line.
+pub fn stretches_of(strokes: [Stroke], settings: Settings) -> List<Stretch> {
   direction = model.direction_of(settings.angle)
   var found = List<Stretch>()
   for stroke in strokes {
@@ -220,7 +221,11 @@ fn expect_each_stroke_once(strokes: [Stroke], polygon: Polygon, settings: Settin
     found.push(Stretch { line: stroke.line, from: min(a, b), to: max(a, b) })
   }
 
-  found.sort_by(stretch => (stretch.line, stretch.from))
+  found.sorted_by(stretch => (stretch.line, stretch.from))
+}
+
+fn expect_each_stroke_once(strokes: [Stroke], polygon: Polygon, settings: Settings) {
+  found = stretches_of(strokes, settings)
   expected = model.stretches_in(polygon, settings)
   expect found.map(stretch => stretch.line) == expected.map(stretch => stretch.line)
   for index, stretch in found {
@@ -249,7 +254,7 @@ fn expect_safe_path(run: Run, polygon: Polygon) {
 }
 
 // Each cell is drawn in one go, a line at a time, turning around after each.
-fn expect_whole_cells(runs: [Run], settings: Settings) {
+pub fn expect_whole_cells(runs: [Run], settings: Settings) {
   direction = model.direction_of(settings.angle)
   var seen = Set<Int>()
   for run in runs {
@@ -271,7 +276,7 @@ fn expect_whole_cells(runs: [Run], settings: Settings) {
 
 // The first run has the lowest line of the first polygon and layer with any. After that, no run
 // that's left has an end that's nearer than the start of the next.
-fn expect_drawing_order(runs: [Run]) {
+pub fn expect_drawing_order(runs: [Run]) {
   first = runs.first() else return
   places =
     runs.map(run => (run.polygon, Int(run.layer), run.strokes.map(each => each.line).min() else 0))

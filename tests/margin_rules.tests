@@ -1,0 +1,140 @@
+// Checks the rules for a margin against the model, on shapes that are made to be awkward.
+
+import hatching { Point, Polygon, Run, Settings, hatch, point }
+import random
+import ../src/shapes { winding_at }
+import ./awkward { Corners, Holes, blocky_polygon, random_polygon, ring_of, through_grid }
+import ./edge_pass { checked_passes, steps_of }
+import ./model { slack }
+import ./rules { expect_drawing_order, expect_whole_cells, stretches_of }
+
+type Quarters = Int where 1 <= it <= 8
+
+// Gaps are often exactly twice the margin, and lines often lie along the area's edge.
+test "the rules hold for any rings on a small grid" (
+  outline: Corners,
+  holes: Holes,
+  margin: Quarters,
+) {
+  polygon = Polygon { outline: ring_of(outline), holes: holes.map(hole => ring_of(hole)) }
+  expect_rules(polygon, Settings { spacing: 0.5, margin: F64(margin) / 4.0 })
+}
+
+test "the rules hold when gaps and lines meet the margin only to within rounding" (seed: u32) {
+  var rng = random.new(seed)
+  origin = point(100.1, -30.3)
+  for polygon in [blocky_polygon(edit rng), random_polygon(edit rng, 0.7, origin)] {
+    grid = through_grid(rng.below(7) - 3, rng.below(3))
+    margin = 0.35 * grid.spacing * F64(1 + rng.below(3))
+    expect_rules(polygon, Settings { ..grid, spacing: 0.35 * grid.spacing, origin, margin })
+  }
+}
+
+test "the rules hold for a margin of any size, down to far below rounding" (seed: u32) {
+  var rng = random.new(seed)
+  polygon = random_polygon(edit rng, 0.7, point(100.1, -30.3))
+  for margin in [rng.float(), 10.0.pow(-14.0 * rng.float()), 3e-10 * rng.float(), 1e-300] {
+    expect_rules(polygon, Settings { spacing: 0.35, angle: 180.0 * rng.float(), margin })
+  }
+}
+
+test "the unit makes no difference, from tiny to huge" (seed: u32) {
+  var rng = random.new(seed)
+  polygon = random_polygon(edit rng, 1.0, point(0.0, 0.0))
+  settings = Settings { spacing: 0.5, angle: 30.0, margin: 0.25, edge_pass: true }
+  expected = hatch([polygon], settings).runs.map(run => run.points)
+  for exponent in [-300, 300] {
+    scale = 1.0.ldexp(exponent)
+    scaled = Polygon {
+      outline: polygon.outline.map(corner => corner * scale),
+      holes: polygon.holes.map(hole => hole.map(corner => corner * scale)),
+    }
+
+    runs = hatch([scaled], Settings { ..settings, spacing: 0.5 * scale, margin: 0.25 * scale }).runs
+    expect runs.map(run => run.points.map(each => each * (1.0 / scale))) == expected
+  }
+}
+
+fn expect_rules(given: Polygon, settings: Settings) {
+  polygon = model.tidied(given)
+  runs = hatch([given], settings).runs
+  passes = checked_passes([given], settings)
+  expect_clear(runs + passes, polygon, settings.margin)
+  expect_covered(runs, polygon, settings)
+  expect_around_the_area(passes, polygon, settings.margin)
+  expect_linked_along(passes, runs, settings)
+  expect_whole_cells(runs, settings)
+  expect_drawing_order(runs)
+}
+
+fn expect_clear(runs: [Run], polygon: Polygon, margin: F64) {
+  for (from, to) in steps_of(runs) {
+    expect model.clearance(from, to, polygon) >= margin - 1e-9
+    expect not model.strays(from, to, polygon)
+  }
+}
+
+fn expect_covered(runs: [Run], polygon: Polygon, settings: Settings) {
+  found = stretches_of(runs.flat_map(run => run.strokes), settings)
+  for index in 1..found.size {
+    expect found[index - 1].line < found[index].line or found[index - 1].to < found[index].from
+  }
+
+  for wanted in model.stretches_beyond(1.01 * settings.margin, polygon, settings) {
+    expect found.any(each => {
+      each.line == wanted.line and each.from <= wanted.from + slack and wanted.to - slack <= each.to
+    })
+  }
+}
+
+fn expect_around_the_area(passes: [Run], polygon: Polygon, margin: F64) {
+  steps = steps_of(passes)
+  corners = ([polygon.outline] + polygon.holes).flat_map(ring => ring)
+  for place in steps.flat_map(((from, to)) => [from, from.mix(to, 0.5)]) {
+    is_at_a_corner = corners.any(corner => (corner - place).length() <= 1.01 * margin)
+    most = if is_at_a_corner { 1.01 * margin } else { margin }
+    expect model.clearance(place, place, polygon) <= most + 1e-9
+  }
+
+  // They go once around each place in the area, so no loop is missed or drawn twice.
+  var rng = random.new(1)
+  for corner in corners {
+    for _ in 0..5 {
+      place = corner + point(rng.float() - 0.5, rng.float() - 0.5) * 4.0
+      clearance = model.clearance(place, place, polygon)
+      if margin - slack <= clearance <= 1.01 * margin + slack { continue }
+      expect winding_at(place, steps) == Int(clearance > margin and model.is_filled(place, polygon))
+    }
+  }
+}
+
+// Links keep to the area's edge, and a cell only ends where that edge turns back across the lines.
+fn expect_linked_along(passes: [Run], runs: [Run], settings: Settings) {
+  edges = steps_of(passes)
+  turns = passes.flat_map(run => turning_levels(run.points[1..], settings))
+  for run in runs {
+    for (from, to) in steps_of([run]) {
+      expect run.strokes.any(stroke => (stroke.from, stroke.to) == (from, to))
+        or edges.any(edge => model.is_on_edge(from, edge) and model.is_on_edge(to, edge))
+    }
+
+    for cell in run.strokes.chunks_by(stroke => stroke.cell) {
+      for last in [cell[0], cell[cell.size - 1]] {
+        expect turns.any(level => (level - F64(last.line)).abs() <= 1.0 + slack)
+      }
+    }
+  }
+}
+
+fn turning_levels(ring: [Point], settings: Settings) -> List<F64> {
+  direction = model.direction_of(settings.angle)
+  levels = ring.map(corner => direction.cross(corner - settings.origin) / settings.spacing)
+  var turns = List<F64>()
+  for index, level in levels {
+    before = levels[(index + levels.size - 1) % levels.size]
+    after = levels[(index + 1) % levels.size]
+    if (level - before) * (after - level) <= 0.0 { turns.push(level) }
+  }
+
+  turns
+}

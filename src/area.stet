@@ -4,6 +4,7 @@ import ./boundary { Boundary, Ring, outline_index }
 import ./box_tree { Bounds }
 import ./geometry { edges_around }
 import ./loops { loops_of }
+import ./piles { gathered }
 import ./regions { Region, region_inside }
 import ./ribbons { ribbons_along }
 
@@ -25,8 +26,8 @@ pub fn loops_around(shape: Boundary, margin: F64) -> List<Ring> {
   }
 
   // An obstacle that's turned around takes 1 from the winding number of each place that it covers.
-  var edges = inside(shape.rings[outline_index], tolerance)
-  for obstacle in obstacles { edges.append(obstacle.map(((from, to)) => (to, from))) }
+  edges = inside(shape.rings[outline_index], tolerance)
+    + gathered(obstacles, tolerance).map(((from, to)) => (to, from))
 
   loops_of(region_inside(edges, :positive, tolerance), tolerance)
 }

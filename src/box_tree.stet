@@ -38,11 +38,13 @@ pub fn Bounds.grown(self, margin: F64) -> Bounds {
   Bounds { low: @low - point(margin, margin), high: @high + point(margin, margin) }
 }
 
-fn Bounds.union(self, other: Bounds) -> Bounds {
+pub fn Bounds.union(self, other: Bounds) -> Bounds {
   Bounds { low: @low.min(other.low), high: @high.max(other.high) }
 }
 
-fn Bounds.center(self) -> Point { (@low + @high) * 0.5 }
+pub fn Bounds.center(self) -> Point { (@low + @high) * 0.5 }
+
+pub fn Bounds.area(self) -> F64 { (@high.x - @low.x) * (@high.y - @low.y) }
 
 fn Bounds.overlaps(self, other: Bounds) -> Bool {
   @low.x <= other.high.x
@@ -219,7 +221,7 @@ fn around_children(level: [Bounds?], parent: Size) -> Bounds? {
 }
 
 // Returns the indexes of the points, in the order that a Hilbert curve passes them.
-fn in_curve_order(points: [Point]) -> List<Size> {
+pub fn in_curve_order(points: [Point]) -> List<Size> {
   claim result.size == points.size and every index in result { index < points.size }
   claim every later in 0..result.size {
     every earlier in 0..later { result[earlier] != result[later] }

@@ -1,6 +1,7 @@
 // Checks the rules for a margin against the model, on shapes that are made to be awkward.
 
 import hatching { Point, Polygon, Run, Settings, hatch, point }
+import math { tau }
 import random
 import ../src/shapes { winding_at }
 import ./awkward { Corners, Holes, blocky_polygon, random_polygon, ring_of, through_grid }
@@ -38,6 +39,14 @@ test "the rules hold for a margin of any size, down to far below rounding" (seed
   }
 }
 
+test "the rules hold for traced rings, whose edges are much shorter than the margin" (seed: u32) {
+  var rng = random.new(seed)
+  outline = traced(edit rng, point(0.0, 0.0), 4.0, 50)
+  hole = traced(edit rng, point(3.0 * rng.float(), 0.0), 0.3, 20)
+  settings = Settings { spacing: 1.0, angle: 180.0 * rng.float(), margin: 1.0 + rng.float() }
+  expect_rules(Polygon { outline, holes: [hole] }, settings)
+}
+
 test "the unit makes no difference, from tiny to huge" (seed: u32) {
   var rng = random.new(seed)
   polygon = random_polygon(edit rng, 1.0, point(0.0, 0.0))
@@ -53,6 +62,18 @@ test "the unit makes no difference, from tiny to huge" (seed: u32) {
     runs = hatch([scaled], Settings { ..settings, spacing: 0.5 * scale, margin: 0.25 * scale }).runs
     expect runs.map(run => run.points.map(each => each * (1.0 / scale))) == expected
   }
+}
+
+// A circle that's drawn with a shaky hand, and half of the time rounded to pixels.
+fn traced(edit rng: random.Rng, center: Point, radius: F64, corners: Int) -> List<Point> {
+  pixel = radius / 10.0
+  ring = List.filled_by(corners, index => {
+    angle = tau * F64(index) / F64(corners)
+    center + point(angle.cos(), angle.sin()) * radius + point(rng.float(), rng.float()) * pixel
+  })
+
+  if rng.below(2) == 0 { return ring }
+  ring.map(corner => corner.map(part => (part / pixel).round() * pixel))
 }
 
 fn expect_rules(given: Polygon, settings: Settings) {

@@ -1,0 +1,68 @@
+// Hatches large drawings with a margin and the edge pass, and prints how long each took. It fails
+// if one has the wrong passes, or takes over ten seconds.
+
+import hatching { Point, Polygon, Run, Settings, hatch, point }
+import math { tau }
+import random
+
+const center = point(0.0, 0.0)
+
+fn main() -> u8 {
+  square = [point(0.0, 0.0), point(1000.0, 0.0), point(1000.0, 1000.0), point(0.0, 1000.0)]
+  holes = List.filled_by(10_000, index => {
+    circle(point(F64(index % 100), F64(index / 100)) * 10.0 + point(5.0, 5.0), 3.0, 16)
+  })
+
+  round = circle(center, 100.0, 20_000)
+  var rng = random.new(1)
+  shaky = circle(center, 100.0, 10_000)
+    .map(each => each + point(rng.float() - 0.5, rng.float() - 0.5) * 0.1)
+  post = circle(center, 1.0, 5000)
+
+  outcomes = [
+    measure(
+      "10,000 holes",
+      Polygon { outline: square, holes },
+      0.5,
+      (_, passes) => passes.size == 10_001,
+    ),
+    measure("20,000 corners", Polygon { outline: round }, 5.0, (others, passes) => {
+      others.size == 1 and passes is [pass] and pass.drawn_length.to_fixed(1) == "596.9"
+    }),
+    // No corner is over 0.08 from the circle, and the steps may add 0.05.
+    measure("10,000 shaky corners", Polygon { outline: shaky }, 5.0, (_, passes) => {
+      passes is [pass] and pass.points.all(each => 94.87 <= each.length() <= 95.08)
+    }),
+    measure(
+      "a thin post of 5,000 corners",
+      Polygon { outline: round, holes: [post] },
+      5.0,
+      (_, passes) => {
+        passes.map(pass => pass.drawn_length.to_fixed(1)).sorted() == ["37.7", "596.9"]
+      },
+    ),
+  ]
+
+  if outcomes.all(is_right => is_right) { 0 } else { 1 }
+}
+
+// The check is given the runs of strokes, and the edge passes.
+fn measure(name: Str, polygon: Polygon, margin: F64, check: fn([Run], [Run]) -> Bool) -> Bool {
+  start = Clock.monotonic()
+  runs = hatch([polygon], Settings { spacing: 0.5, margin, edge_pass: true }).runs
+  time = Clock.monotonic() - start
+
+  others = runs.count(run => run.layer != :edge)
+  Console.print("{name}: {others} runs and {runs.size - others} edge passes, {time.ms()} ms")
+  is_right = check(runs[..others], runs[others..])
+  if not is_right { Log.line("those are the wrong runs") }
+  if time >= 10s { Log.line("that's too slow") }
+  is_right and time < 10s
+}
+
+fn circle(around: Point, radius: F64, corners: Int) -> List<Point> {
+  List.filled_by(corners, index => {
+    angle = tau * F64(index) / F64(corners)
+    around + point(angle.cos(), angle.sin()) * radius
+  })
+}

@@ -1,5 +1,6 @@
-// Prints an SVG picture of a lawn, a machine part and a row of tiles. Each run has a color of its
-// own, and the travel between runs is dashed.
+// Prints an SVG picture of a lawn, the same with a margin and an edge pass, a machine part and a
+// row of tiles. Each run of strokes has a color of its own, edge passes are black, and travel is
+// dashed.
 
 import hatching { Hatching, Point, Polygon, Settings, hatch, point }
 import markup
@@ -11,14 +12,14 @@ data Figure { title: Text, polygons: List<Polygon>, settings: Settings }
 
 fn main() {
   var panels = List<Html>()
-  for index, figure in [lawn(), flange(), tiles()] {
+  for index, figure in [lawn(), edged_lawn(), flange(), tiles()] {
     result = hatch(figure.polygons, figure.settings)
     panels.push("<g transform='translate({20 + 320 * index} 20)'>{draw(figure, result)}</g>")
   }
 
   picture: Html = """
-    <svg xmlns="http://www.w3.org/2000/svg" viewBox="0 0 980 380" font-family="sans-serif" font-size="12">
-    <rect width="980" height="380" fill="white"/>{panels}</svg>
+    <svg xmlns="http://www.w3.org/2000/svg" viewBox="0 0 1300 380" font-family="sans-serif" font-size="12">
+    <rect width="1300" height="380" fill="white"/>{panels}</svg>
     """
 
   Console.print(picture.xml())
@@ -39,6 +40,12 @@ fn lawn() -> Figure {
   bed = [point(45.0, 70.0), point(115.0, 60.0), point(105.0, 150.0), point(55.0, 165.0)]
   polygons: List<Polygon> = [Polygon { outline, holes: [pond, bed] }]
   Figure { title: "A lawn", polygons, settings: Settings { spacing: 9.0, angle: 20.0 } }
+}
+
+fn edged_lawn() -> Figure {
+  plain = lawn()
+  settings = Settings { ..plain.settings, margin: 10.0, edge_pass: true }
+  Figure { ..plain, title: "With a margin and an edge pass", settings }
 }
 
 fn flange() -> Figure {
@@ -79,7 +86,7 @@ fn draw(figure: Figure, result: Hatching) -> Html {
       parts.push("<polyline points='{travel}' stroke='#444' stroke-dasharray='2 3'/>")
     }
 
-    color = colors[index % colors.size]
+    color = if run.layer == :edge { "black" } else { colors[index % colors.size] }
     parts.push("<polyline points='{listed(run.points)}' stroke='{color}' stroke-width='1.5'/>")
     pen = run.points.last()
   }

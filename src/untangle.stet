@@ -22,22 +22,22 @@ const corner_gap_in_tolerances = 1.5
 type Corners { gap: F64, by_cell: Map<(u64, u64), Point> = Map() }
 
 // The edges have to make up closed loops, in any order, and so does the result.
-pub fn untangled(edges: [Edge], tolerance: F64) -> List<Edge> {
+pub fn untangled(edges: [Edge], tolerance: F64, rounds: Size = most_rounds) -> List<Edge> {
   // Where many corners are crowded within a few tolerances, the cuts may never settle. A wider
   // tolerance merges those corners.
   for doublings in 0..most_doublings {
-    if settled(edges, tolerance.ldexp(doublings)) is some(pieces) { return pieces }
+    if settled(edges, tolerance.ldexp(doublings), rounds) is some(pieces) { return pieces }
   }
 
   []
 }
 
-fn settled(edges: [Edge], tolerance: F64) -> List<Edge>? {
+fn settled(edges: [Edge], tolerance: F64, rounds: Size) -> List<Edge>? {
   var corners = Corners { gap: corner_gap_in_tolerances * tolerance }
   var pieces = edges.map(((from, to)) => (corners.snap(from), corners.snap(to)))
   pieces.retain(((from, to)) => from != to)
 
-  for _ in 0..most_rounds {
+  for _ in 0..rounds {
     shorter = cut_once(pieces, tolerance, edit corners)
     if shorter.size == pieces.size { return shorter }
     pieces = shorter

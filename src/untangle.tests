@@ -24,14 +24,30 @@ test "the pieces are closed loops that only meet at their ends" (seed: u32) {
   for tolerance in [1e-12, 0.01, 0.3] {
     ring = List.filled_by(3 + rng.below(12), _ => point(F64(rng.below(9)), F64(rng.below(9))) * 0.7)
     found = untangled(edges_around(ring), tolerance)
-    for edge in found {
-      expect edge.0 != edge.1
-      expect found.count(each => each.0 == edge.0) == found.count(each => each.1 == edge.0)
-      expect edges_around(ring).any(each => distance_to_edge(edge.0, each) <= 5.0 * tolerance)
-      for other in found {
-        expect other.0 == edge.0 or other.0 == edge.1 or distance_to_edge(other.0, edge) > tolerance
-        expect not (is_across(edge, other) and is_across(other, edge))
-      }
+    expect_untangled(found, tolerance)
+    expect found.all(
+      edge => edges_around(ring).any(each => distance_to_edge(edge.0, each) <= 5.0 * tolerance)
+    )
+  }
+}
+
+// No input is known that needs more rounds than the default, so this allows fewer.
+test "cuts that don't settle in time are tried again with a wider tolerance" {
+  edges = edges_around(rectangle(0.0, 0.0, 90.0, 90.0))
+    + edges_around(points([(20, 20), (24, 22), (24, 20), (20, 22)]))
+  expect settled(edges, 0.1, 1) is none
+  found = untangled(edges, 0.1, 1)
+  expect_untangled(found, 0.1)
+  expect found[..4] == edges[..4]
+}
+
+fn expect_untangled(edges: [Edge], tolerance: F64) {
+  for edge in edges {
+    expect edge.0 != edge.1
+    expect edges.count(each => each.0 == edge.0) == edges.count(each => each.1 == edge.0)
+    for other in edges {
+      expect other.0 == edge.0 or other.0 == edge.1 or distance_to_edge(other.0, edge) > tolerance
+      expect not (is_across(edge, other) and is_across(other, edge))
     }
   }
 }

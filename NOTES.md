@@ -36,4 +36,4 @@ The *area* is the part of a polygon's shape that's at least the margin from ever
 - With a margin above 0, rings that grow into each other have one edge, and links follow it with no lift at the join.
 - A slit with no width, such as a hole whose corners are all in a line, has a margin like any other edge. With no margin, it gets no edge pass.
 - An edge pass only goes where the area is on just one side, and keeps the area on its left if y is up. Loops that touch at a point may be joined.
-- The edge pass with the corner nearest the pen is next, and starts there. A point where the edge goes straight on isn't a corner. If nothing came before, drawing starts with a loop of the first polygon that has any.
+- The edge pass with the corner nearest the pen is next, and starts there. A point where the edge goes straight on isn't a corner. If nothing came before, drawing starts at a corner of the first polygon's area.

@@ -8,7 +8,7 @@ pub module
 
 must only panic explicitly
 
-part src/rules, src/proofs/runs
+part src/rules, src/proofs/runs, src/proofs/passes
 
 import ./src/area { loops_around }
 import ./src/boundary { Boundary, Ring }
@@ -21,7 +21,7 @@ import ./src/geometry {
 }
 import ./src/lines { Lines, farthest_line, line_above }
 import ./src/links { Links, is_along_an_edge }
-import ./src/ordering { order_by_travel, order_loops, times_visited }
+import ./src/ordering { order_by_travel, order_loops, times_started, times_visited }
 import ./src/routes { Route, is_linked, plan_routes, times_in }
 import ./src/strokes { End, Strokes }
 
@@ -113,6 +113,9 @@ type Fill {
 }
   claim @strokes.is_on(@boundary) and @links.fits(@strokes) and @cells.size == @strokes.count()
 
+// One polygon's runs of strokes, and the loops that are to get an edge pass.
+data Work { runs: List<Run>, loops: List<Ring> }
+
 // One loop of the edge of a polygon's area.
 data Loop { polygon: Size, ring: Ring }
 
@@ -137,8 +140,12 @@ pub fn hatch(polygons: [Polygon], settings: Settings) -> Hatching fails Problem 
     }
   }
 
-  // A run's path has each of its strokes, and between them it stays on an edge of its own polygon.
+  // A run's path has each of its strokes, and between them it stays on the edge of its own area.
   claim if succeeds { keep_to_their_polygons(result.runs, polygons, settings) }
+
+  // The runs end with one pass around each loop that's found for a polygon, if that's asked for,
+  // and there are no other passes.
+  claim if succeeds { end_with_their_passes(result.runs, polygons, settings) }
 
   // The lengths are those of the runs that are returned, to the last bit.
   claim if succeeds { has_true_lengths(result) }
@@ -150,6 +157,7 @@ pub fn hatch(polygons: [Polygon], settings: Settings) -> Hatching fails Problem 
   var runs = List<Run>(), loops = List<Loop>()
   for index, polygon in polygons {
     invariant have_points(runs), keep_to_their_polygons(runs, polygons, settings)
+    invariant have_no_passes(runs), are_loops_of(loops, polygons[..index], settings)
     invariant every each in 0..polygons.size {
       every layer: Layer {
         every segment: Segment {
@@ -159,22 +167,21 @@ pub fn hatch(polygons: [Polygon], settings: Settings) -> Hatching fails Problem 
       }
     }
 
-    boundary = boundary_to_fill(polygon, settings) else continue
-    runs.append(runs_in(index, polygon, boundary, layers, settings))
-    if settings.edge_pass {
-      // A margin has already found the loops.
-      rings = if settings.margin > 0.0 { boundary.rings } else { loops_around(boundary, 0.0) }
-      loops.append(rings.map(ring => Loop { polygon: index, ring }))
-    }
+    work = work_for(index, polygon, layers, settings)
+    runs.append(work.runs)
+    loops.append(work.loops.map(ring => Loop { polygon: index, ring }))
   }
 
   spec found = runs
   var ordered = in_drawing_order(runs)
   proof paths_stay_safe(ordered, found, polygons, settings)
-  ordered.append(edge_passes(loops, ordered.last().map(run => run.finish())))
+  passes = edge_passes(loops, ordered.last().map(run => run.finish()))
+  proof passes_come_last(ordered, passes, loops, polygons, settings)
+  ordered.append(passes)
   spec unmeasured = ordered
   hatching = measured(ordered)
   proof paths_stay_safe(hatching.runs, unmeasured, polygons, settings)
+  proof passes_stay_last(hatching.runs, unmeasured, polygons, settings)
   hatching
 }
 
@@ -184,27 +191,34 @@ fn boundary_to_fill(polygon: Polygon, settings: Settings) -> Boundary? {
   if settings.margin > 0.0 { shape.of_part(loops_around(shape, settings.margin)) } else { shape }
 }
 
-fn runs_in(
-  index: Size,
-  polygon: Polygon,
-  boundary: Boundary,
-  layers: [(Layer, Lines)],
-  settings: Settings,
-) -> List<Run> {
-  proved require are_layers_of(layers, settings)
-  claim have_points(result),
-    every run in result { run.polygon == index and keeps_to(run, polygon, settings) }
+fn loops_to_pass(boundary: Boundary, settings: Settings) -> List<Ring> {
+  if not settings.edge_pass { return [] }
+
+  // A margin has already found the loops.
+  if settings.margin > 0.0 { boundary.rings } else { loops_around(boundary, settings.margin) }
+}
+
+fn work_for(index: Size, polygon: Polygon, layers: [(Layer, Lines)], settings: Settings) -> Work {
+  proved require are_layers_of(layers, settings), settings.margin >= 0.0
+  claim identical(result.loops, loops_for(polygon, settings))
+  claim have_points(result.runs),
+    have_no_passes(result.runs),
+    every run in result.runs { run.polygon == index and keeps_to(run, polygon, settings) }
   claim every layer: Layer {
     every segment: Segment {
-      times_drawn(segment, index, layer, result) == times_found(segment, polygon, layer, settings)
+      times_drawn(segment, index, layer, result.runs)
+        == times_found(segment, polygon, layer, settings)
     }
   }
+
+  boundary = boundary_to_fill(polygon, settings) else return Work { runs: [], loops: [] }
 
   // The loops that a margin leaves have the area beside them all the way, so every link is safe.
   contacts = if settings.margin > 0.0 { [] } else { find_contacts(boundary) }
   var runs = List<Run>()
   for done, (layer, lines) in layers {
     invariant have_points(runs),
+      have_no_passes(runs),
       every run in runs { run.polygon == index and keeps_to(run, polygon, settings) }
     invariant every each: Layer {
       every segment: Segment {
@@ -219,7 +233,7 @@ fn runs_in(
     runs.append(Fill { polygon: index, layer, boundary, strokes, links, cells }.runs())
   }
 
-  runs
+  Work { runs, loops: loops_to_pass(boundary, settings) }
 }
 
 fn layers_for(settings: Settings) -> List<(Layer, Lines)> fails Problem {
@@ -364,11 +378,14 @@ fn in_drawing_order(take runs: List<Run>) -> List<Run> {
 
 // The pen is none if nothing has been drawn.
 fn edge_passes(loops: [Loop], pen: Point?) -> List<Run> {
+  claim have_points(result), are_passes_around(result, loops)
+
   order_loops(loops.map(each => each.ring), pen).map(start => loops[start.ring].draw(start.corner))
 }
 
 fn Loop.draw(self, start: Size) -> Run {
   proved require start < @ring.corners.size
+  claim result.points.size > 0 and is_pass_around(result, @polygon, @ring)
 
   points = @ring.corners[start..] + @ring.corners[..start + 1]
   Run {
@@ -386,7 +403,8 @@ fn measured(take runs: List<Run>) -> Hatching {
   proved require have_points(runs)
   claim has_true_lengths(result),
     have_same_strokes(result.runs, old runs),
-    have_same_paths(result.runs, old runs)
+    have_same_paths(result.runs, old runs),
+    differ_only_in_lengths(result.runs, old runs)
 
   for index in 0..runs.size {
     runs[index].drawn_length = path_length(runs[index].points)

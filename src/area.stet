@@ -8,11 +8,9 @@ import ./piles { gathered }
 import ./regions { Region, region_inside }
 import ./ribbons { ribbons_along }
 
-// The area is the part of the shape that's at least the margin from every edge. Each loop has it on
-// its left.
+// The shape is a polygon's own, with one ring for its outline. The area is the part of the shape
+// that's at least the margin from every edge. Each loop has it on its left.
 pub fn loops_around(shape: Boundary, margin: F64) -> List<Ring> {
-  proved require shape.outline_rings == 1
-
   // This also keeps the ribbons about as small as the shape, so that its tolerance suits them.
   bounds = Bounds.around(shape.rings[outline_index].corners)
   if 2.0 * margin >= min(bounds.high.x - bounds.low.x, bounds.high.y - bounds.low.y) { return [] }

@@ -77,7 +77,16 @@ fn lines_through_outline(boundary: Boundary, lines: Lines) -> LineRange {
   }
 
   var range = LineRange { first: Int.max_value(), end: Int.min_value() }
-  for ring in boundary.rings[..boundary.outline_rings] {
+  outline = boundary.rings[..boundary.outline_rings]
+  for done, ring in outline {
+    invariant every line: Int {
+      (line < range.end)
+          == (any index in 0..done { rises_above(line, outline[index], lines, boundary.slack) })
+        and (line == Int.max_value()
+          or (range.first <= line)
+            == any index in 0..done { comes_down_to(line, outline[index], lines, boundary.slack) })
+    }
+
     own = lines_through(ring, lines, boundary.slack)
     range = LineRange { first: min(range.first, own.first), end: max(range.end, own.end) }
   }

@@ -9,6 +9,11 @@ pub fn loops_of(region: [Edge], tolerance: F64) -> List<Ring> {
   for first in 0..region.size {
     var corners = List<Point>(), edge = first
     while next[edge].take() is some(following) {
+      decreases next.count(each => each is not none)
+      invariant edge < next.size and every each in next {
+        if each is some(held) { held < next.size }
+      }
+
       corners.push(region[edge].0)
       edge = following
     }
@@ -22,6 +27,8 @@ pub fn loops_of(region: [Edge], tolerance: F64) -> List<Ring> {
 // Returns the edge that follows each one. As many edges leave each corner as arrive at it, so
 // sorting them by either end gives the same list of corners.
 fn successors(region: [Edge]) -> List<Size> {
+  claim result.size == region.size and every edge in result { edge < region.size }
+
   leaving = region.sorted_indexes((a, b) => is_before(a.0, b.0))
   arriving = region.sorted_indexes((a, b) => is_before(a.1, b.1))
   var next = List<Size>.filled(region.size, 0)

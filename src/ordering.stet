@@ -52,28 +52,83 @@ fn take_run(visit: Visit, edit tree: BoxTree, edit visits: List<Visit>) {
   tree.remove(2 * visit.run + 1)
 }
 
-// Always goes on to the nearest corner of any ring that's left. If the pen is none, it begins with
-// the first ring.
+// Always goes on to the nearest corner of any ring that's left. If the pen is none, it begins at
+// the first ring's first corner.
 pub fn order_loops(rings: [Ring], pen: Point?) -> List<Start> {
-  // Each corner is an item, and a ring's items begin at its entry in `firsts`.
-  var items = List<Start>(), firsts = List<Size>()
+  // No ring is lost or repeated.
+  claim every start in result { start.is_on(rings) }
+  claim result.size == rings.size
+    and every ring in 0..rings.size { times_started(ring, result) == 1 }
+
+  if rings.is_empty() { return [] }
+  items = corners_of(rings)
+  var tree = BoxTree(items.map(item => Bounds.around([rings[item.ring].corners[item.corner]])))
+  var starts = List<Start>(), place = pen else rings[0].corners[0]
+  spec var is_left = List.filled(rings.size, true)
+  while tree.nearest(place) is some(nearest) {
+    decreases tree.items_left()
+    invariant tree.size() == items.size and every start in starts { start.is_on(rings) }
+    invariant is_left.size == rings.size and starts.size + is_left.count(each => each) == rings.size
+    invariant every ring in 0..rings.size { times_started(ring, starts) == Int(not is_left[ring]) }
+    invariant every index, item in items { tree.has(index) == is_left[item.ring] }
+
+    start = items[nearest]
+    remove_ring(start.ring, items, edit tree)
+    spec is_left = is_left.with_item_at(start.ring, false)
+    starts.push(start)
+    place = rings[start.ring].corners[start.corner]
+  }
+
+  prove every each in is_left { not each }
+  starts
+}
+
+// Returns every corner, ring by ring.
+fn corners_of(rings: [Ring]) -> List<Start> {
+  claim are_in_ring_order(result) and every item in result { item.is_on(rings) }
+  claim every ring in 0..rings.size {
+    any item in result { item.ring == ring }
+  }
+
+  var items = List<Start>()
   for index, ring in rings {
-    firsts.push(items.size)
+    invariant are_in_ring_order(items)
+      and every item in items { item.is_on(rings) and item.ring < index }
+    invariant every each in 0..index {
+      any item in items { item.ring == each }
+    }
+
     items.append(List.filled_by(ring.corners.size, corner => Start { ring: index, corner }))
   }
 
-  var tree = BoxTree(items.map(item => Bounds.around([rings[item.ring].corners[item.corner]])))
-  var starts = List<Start>(), place = pen
-  for _ in 0..rings.size {
-    start = items[if place is some(from) { tree.nearest(from) else never } else { 0 }]
-    corners = rings[start.ring].corners
-    for corner in 0..corners.size { tree.remove(firsts[start.ring] + corner) }
+  items
+}
 
-    starts.push(start)
-    place = corners[start.corner]
+fn remove_ring(ring: Size, items: [Start], edit tree: BoxTree) {
+  proved require tree.size() == items.size, are_in_ring_order(items)
+  claim tree.size() == items.size
+  claim every index, item in items {
+    tree.has(index) == (item.ring != ring and (old tree).has(index))
   }
 
-  starts
+  claim every index, item in items {
+    if item.ring == ring and (old tree).has(index) { tree.items_left() < (old tree).items_left() }
+  }
+
+  first = items.partition_point(item => item.ring < ring)
+  for index in first..items.partition_point(item => item.ring <= ring) {
+    invariant tree.size() == items.size and tree.items_left() <= (old tree).items_left()
+    invariant every each in 0..items.size {
+      if first <= each < index {
+        not tree.has(each)
+          and (tree.items_left() < (old tree).items_left() or not (old tree).has(each))
+      } else {
+        tree.has(each) == (old tree).has(each)
+      }
+    }
+
+    tree.remove(index)
+  }
 }
 
 // The tree has both ends of each run that hasn't been visited, and nothing else.
@@ -86,4 +141,18 @@ spec fn has_the_unvisited(tree: BoxTree, visits: [Visit], runs: Int) -> Bool {
 
 pub spec fn times_visited(run: Int, visits: [Visit]) -> Int {
   visits.count(visit => visit.run == run)
+}
+
+pub spec fn times_started(ring: Int, starts: [Start]) -> Int {
+  starts.count(start => start.ring == ring)
+}
+
+pub spec fn Start.is_on(self, rings: [Ring]) -> Bool {
+  @ring < rings.size and @corner < rings[@ring].corners.size
+}
+
+spec fn are_in_ring_order(items: [Start]) -> Bool {
+  every later in 0..items.size {
+    every earlier in 0..later { items[earlier].ring <= items[later].ring }
+  }
 }

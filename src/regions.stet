@@ -23,7 +23,10 @@ pub fn region_inside(edges: [Edge], rule: Rule, tolerance: F64) -> Region {
 
   // No edges cross, so the open ones keep their order, which is from the bottom up.
   var open = List<Open>(), region = Region()
-  for at_corner in events.chunks_by(event => event.corner) {
+  corners = events.chunks_by(event => event.corner)
+  for done, at_corner in corners {
+    invariant every edge in open { edge.winding_above.abs() <= events_in(corners[..done]) }
+
     corner = at_corner[0].corner
     first = open.partition_point(edge => edge.is_below(corner))
     var end = first
@@ -31,7 +34,11 @@ pub fn region_inside(edges: [Edge], rule: Rule, tolerance: F64) -> Region {
 
     var winding = if first == 0 { 0 } else { open[first - 1].winding_above }
     var opened = List<Open>()
-    for copies in at_corner.chunks_by(event => event.other_end) {
+    edges_here = at_corner.chunks_by(event => event.other_end)
+    for seen, copies in edges_here {
+      invariant winding.abs() <= events_in(corners[..done]) + events_in(edges_here[..seen])
+      invariant every edge in opened { edge.winding_above.abs() <= events_in(corners[..done + 1]) }
+
       right = copies[0].other_end
       if not is_before(corner, right) { continue }
 
@@ -83,3 +90,6 @@ fn Rule.includes(self, winding: Int) -> Bool {
     :positive => winding > 0
   }
 }
+
+// Each event changes a winding number by at most 1, so this keeps those in range.
+spec fn events_in(groups: [[Event]]) -> Int { groups.sum(group => group.size) }

@@ -74,8 +74,10 @@ spec fn keep_to_their_polygons(runs: [Run], polygons: [Polygon], settings: Setti
 }
 
 spec fn keeps_to(run: Run, polygon: Polygon, settings: Settings) -> Bool {
-  found_for(polygon, run.layer, settings) is some(found)
-    and is_safe_path(run, found.boundary, found.strokes.crossings)
+  // `end_with_their_passes` says where an edge pass goes.
+  run.layer == :edge
+    or (found_for(polygon, run.layer, settings) is some(found)
+      and is_safe_path(run, found.boundary, found.strokes.crossings))
 }
 
 spec fn is_safe_path(run: Run, boundary: Boundary, crossings: [Crossing]) -> Bool {
@@ -105,6 +107,59 @@ spec fn has_only_safe_steps(
 
 spec fn Stroke.goes(self, from: Point, to: Point) -> Bool {
   is_same(@from, from) and is_same(@to, to)
+}
+
+// There are as many passes as loops, each pass goes around a loop, and each loop has a pass.
+spec fn end_with_their_passes(runs: [Run], polygons: [Polygon], settings: Settings) -> Bool {
+  opaque
+
+  first_pass = runs.size - polygons.sum(polygon => loops_for(polygon, settings).size)
+  first_pass >= 0
+    and (every index, run in runs { (run.layer == :edge) == (index >= first_pass) })
+    and (every run in runs {
+      if run.layer == :edge {
+        run.polygon < polygons.size and any ring in loops_for(polygons[run.polygon], settings) {
+          is_pass_around(run, run.polygon, ring)
+        }
+      }
+    })
+    and every index, polygon in polygons {
+      every ring in loops_for(polygon, settings) {
+        any run in runs { is_pass_around(run, index, ring) }
+      }
+    }
+}
+
+spec fn loops_for(polygon: Polygon, settings: Settings) -> List<Ring> {
+  if settings.edge_pass and loops_found(polygon, settings) is some(loops) { loops } else { [] }
+}
+
+// Like `found_for`, this is ordinary code that only claims call.
+fn loops_found(polygon: Polygon, settings: Settings) -> List<Ring>? {
+  shape = try Boundary.of(polygon.outline, polygon.holes, settings.origin, settings.spacing)
+  loops_around(shape, settings.margin)
+}
+
+spec fn is_pass_around(run: Run, polygon: Int, ring: Ring) -> Bool {
+  run.polygon == polygon
+    and run.layer == :edge
+    and run.strokes.size == 0
+    and goes_around(run.points, ring)
+}
+
+// The path has each corner in turn, and ends where it starts.
+spec fn goes_around(path: [Point], ring: Ring) -> Bool {
+  opaque
+
+  count = ring.corners.size
+  path.size == count + 1 and any start in 0..count {
+    every step, place in path {
+      identical(
+        place,
+        ring.corners[if start + step < count { start + step } else { start + step - count }],
+      )
+    }
+  }
 }
 
 spec fn has_true_lengths(hatching: Hatching) -> Bool {

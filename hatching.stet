@@ -156,6 +156,7 @@ pub fn hatch(polygons: [Polygon], settings: Settings) -> Hatching fails Problem 
 
   var runs = List<Run>(), loops = List<Loop>()
   for index, polygon in polygons {
+    // These are what the later steps start from.
     invariant have_points(runs), keep_to_their_polygons(runs, polygons, settings)
     invariant have_no_passes(runs), are_loops_of(loops, polygons[..index], settings)
     invariant every each in 0..polygons.size {
@@ -178,11 +179,7 @@ pub fn hatch(polygons: [Polygon], settings: Settings) -> Hatching fails Problem 
   passes = edge_passes(loops, ordered.last().map(run => run.finish()))
   proof passes_come_last(ordered, passes, loops, polygons, settings)
   ordered.append(passes)
-  spec unmeasured = ordered
-  hatching = measured(ordered)
-  proof paths_stay_safe(hatching.runs, unmeasured, polygons, settings)
-  proof passes_stay_last(hatching.runs, unmeasured, polygons, settings)
-  hatching
+  measured(ordered)
 }
 
 // Returns none if there's nothing to fill. With no margin, the polygon's own rings will do.

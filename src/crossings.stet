@@ -102,6 +102,7 @@ fn lines_through(ring: Ring, lines: Lines, slack: F64) -> LineRange {
 
   var range = LineRange { first: Int.max_value(), end: Int.min_value() }
   for done, corner in ring.corners {
+    // Each end of the range is found by itself, from the corners so far.
     invariant every line: Int {
       (line < range.end)
           == (any index in 0..done { is_above(ring.corners[index], line, lines, slack) })

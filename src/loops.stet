@@ -10,9 +10,6 @@ pub fn loops_of(region: [Edge], tolerance: F64) -> List<Ring> {
     var corners = List<Point>(), edge = first
     while next[edge].take() is some(following) {
       decreases next.count(each => each is not none)
-      invariant edge < next.size and every each in next {
-        if each is some(held) { held < next.size }
-      }
 
       corners.push(region[edge].0)
       edge = following

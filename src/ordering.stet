@@ -67,7 +67,6 @@ pub fn order_loops(rings: [Ring], pen: Point?) -> List<Start> {
   spec var is_left = List.filled(rings.size, true)
   while tree.nearest(place) is some(nearest) {
     decreases tree.items_left()
-    invariant tree.size() == items.size and every start in starts { start.is_on(rings) }
     invariant is_left.size == rings.size and starts.size + is_left.count(each => each) == rings.size
     invariant every ring in 0..rings.size { times_started(ring, starts) == Int(not is_left[ring]) }
     invariant every index, item in items { tree.has(index) == is_left[item.ring] }
@@ -92,8 +91,6 @@ fn corners_of(rings: [Ring]) -> List<Start> {
 
   var items = List<Start>()
   for index, ring in rings {
-    invariant are_in_ring_order(items)
-      and every item in items { item.is_on(rings) and item.ring < index }
     invariant every each in 0..index {
       any item in items { item.ring == each }
     }

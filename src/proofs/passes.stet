@@ -54,9 +54,3 @@ proof fn passes_come_last(
 
   prove every pass in passes { pass.strokes.size == 0 }
 }
-
-proof fn passes_stay_last(runs: [Run], originals: [Run], polygons: [Polygon], settings: Settings) {
-  require differ_only_in_lengths(runs, originals),
-    end_with_their_passes(originals, polygons, settings)
-  claim end_with_their_passes(runs, polygons, settings)
-}

@@ -8,12 +8,16 @@ pub fn loops_of(region: [Edge], tolerance: F64) -> List<Ring> {
   var next = successors(region).map(edge => some(edge)), loops = List<Ring>()
   for first in 0..region.size {
     var corners = List<Point>(), edge = first
-    while next[edge].take() is some(following) {
-      decreases next.count(each => each is not none)
+    for step in 0..region.size {
+      invariant next.count(each => each is not none) <= region.size - step
 
+      following = next[edge].take() else break
       corners.push(region[edge].0)
       edge = following
     }
+
+    // The limit on steps never cuts a loop short.
+    prove next[edge] is none
 
     if Ring.of(without_straight_corners(corners, tolerance)) is some(ring) { loops.push(ring) }
   }

@@ -65,13 +65,13 @@ pub fn order_loops(rings: [Ring], pen: Point?) -> List<Start> {
   var tree = BoxTree(items.map(item => Bounds.around([rings[item.ring].corners[item.corner]])))
   var starts = List<Start>(), place = pen else rings[0].corners[0]
   spec var is_left = List.filled(rings.size, true)
-  while tree.nearest(place) is some(nearest) {
-    decreases tree.items_left()
-    invariant is_left.size == rings.size and starts.size + is_left.count(each => each) == rings.size
+  for done in 0..rings.size {
+    invariant starts.size == done
+      and done + is_left.count(each => each) == is_left.size == rings.size
     invariant every ring in 0..rings.size { times_started(ring, starts) == Int(not is_left[ring]) }
     invariant every index, item in items { tree.has(index) == is_left[item.ring] }
 
-    start = items[nearest]
+    start = items[tree.nearest(place) else never]
     remove_ring(start.ring, items, edit tree)
     spec is_left = is_left.with_item_at(start.ring, false)
     starts.push(start)
@@ -108,20 +108,10 @@ fn remove_ring(ring: Size, items: [Start], edit tree: BoxTree) {
     tree.has(index) == (item.ring != ring and (old tree).has(index))
   }
 
-  claim every index, item in items {
-    if item.ring == ring and (old tree).has(index) { tree.items_left() < (old tree).items_left() }
-  }
-
   first = items.partition_point(item => item.ring < ring)
   for index in first..items.partition_point(item => item.ring <= ring) {
-    invariant tree.size() == items.size and tree.items_left() <= (old tree).items_left()
-    invariant every each in 0..items.size {
-      if first <= each < index {
-        not tree.has(each)
-          and (tree.items_left() < (old tree).items_left() or not (old tree).has(each))
-      } else {
-        tree.has(each) == (old tree).has(each)
-      }
+    invariant tree.size() == items.size and every each in 0..items.size {
+      tree.has(each) == (not (first <= each < index) and (old tree).has(each))
     }
 
     tree.remove(index)

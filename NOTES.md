@@ -14,13 +14,13 @@ The *area* is the part of a polygon's shape that's at least the margin from ever
 6. The pen stays down for the whole of a cell, going back and forth along its edge.
 7. The drawn length and the travel are those of the runs that are returned.
 8. With the edge pass, each loop of the area's edge is drawn once, as one run that ends where it starts. Those come after all other runs, and change none of them.
-9. With neither a margin nor the edge pass, no answer and no speed depends on the code for them.
+9. The margin and the edge pass change no answer, and cost no time, when neither is used.
 
 ## Other rules
 - Places count as the same if they differ only by rounding, which is 1e-10 of the spacing, plus about 1.4e-14 of the size of the coordinates and the origin, each taken as at least 1e-100. If a polygon and the origin are both within one spacing of zero, the first part is 1e-10 of their coordinates' size instead. The rules above hold to within a few times that.
 - Travel is a straight line with the pen up, and may cross a hole or the margin.
 - Polygons aren't merged, so an overlap is filled twice. Each keeps its margin from its own edges only.
-- Nothing limits the number of strokes, and holes whose bounding boxes overlap may be slow.
+- Nothing limits the number of strokes, and holes whose bounding boxes overlap may be slow. With a margin or the edge pass, so may thousands of long edges whose boxes do.
 - A line along the area's edge is drawn if the area is on the side of the higher line numbers. At an angle of 0, that's the edge with the lower y.
 - Angles that differ by 180 degrees give the same result.
 - A ring that crosses itself encloses what's inside it an odd number of times. One with fewer than three corners encloses nothing, has no margin, and isn't an error.
@@ -31,7 +31,7 @@ The *area* is the part of a polygon's shape that's at least the margin from ever
 - A run may pass through several cells, but stays in one polygon and one layer.
 - Drawing starts with the run that has the lowest stroke of the first polygon with any. After that the nearest run of strokes is next, whatever its polygon or layer.
 - A margin that's negative, not finite or beyond 1e100 is refused.
-- Beside a straight edge, the area ends at exactly the margin. Around a corner it ends in straight steps, which are up to 1% of the margin farther out and never nearer.
+- Beside a straight edge, the area ends at exactly the margin. Around a corner it ends in straight steps, which are up to 1% of the margin farther out and never nearer. Every corner has those steps, so one that touches a straight edge from behind may push the area back by that 1% there.
 - A neck or a gap no wider than twice the margin closes. The pieces keep their polygon's index and share its cell numbers. If nothing is left, the polygon has no runs.
 - With a margin above 0, rings that grow into each other have one edge, and links follow it with no lift at the join.
 - A slit with no width, such as a hole whose corners are all in a line, has a margin like any other edge. With no margin, it gets no edge pass.

@@ -41,7 +41,8 @@ pub data Settings {
   origin: Point = point(0.0, 0.0),
   // The direction of a second set of lines, for crossed strokes.
   cross_angle: F64? = none,
-  // How far to keep from every edge of a polygon, in the same unit as the points.
+  // How far to keep from every edge of a polygon, in the same unit as the points. What's left to
+  // fill is its area.
   margin: F64 = 0.0,
   // Whether to finish by going once around each loop of the area's edge.
   edge_pass: Bool = false,
@@ -122,7 +123,8 @@ data Loop { polygon: Size, ring: Ring }
 pub fn point(x: F64, y: F64) -> Point { geometry.point(x, y) }
 
 // Each polygon is filled by itself. Time and memory grow with the number of strokes, which nothing
-// limits, and time also grows with the pairs of rings whose bounding boxes overlap.
+// limits, and time also grows with the pairs of rings whose bounding boxes overlap. With a margin
+// or an edge pass, it grows with such pairs of edges too.
 pub fn hatch(polygons: [Polygon], settings: Settings) -> Hatching fails Problem {
   claim terminates
   claim never panics except [line_above]

@@ -1,7 +1,7 @@
 # Notes
 
 ## Open questions
-There are none.
+1. **Should a straight link ever cut into a hole, past the outline or into the margin?** The ticket for straight links makes every link one step, but on the side of a round hole, or at an inward corner, that step would break rule 3. The ticket doesn't lift that rule, so such a link still follows the edge, with all of its corners. Links around holes, and many on a shaky outline, therefore save no points. To save more, a link could keep only the corners that it has to bend at, or be allowed to cut in by a distance that the caller sets.
 
 ## Rules that must always hold
 The *area* is the part of a polygon's shape that's at least the margin from every edge of its outline and holes. With no margin, it's the whole shape.
@@ -11,10 +11,11 @@ The *area* is the part of a polygon's shape that's at least the margin from ever
 3. No stroke, link or edge pass enters a hole, leaves the outline, or comes nearer to an edge of its polygon than the margin.
 4. A line that only grazes a corner doesn't switch between inside and outside.
 5. Adjoining shapes hatched with the same settings have strokes that line up. A margin doesn't move the lines or their numbers.
-6. The pen stays down for the whole of a cell, going back and forth along its edge.
+6. The pen stays down for the whole of a cell, going back and forth along its edge, or by straight links.
 7. The drawn length and the travel are those of the runs that are returned.
 8. With the edge pass, each loop of the area's edge is drawn once, as one run that ends where it starts. Those come after all other runs, and change none of them.
-9. The margin and the edge pass change no answer, and cost no time, when neither is used.
+9. The margin and the edge pass change no answer, and cost no time, when neither is used. Nor do straight links when they're off.
+10. Straight links change only the links. The strokes, the run that each is in, their order and direction, the travel and the edge passes are as they'd be without them. No run gets longer, apart from rounding, or gains a point.
 
 ## Other rules
 - Places count as the same if they differ only by rounding, which is 1e-10 of the spacing, plus about 1.4e-14 of the size of the coordinates and the origin, each taken as at least 1e-100. If a polygon and the origin are both within one spacing of zero, the first part is 1e-10 of their coordinates' size instead. The rules above hold to within a few times that.
@@ -27,7 +28,10 @@ The *area* is the part of a polygon's shape that's at least the margin from ever
 - A hole or a notch that lies wholly between two lines doesn't split a cell, unless it's a hole that touches the cell's edge.
 - With no margin, a link doesn't change rings, and isn't used if another ring crosses it, touches it, or starts or stops running along it. The cell ends there, which may cost a pen lift.
 - With no margin, where two rings run along each other, links follow them, and a cell ends only at a corner that they don't both have. Rounding may still end a few cells where the lines are within a degree or so of such an edge.
-- A link follows every turn of the edge between two strokes, however long that is. Where the edge lies along a line, the link may go over part of that line's stroke.
+- A link that isn't straight follows every turn of the edge between two strokes, however long that is. Where the edge lies along a line, any link may go over part of that line's stroke.
+- With straight links, a link is one step wherever that keeps rule 3, and otherwise is just as it would be without them. The step may touch the edge, run along it or cross a slit with no width, but doesn't go down a seam that has no area on either side.
+- A straight link keeps the margin from the polygon's own edges, so it may cut across the extra 1% around a corner.
+- A link may also keep its corners if the stroke before it, or the area around its step, is barely wider than rounding.
 - A run may pass through several cells, but stays in one polygon and one layer.
 - Drawing starts with the run that has the lowest stroke of the first polygon with any. After that the nearest run of strokes is next, whatever its polygon or layer.
 - A margin that's negative, not finite or beyond 1e100 is refused.

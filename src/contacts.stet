@@ -6,7 +6,7 @@
 
 import ./boundary { Boundary, Ring }
 import ./box_tree { Bounds, BoxTree }
-import ./geometry { Point, distance }
+import ./geometry { Point, distance, in_frame }
 
 // A stretch of an edge, in fractions of its length.
 pub data Contact { ring: Size, edge: Size, from: F64, to: F64 }
@@ -115,10 +115,6 @@ fn stretch_near(edge: (Point, Point), other: (Point, Point), reach: F64) -> (F64
   from = max(min(first, last) - reach, 0.0)
   to = min(max(first, last) + reach, length)
   if from <= to { (from / length, to / length) } else { none }
-}
-
-fn in_frame(offset: Point, direction: Point) -> Point {
-  Point { x: direction.dot(offset), y: direction.cross(offset) }
 }
 
 // Where a segment that meets the strip around the x axis first does so.

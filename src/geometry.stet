@@ -39,6 +39,11 @@ pub fn distance_to_edge(place: Point, edge: (Point, Point)) -> F64 {
   (to - from).cross(place - from).abs() / distance(from, to)
 }
 
+// An offset as it would be if this direction, of length 1, were the x axis.
+pub fn in_frame(offset: Point, direction: Point) -> Point {
+  Point { x: direction.dot(offset), y: direction.cross(offset) }
+}
+
 // The last edge returns to the first corner.
 pub fn edges_around(corners: [Point]) -> List<Edge> {
   List.filled_by(corners.size, index => (corners[index], corners[(index + 1) % corners.size]))

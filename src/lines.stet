@@ -15,7 +15,7 @@ pub type LineNumber = Int where -highest_line <= it <= highest_line
 // Line 0 passes through the origin, and the numbers rise to the left of `direction`. The other
 // modules say "up" and "above" for that side, and "left" and "right" for the two ends of a stroke,
 // as if the direction were the x axis.
-pub type Lines { origin: Point, direction: Point, spacing: F64 }
+pub type Lines { origin: Point, pub readonly direction: Point, pub readonly spacing: F64 }
 
 // An angle and its opposite give the same lines, with the same numbers.
 pub fn Lines.new(origin: Point, degrees: F64, spacing: F64) -> Lines {

@@ -1,0 +1,144 @@
+// Decides whether a link can be cut short, to one straight step.
+//
+// A step across a bulge in the area is safe, but one across a dent or the side of a hole isn't. Nor
+// is one that meets a hole which lies between two lines, and which the link goes around.
+
+import ./boundary { Boundary }
+import ./box_tree { Bounds, BoxTree }
+import ./crossings { Crossing }
+import ./geometry { Edge, Point, distance, distance_to_edge, edges_around, in_frame, point }
+import ./lines { Lines }
+
+// An edge that a step has to respect. Its ring is the one that it counts as.
+data Wall { ring: Size, edge: Edge }
+
+pub type Shortcuts { walls: List<Wall>, tree: BoxTree, slack: F64, tolerance: F64 }
+  claim @tree.size() == @walls.size
+
+// Where a wall crosses one of two tracks, which run along the left and the right of a step.
+data Stop { along: F64, is_left: Bool, ring: Size }
+
+// A step may have no area on either track for this far, as where it starts in a corner as sharp as
+// a tenth of a degree. If it goes on for longer, it's in a seam between two holes.
+const longest_pinch_in_tolerances = 1000.0
+
+// Any share of a stroke would do, but a round one would often lead to a corner of a regular shape.
+const anchor_share = 0.381966011250105
+
+pub fn Shortcuts.of(area: Boundary) -> Shortcuts {
+  var walls = List<Wall>()
+  for index, ring in area.rings {
+    ring_counted = area.counted_as(index)
+    walls.append(edges_around(ring.corners).map(edge => Wall { ring: ring_counted, edge }))
+  }
+
+  tree = BoxTree(walls.map(wall => Bounds.around([wall.edge.0, wall.edge.1])))
+  Shortcuts { walls, tree, slack: area.slack, tolerance: area.tolerance }
+}
+
+// Whether one step can stand in for a link. That starts at the end of the stroke that was drawn
+// from `entry`.
+pub fn Shortcuts.can_replace(self, link: [Point], entry: Crossing, lines: Lines) -> Bool {
+  proved require link.size > 0
+
+  step = (link[0], link[link.size - 1])
+  link.all(corner => distance_to_edge(corner, step) <= @tolerance)
+    or step.0 == step.1
+    or @stays_inside(step, entry, lines)
+}
+
+// A step often touches the edge or lies along it, where rounding decides which side it's on. So
+// this looks along a track on each side of it, and one of those has to be in the area.
+fn Shortcuts.stays_inside(self, step: Edge, entry: Crossing, lines: Lines) -> Bool {
+  anchor = @anchor_near(step.0, entry, lines) else return false
+  length = distance(step.0, step.1)
+  direction = (step.1 - step.0).map(part => part / length)
+  walls = @walls_near(step, distance(step.0, anchor) + 2.0 * @tolerance).map(wall => Wall {
+    ..wall,
+    edge: (in_frame(wall.edge.0 - step.0, direction), in_frame(wall.edge.1 - step.0, direction)),
+  })
+
+  stops = stops_beside(walls, in_frame(anchor - step.0, direction), @tolerance)
+  pinches = stretches_outside(stops, length)
+  pinches.sum(((from, to)) => to - from) <= longest_pinch_in_tolerances * @tolerance
+    and pinches.all(((from, to)) => {
+      middle = point((from + to) / 2.0, 0.0)
+      walls.any(wall => distance_to_edge(middle, wall.edge) <= 2.0 * @tolerance)
+    })
+}
+
+// Returns a place that's surely in the area, near the end of a stroke. It's just above the stroke,
+// since that may lie along the edge. There's none if another edge is too near to be sure.
+fn Shortcuts.anchor_near(self, exit: Point, entry: Crossing, lines: Lines) -> Point? {
+  place =
+    exit.mix(entry.point, anchor_share * min(lines.spacing / distance(exit, entry.point), 1.0))
+  reach = 6.0 * @tolerance
+  is_clear = @walls_near((place, place), reach).all(wall => {
+    top = max(lines.level(wall.edge.0, @slack), lines.level(wall.edge.1, @slack))
+    top <= F64(entry.line) or distance_to_edge(place, wall.edge) > reach
+  })
+
+  if is_clear { place + lines.direction.perpendicular() * (reach / 2.0) } else { none }
+}
+
+fn Shortcuts.walls_near(self, edge: Edge, reach: F64) -> List<Wall> {
+  @tree.near(edge, reach).map(item => @walls[item])
+}
+
+// Returns, in order, the stops on the tracks at y = offset and y = -offset. A place on a track is
+// on the same side of a ring as the anchor if that ring has an even number of stops before it.
+//
+// That's the usual count of the edges that cross a ray, for two rays that point toward lower x: one
+// from the place, and one from the anchor. It needs only the walls that are near those two. The
+// rest of a ring adds an odd number just if an odd number of the walls' ends are between the rays.
+fn stops_beside(walls: [Wall], anchor: Point, offset: F64) -> List<Stop> {
+  var stops = List<Stop>()
+  for is_left in [true, false] {
+    track = if is_left { offset } else { -offset }
+    for wall in walls {
+      if x_at(track, wall.edge) is some(along) {
+        stops.push(Stop { along, is_left, ring: wall.ring })
+      }
+
+      crosses_ray = x_at(anchor.y, wall.edge) is some(x) and x <= anchor.x
+      has_one_end_between =
+        is_between_rays(wall.edge.0, anchor, track) != is_between_rays(wall.edge.1, anchor, track)
+      if crosses_ray != has_one_end_between {
+        stops.push(Stop { along: -F64.infinity(), is_left, ring: wall.ring })
+      }
+    }
+  }
+
+  stops.sort_by(stop => stop.along)
+  stops
+}
+
+fn x_at(y: F64, edge: Edge) -> F64? {
+  (from, to) = edge
+  if (from.y > y) == (to.y > y) { return none }
+  from.mix(to, (y - from.y) / (to.y - from.y)).x
+}
+
+fn is_between_rays(corner: Point, anchor: Point, track: F64) -> Bool {
+  corner.x <= anchor.x and (corner.y > anchor.y) != (corner.y > track)
+}
+
+// Returns the stretches from 0 to `length` where neither track is in the area.
+fn stretches_outside(stops: [Stop], length: F64) -> List<(F64, F64)> {
+  // These are the rings that each track is on the wrong side of.
+  var left = Set<Size>(), right = Set<Size>()
+  var stretches = List<(F64, F64)>(), reached = 0.0
+  for stop in stops {
+    if stop.along >= length { break }
+    if stop.along > reached {
+      if left.size > 0 and right.size > 0 { stretches.push((reached, stop.along)) }
+      reached = stop.along
+    }
+
+    edit rings = if stop.is_left { left } else { right }
+    if rings.has(stop.ring) { _ = rings.swap_remove(stop.ring) } else { rings.add(stop.ring) }
+  }
+
+  if left.size > 0 and right.size > 0 { stretches.push((reached, length)) }
+  stretches
+}

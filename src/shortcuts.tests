@@ -1,0 +1,68 @@
+import ./shapes { boundary_of, diamond, points, rectangle, unit_lines }
+
+const field: List<Point> = rectangle(0.0, 0.0, 9.0, 3.0)
+
+// The step starts at the end of a stroke along y = 0 from x = 0, and stands in for a detour.
+fn can_step(from: Point, to: Point, shape: Boundary) -> Bool {
+  start = point(0.0, 0.0)
+  entry = Crossing { line: 0, point: start, ring: 0, edge: 0, fraction: 0.0, is_rising: false }
+  Shortcuts.of(shape).can_replace([from, point(99.0, 99.0), to], entry, unit_lines())
+}
+
+// The step is from (6, 0) to (6, 1), and these are the outline's corners between.
+fn can_pass(corners: [Point], holes: [List<Point>] = []) -> Bool {
+  var outline = points([(0, 0), (6, 0)]) + corners + points([(6, 1), (0, 1)])
+  if each(false, true) { outline.reverse() }
+  can_step(point(6.0, 0.0), point(6.0, 1.0), boundary_of(outline, holes))
+}
+
+test "a step may cut off a bulge, and touch the edge or run along it" {
+  expect can_pass([point(7.0, 0.5)])
+  expect can_pass([point(7.0, 0.25), point(6.0, 0.5), point(7.0, 0.75)])
+  expect can_pass([point(6.0, 0.5), point(7.0, 0.75)])
+}
+
+test "a step may not cross a dent, however shallow or short" {
+  depth = each(1.0, 1e-11)
+  expect not can_pass([point(6.0 - depth, 0.5)])
+  expect not can_pass([point(7.0, 0.25), point(6.0 - depth, 0.5), point(7.0, 0.75)])
+}
+
+test "a step may pass a hole or touch it, but not go through it" {
+  (hole, is_safe) = each(
+    (diamond(6.5, 0.5, 0.25), true),
+    (diamond(6.25, 0.5, 0.25), true),
+    (rectangle(5.0, 0.25, 6.0, 0.75), true),
+    (rectangle(5.0, 0.5, 6.5, 0.5), true),
+    (diamond(6.1, 0.5, 0.25), false),
+    (diamond(6.0, 0.5, 0.25), false),
+    (rectangle(5.0, 0.5, 6.5, 0.5 + 1e-11), false),
+  )
+
+  expect can_pass([point(9.0, 0.5)], [hole]) == is_safe
+}
+
+test "a step may not go between two holes that share an edge, or through their overlap" {
+  left = rectangle(5.5, 0.25, each(6.0, 6.5), 0.75)
+  right = rectangle(each(5.5, 6.0), 0.25, 6.5, 0.75)
+  expect not can_pass([point(9.0, 0.5)], [left, right])
+}
+
+test "a step may go between two holes that only share a corner" {
+  expect can_pass([point(9.0, 0.5)], [diamond(5.75, 0.5, 0.25), diamond(6.25, 0.5, 0.25)])
+}
+
+test "a step may start in a sharp corner" {
+  shape = boundary_of(points([(0, 0), (90, 0), (45, 1), (0, 1)]))
+  expect can_step(point(90.0, 0.0), point(0.0, 1.0), shape)
+}
+
+test "a step along the line may not cross the hole that the stroke ends on" {
+  shape = boundary_of(field, [diamond(4.0, 0.0, 1.0)])
+  expect not can_step(point(3.0, 0.0), point(5.0, 0.0), shape)
+}
+
+test "a stroke with next to no area above it can't show which side is safe" {
+  sliver = rectangle(0.0, 0.0, 9.0, 2e-13)
+  expect not can_step(point(9.0, 0.0), point(0.0, 1.0), boundary_of(sliver))
+}

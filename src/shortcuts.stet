@@ -8,11 +8,19 @@ import ./box_tree { Bounds, BoxTree }
 import ./crossings { Crossing }
 import ./geometry { Edge, Point, distance, distance_to_edge, edges_around, in_frame, point }
 import ./lines { Lines }
+import ./untangle { crossing_of }
 
 // An edge that a step has to respect. Its ring is the one that it counts as.
 data Wall { ring: Size, edge: Edge }
 
-pub type Shortcuts { walls: List<Wall>, tree: BoxTree, slack: F64, tolerance: F64 }
+pub type Shortcuts {
+  walls: List<Wall>,
+  tree: BoxTree,
+  // How far a step has to keep from the walls. It's none if they're the area's own edge.
+  clearance: F64?,
+  slack: F64,
+  tolerance: F64,
+}
   claim @tree.size() == @walls.size
 
 // Where a wall crosses one of two tracks, which run along the left and the right of a step.
@@ -25,15 +33,24 @@ const longest_pinch_in_tolerances = 1000.0
 // Any share of a stroke would do, but a round one would often lead to a corner of a regular shape.
 const anchor_share = 0.381966011250105
 
-pub fn Shortcuts.of(area: Boundary) -> Shortcuts {
+// The area's edge may be this much nearer than the margin, and so may the ends of a step.
+const rounding_in_tolerances = 4.0
+
+// The area is what the margin leaves of the shape. It stops a little short around corners, so a
+// step is measured from the shape itself, unless the margin is too thin to tell from rounding.
+pub fn Shortcuts.of(shape: Boundary, area: Boundary, margin: F64) -> Shortcuts {
+  rounding = rounding_in_tolerances * area.tolerance
+  clearance: F64? = if margin > 2.0 * rounding { margin - rounding } else { none }
+  boundary = if clearance is none { area } else { shape }
+
   var walls = List<Wall>()
-  for index, ring in area.rings {
-    ring_counted = area.counted_as(index)
+  for index, ring in boundary.rings {
+    ring_counted = boundary.counted_as(index)
     walls.append(edges_around(ring.corners).map(edge => Wall { ring: ring_counted, edge }))
   }
 
   tree = BoxTree(walls.map(wall => Bounds.around([wall.edge.0, wall.edge.1])))
-  Shortcuts { walls, tree, slack: area.slack, tolerance: area.tolerance }
+  Shortcuts { walls, tree, clearance, slack: area.slack, tolerance: area.tolerance }
 }
 
 // Whether one step can stand in for a link. That starts at the end of the stroke that was drawn
@@ -42,9 +59,21 @@ pub fn Shortcuts.can_replace(self, link: [Point], entry: Crossing, lines: Lines)
   proved require link.size > 0
 
   step = (link[0], link[link.size - 1])
-  link.all(corner => distance_to_edge(corner, step) <= @tolerance)
-    or step.0 == step.1
-    or @stays_inside(step, entry, lines)
+  if step.0 == step.1 or link.all(corner => distance_to_edge(corner, step) <= @tolerance) {
+    return true
+  }
+
+  clearance = @clearance else return @stays_inside(step, entry, lines)
+
+  // The step starts in the shape, and can't leave it without coming near a wall.
+  @walls_near(step, clearance).all(wall => @gap_between(step, wall.edge) >= clearance)
+}
+
+fn Shortcuts.gap_between(self, a: Edge, b: Edge) -> F64 {
+  if crossing_of(a, b, @tolerance) is not none { return 0.0 }
+  from_a = min(distance_to_edge(a.0, b), distance_to_edge(a.1, b))
+  from_b = min(distance_to_edge(b.0, a), distance_to_edge(b.1, a))
+  min(from_a, from_b)
 }
 
 // A step often touches the edge or lies along it, where rounding decides which side it's on. So

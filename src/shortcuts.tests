@@ -3,10 +3,10 @@ import ./shapes { boundary_of, diamond, points, rectangle, unit_lines }
 const field: List<Point> = rectangle(0.0, 0.0, 9.0, 3.0)
 
 // The step starts at the end of a stroke along y = 0 from x = 0, and stands in for a detour.
-fn can_step(from: Point, to: Point, shape: Boundary) -> Bool {
+fn can_step(from: Point, to: Point, shape: Boundary, margin: F64 = 0.0) -> Bool {
   start = point(0.0, 0.0)
   entry = Crossing { line: 0, point: start, ring: 0, edge: 0, fraction: 0.0, is_rising: false }
-  Shortcuts.of(shape).can_replace([from, point(99.0, 99.0), to], entry, unit_lines())
+  Shortcuts.of(shape, shape, margin).can_replace([from, point(99.0, 99.0), to], entry, unit_lines())
 }
 
 // The step is from (6, 0) to (6, 1), and these are the outline's corners between.
@@ -65,4 +65,15 @@ test "a step along the line may not cross the hole that the stroke ends on" {
 test "a stroke with next to no area above it can't show which side is safe" {
   sliver = rectangle(0.0, 0.0, 9.0, 2e-13)
   expect not can_step(point(9.0, 0.0), point(0.0, 1.0), boundary_of(sliver))
+}
+
+test "a step may come exactly as near as the margin, to an edge or a corner" {
+  shape = boundary_of(rectangle(-1.0, -1.0, 9.0, 9.0), [diamond(4.0, 2.0, 1.0)])
+  (x, is_safe) = each((2.5, true), (2.5 + 1e-11, false), (8.5, true), (8.5 + 1e-11, false))
+  expect can_step(point(x, 0.0), point(x, 4.0), shape, 0.5) == is_safe
+}
+
+test "a step may not cross a hole whose corners are all farther than the margin" {
+  shape = boundary_of(rectangle(-1.0, -1.0, 9.0, 9.0), [diamond(4.0, 2.0, 1.0)])
+  expect not can_step(point(4.5, 0.0), point(4.5, 4.0), shape, each(0.1, 1e-11, 1e-300))
 }

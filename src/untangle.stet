@@ -83,7 +83,7 @@ fn add_pieces(edge: Edge, take cuts: List<Point>, edit pieces: List<Edge>) {
 
 // Returns none unless the edges clearly cross. If they barely do, a corner of one is within the
 // tolerance of the other, and cuts it.
-fn crossing_of(a: Edge, b: Edge, tolerance: F64) -> Point? {
+pub fn crossing_of(a: Edge, b: Edge, tolerance: F64) -> Point? {
   if not (straddles(a, b, tolerance) and straddles(b, a, tolerance)) { return none }
 
   // Both edges have to be cut at the same point, so the rounding mustn't depend on which is which.

@@ -23,6 +23,7 @@ import ./src/lines { Lines, farthest_line, line_above }
 import ./src/links { Links, is_along_an_edge }
 import ./src/ordering { order_by_travel, order_loops, times_started, times_visited }
 import ./src/routes { Route, is_linked, plan_routes, times_in }
+import ./src/shortcuts { Shortcuts }
 import ./src/strokes { End, Strokes }
 
 // This is std's vectors.Vec2<F64>, with fields x and y.
@@ -46,6 +47,9 @@ pub data Settings {
   margin: F64 = 0.0,
   // Whether to finish by going once around each loop of the area's edge.
   edge_pass: Bool = false,
+  // Whether a link is one straight step. It still follows the edge if that step would enter a hole,
+  // leave the outline or come within the margin.
+  straight_links: Bool = false,
 }
 
 // What a run is on: the lines at `angle`, those at `cross_angle`, or for an edge pass, the edge.
@@ -111,6 +115,9 @@ type Fill {
   strokes: read Strokes,
   links: read Links,
   cells: [Size],
+  lines: Lines,
+  // This is none unless links are to be straight.
+  shortcuts: read Shortcuts?,
 }
   claim @strokes.is_on(@boundary) and @links.fits(@strokes) and @cells.size == @strokes.count()
 
@@ -143,6 +150,7 @@ pub fn hatch(polygons: [Polygon], settings: Settings) -> Hatching fails Problem 
   }
 
   // A run's path has each of its strokes, and between them it stays on the edge of its own area.
+  // Only with straight links may it step from the end of one stroke to the start of the next.
   claim if succeeds { keep_to_their_polygons(result.runs, polygons, settings) }
 
   // The runs end with one pass around each loop that's found for a polygon, if that's asked for,
@@ -197,6 +205,14 @@ fn loops_to_pass(boundary: Boundary, settings: Settings) -> List<Ring> {
   if settings.margin > 0.0 { boundary.rings } else { loops_around(boundary, settings.margin) }
 }
 
+fn shortcuts_for(polygon: Polygon, boundary: Boundary, settings: Settings) -> Shortcuts? {
+  claim settings.straight_links or result is none
+
+  if not settings.straight_links { return none }
+  shape = try Boundary.of(polygon.outline, polygon.holes, settings.origin, settings.spacing)
+  Shortcuts.of(shape, boundary, settings.margin)
+}
+
 fn work_for(index: Size, polygon: Polygon, layers: [(Layer, Lines)], settings: Settings) -> Work {
   proved require are_layers_of(layers, settings), settings.margin >= 0.0
   claim identical(result.loops, loops_for(polygon, settings))
@@ -214,6 +230,7 @@ fn work_for(index: Size, polygon: Polygon, layers: [(Layer, Lines)], settings: S
 
   // The loops that a margin leaves have the area beside them all the way, so every link is safe.
   contacts = if settings.margin > 0.0 { [] } else { find_contacts(boundary) }
+  shortcuts = shortcuts_for(polygon, boundary, settings)
   var runs = List<Run>()
   for done, (layer, lines) in layers {
     invariant have_points(runs),
@@ -229,7 +246,8 @@ fn work_for(index: Size, polygon: Polygon, layers: [(Layer, Lines)], settings: S
     strokes = Strokes.of(boundary, lines)
     links = Links.of(strokes, contacts)
     cells = find_cells(strokes, links)
-    runs.append(Fill { polygon: index, layer, boundary, strokes, links, cells }.runs())
+    fill = Fill { polygon: index, layer, boundary, strokes, links, cells, lines, shortcuts }
+    runs.append(fill.runs())
   }
 
   Work { runs, loops: loops_to_pass(boundary, settings) }
@@ -267,7 +285,10 @@ fn Polygon.has_only(self, is_allowed: fn(Point) -> Bool) -> Bool {
 
 fn Fill.runs(self) -> List<Run> {
   claim have_points(result), every run in result { run.polygon == @polygon and run.layer == @layer }
-  claim every run in result { is_safe_path(run, @boundary, @strokes.crossings) }
+  claim every run in result {
+    is_safe_path(run, @boundary, @strokes.crossings, @shortcuts is not none)
+  }
+
   claim every segment: Segment {
     result.sum(run => times_in_run(segment, run)) == times_among(segment, @strokes)
   }
@@ -290,7 +311,7 @@ fn Fill.runs(self) -> List<Run> {
 fn Fill.draw(self, route: Route) -> Run {
   proved require route.size > 0, is_linked(route, @strokes, @links)
   claim result.points.size > 0 and result.polygon == @polygon and result.layer == @layer
-  claim is_safe_path(result, @boundary, @strokes.crossings)
+  claim is_safe_path(result, @boundary, @strokes.crossings, @shortcuts is not none)
   claim every segment: Segment {
     times_in_run(segment, result) == times_in_route(segment, route, @strokes)
   }
@@ -315,7 +336,13 @@ fn Fill.draw(self, route: Route) -> Run {
     invariant index == 0
       or identical(points[points.size - 1], @strokes.crossing(route[index - 1].opposite()).point)
     invariant has_each_stroke(points, strokes)
-      and has_only_safe_steps(points, strokes, @boundary, @strokes.crossings)
+      and has_only_safe_steps(
+        points,
+        strokes,
+        @boundary,
+        @strokes.crossings,
+        @shortcuts is not none,
+      )
 
     from = @strokes.crossing(entry)
     to = @strokes.crossing(entry.opposite())
@@ -329,7 +356,11 @@ fn Fill.draw(self, route: Route) -> Run {
     if index == 0 {
       points.push(from.point)
     } else {
-      link = @links.path(@boundary, @strokes, route[index - 1].opposite(), entry)
+      var link = @links.path(@boundary, @strokes, route[index - 1].opposite(), entry)
+      if @shortcuts is some(shortcuts) {
+        shortcuts.straighten(edit link, @strokes.crossing(route[index - 1]), @lines)
+      }
+
       points.extend(link[1..])
     }
 

@@ -77,14 +77,14 @@ spec fn keeps_to(run: Run, polygon: Polygon, settings: Settings) -> Bool {
   // `end_with_their_passes` says where an edge pass goes.
   run.layer == :edge
     or (found_for(polygon, run.layer, settings) is some(found)
-      and is_safe_path(run, found.boundary, found.strokes.crossings))
+      and is_safe_path(run, found.boundary, found.strokes.crossings, settings.straight_links))
 }
 
-spec fn is_safe_path(run: Run, boundary: Boundary, crossings: [Crossing]) -> Bool {
+spec fn is_safe_path(run: Run, boundary: Boundary, crossings: [Crossing], may_cut: Bool) -> Bool {
   opaque
 
   has_each_stroke(run.points, run.strokes)
-    and has_only_safe_steps(run.points, run.strokes, boundary, crossings)
+    and has_only_safe_steps(run.points, run.strokes, boundary, crossings, may_cut)
 }
 
 spec fn has_each_stroke(points: [Point], strokes: [Stroke]) -> Bool {
@@ -98,10 +98,18 @@ spec fn has_only_safe_steps(
   strokes: [Stroke],
   boundary: Boundary,
   crossings: [Crossing],
+  may_cut: Bool,
 ) -> Bool {
   every step in 1..points.size {
     is_along_an_edge(points[step - 1], points[step], boundary, crossings)
+      or (may_cut and is_straight_link(points[step - 1], points[step], strokes))
       or any stroke in strokes { stroke.goes(points[step - 1], points[step]) }
+  }
+}
+
+spec fn is_straight_link(from: Point, to: Point, strokes: [Stroke]) -> Bool {
+  any next in 1..strokes.size {
+    is_same(strokes[next - 1].to, from) and is_same(strokes[next].from, to)
   }
 }
 

@@ -6,7 +6,9 @@
 import ./boundary { Boundary }
 import ./box_tree { Bounds, BoxTree }
 import ./crossings { Crossing }
-import ./geometry { Edge, Point, distance, distance_to_edge, edges_around, in_frame, point }
+import ./geometry {
+  Edge, Point, distance, distance_to_edge, edges_around, in_frame, is_same, point,
+}
 import ./lines { Lines }
 import ./untangle { crossing_of }
 
@@ -53,9 +55,18 @@ pub fn Shortcuts.of(shape: Boundary, area: Boundary, margin: F64) -> Shortcuts {
   Shortcuts { walls, tree, clearance, slack: area.slack, tolerance: area.tolerance }
 }
 
-// Whether one step can stand in for a link. That starts at the end of the stroke that was drawn
-// from `entry`.
-pub fn Shortcuts.can_replace(self, link: [Point], entry: Crossing, lines: Lines) -> Bool {
+// Leaves out a link's corners, if that's safe. The link starts at the end of the stroke that was
+// drawn from `entry`.
+pub fn Shortcuts.straighten(self, edit link: List<Point>, entry: Crossing, lines: Lines) {
+  // It keeps its ends, and either all of its corners or none. So it never gains a point.
+  claim identical(link, old link) or (link.size < old link.size and is_one_step(link, old link))
+
+  if link.size <= 2 or not @can_replace(link, entry, lines) { return }
+  (from, to) = (link[0], link[link.size - 1])
+  link = if from == to { [from] } else { [from, to] }
+}
+
+fn Shortcuts.can_replace(self, link: [Point], entry: Crossing, lines: Lines) -> Bool {
   proved require link.size > 0
 
   step = (link[0], link[link.size - 1])
@@ -170,4 +181,12 @@ fn stretches_outside(stops: [Stop], length: F64) -> List<(F64, F64)> {
 
   if left.size > 0 and right.size > 0 { stretches.push((reached, length)) }
   stretches
+}
+
+// If the link ends where it starts, the step is just that point.
+spec fn is_one_step(step: [Point], link: [Point]) -> Bool {
+  1 <= step.size <= 2
+    and link.size > 0
+    and identical(step[0], link[0])
+    and is_same(step[step.size - 1], link[link.size - 1])
 }

@@ -2,10 +2,17 @@ import ./shapes { boundary_of, diamond, points, rectangle, unit_lines }
 
 const field: List<Point> = rectangle(0.0, 0.0, 9.0, 3.0)
 
-// The step starts at the end of a stroke along y = 0 from x = 0, and stands in for a detour.
+// Each step starts at the end of a stroke that was drawn along y = 0 from here.
+const entry = Crossing {
+  line: 0,
+  point: point(0.0, 0.0),
+  ring: 0,
+  edge: 0,
+  fraction: 0.0,
+  is_rising: false,
+}
+
 fn can_step(from: Point, to: Point, shape: Boundary, margin: F64 = 0.0) -> Bool {
-  start = point(0.0, 0.0)
-  entry = Crossing { line: 0, point: start, ring: 0, edge: 0, fraction: 0.0, is_rising: false }
   Shortcuts.of(shape, shape, margin).can_replace([from, point(99.0, 99.0), to], entry, unit_lines())
 }
 
@@ -76,4 +83,11 @@ test "a step may come exactly as near as the margin, to an edge or a corner" {
 test "a step may not cross a hole whose corners are all farther than the margin" {
   shape = boundary_of(rectangle(-1.0, -1.0, 9.0, 9.0), [diamond(4.0, 2.0, 1.0)])
   expect not can_step(point(4.5, 0.0), point(4.5, 4.0), shape, each(0.1, 1e-11, 1e-300))
+}
+
+test "a link that ends where it starts is left with just that point" {
+  var link = points([(9, 0), (9, 3), (0, 3), (0, 0), (9, 0)])
+  shape = boundary_of(field)
+  Shortcuts.of(shape, shape, 0.0).straighten(edit link, entry, unit_lines())
+  expect link == points([(9, 0)])
 }

@@ -67,13 +67,19 @@ proof fn path_stays_safe(run: Run, original: Run, polygon: Polygon, settings: Se
   }
 
   if found_for(polygon, run.layer, settings) is some(found) {
-    copy_is_safe(run, original, found.boundary, found.strokes.crossings)
+    copy_is_safe(run, original, found.boundary, found.strokes.crossings, settings.straight_links)
   }
 }
 
-proof fn copy_is_safe(run: Run, original: Run, boundary: Boundary, crossings: [Crossing]) {
-  claim if has_same_path(run, original) and is_safe_path(original, boundary, crossings) {
-    is_safe_path(run, boundary, crossings)
+proof fn copy_is_safe(
+  run: Run,
+  original: Run,
+  boundary: Boundary,
+  crossings: [Crossing],
+  may_cut: Bool,
+) {
+  claim if has_same_path(run, original) and is_safe_path(original, boundary, crossings, may_cut) {
+    is_safe_path(run, boundary, crossings, may_cut)
   }
 }
 

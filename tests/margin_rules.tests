@@ -65,7 +65,7 @@ test "the unit makes no difference, from tiny to huge" (seed: u32) {
 }
 
 // A circle that's drawn with a shaky hand, and half of the time rounded to pixels.
-fn traced(edit rng: random.Rng, center: Point, radius: F64, corners: Int) -> List<Point> {
+pub fn traced(edit rng: random.Rng, center: Point, radius: F64, corners: Int) -> List<Point> {
   pixel = radius / 10.0
   ring = List.filled_by(corners, index => {
     angle = tau * F64(index) / F64(corners)

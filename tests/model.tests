@@ -90,6 +90,14 @@ pub fn borders_the_shape(from: Point, to: Point, polygon: Polygon) -> Bool {
   true
 }
 
+// Whether a segment between two places in the area keeps the margin, and has the shape beside it.
+pub fn is_surely_safe(from: Point, to: Point, polygon: Polygon, margin: F64) -> Bool {
+  from == to
+    or (clearance(from, to, polygon) >= margin - nudge
+      and not strays(from, to, polygon)
+      and borders_the_shape(from, to, polygon))
+}
+
 // Returns the corners, and the points where two edges cross.
 pub fn landmarks_of(polygon: Polygon) -> List<Point> {
   edges = edges_of(polygon)

@@ -1,10 +1,10 @@
 // Checks the rules for straight links against the model, on shapes that are made to be awkward.
 
-import hatching { Point, Polygon, Run, Settings, hatch, point }
+import hatching { Point, Polygon, Run, Settings, Stroke, hatch, point }
 import random
 import ./awkward { Corners, Holes, blocky_polygon, random_polygon, ring_of, through_grid }
 import ./margin_rules { traced }
-import ./model { slack }
+import ./model
 import ./rules { expect_lengths }
 
 type Quarters = Int where 0 <= it <= 4
@@ -18,6 +18,11 @@ test "the rules hold for any rings on a small grid" (
   polygon = Polygon { outline: ring_of(outline), holes: holes.map(hole => ring_of(hole)) }
   expect_rules([polygon], Settings { spacing: 1.0, cross_angle: 90.0 })
   expect_rules([polygon], Settings { spacing: 3.0, cross_angle: 90.0, margin: F64(margin) / 4.0 })
+}
+
+test "the rules hold when a link goes over the whole of the next stroke" {
+  outline = ring_of([(0, 1), (1, 3), (0, 3), (1, 3), (0, 4)])
+  expect_rules([Polygon { outline }], Settings { spacing: 1.0, cross_angle: 90.0 })
 }
 
 test "the rules hold when steps meet corners and seams only to within rounding" (seed: u32) {
@@ -89,47 +94,54 @@ fn expect_rules(polygons: [Polygon], settings: Settings) {
     was = plain.runs[index]
     expect Run { ..run, points: was.points, drawn_length: was.drawn_length } == was
     expect run.points.size <= was.points.size and run.drawn_length <= was.drawn_length + 1e-9
-    if run.layer == :edge { expect run == was }
-
-    old_links = links_of(was)
-    for at, link in links_of(run) {
-      expect_link(link, old_links[at], model.tidied(polygons[run.polygon]), settings.margin)
+    if run.layer == :edge {
+      expect run == was
+    } else {
+      polygon = model.tidied(polygons[run.polygon])
+      expect is_right_path(run.points, was.points, run.strokes, polygon, settings.margin)
     }
   }
+}
+
+// Both paths are the strokes in order, with links between. A link may go over a whole stroke, so
+// this tries each place where the next one might start.
+fn is_right_path(
+  path: [Point],
+  was: [Point],
+  strokes: [Stroke],
+  polygon: Polygon,
+  margin: F64,
+) -> Bool {
+  ends = [strokes[0].from, strokes[0].to]
+  if path.first_items(2) != ends or was.first_items(2) != ends { return false }
+  next = strokes.get(1) else return path.size == 2 and was.size == 2
+  for start in 1..path.size {
+    if path[start] != next.from { continue }
+    for old_start in 1..was.size {
+      if was[old_start] == next.from
+          and is_right_link(path[1..start + 1], was[1..old_start + 1], polygon, margin)
+          and is_right_path(path[start..], was[old_start..], strokes[1..], polygon, margin) {
+        return true
+      }
+    }
+  }
+
+  false
 }
 
 // A link is straight if that's clearly safe, and is as it was if that's clearly not.
-fn expect_link(link: [Point], was: [Point], polygon: Polygon, margin: F64) {
+fn is_right_link(link: [Point], was: [Point], polygon: Polygon, margin: F64) -> Bool {
   (from, to) = (was[0], was[was.size - 1])
   if link == was {
-    expect was.size <= 2 or not model.is_surely_safe(from, to, polygon, margin)
-  } else if from == to {
-    expect link == [from]
-  } else {
-    expect link == [from, to] and not model.strays(from, to, polygon)
-    expect model.clearance(from, to, polygon) >= margin - 1e-9
-
-    // A link along an edge may have been in a seam already.
-    expect model.borders_the_shape(from, to, polygon)
-      or was.all(corner => model.is_on_edge(corner, (from, to)))
-  }
-}
-
-// Returns the paths between a run's strokes, once it has checked that the run draws those in order.
-fn links_of(run: Run) -> List<List<Point>> {
-  if run.strokes.is_empty() { return [] }
-  var pieces: List<List<Point>> = [[run.points[0]]]
-  for index in 1..run.points.size {
-    (from, to) = (run.points[index - 1], run.points[index])
-    expect from != to
-    if run.strokes.get(pieces.size - 1) is some(stroke) and (stroke.from, stroke.to) == (from, to) {
-      pieces.push([])
-    }
-
-    pieces[pieces.size - 1].push(to)
+    return was.size <= 2 or not model.is_surely_safe(from, to, polygon, margin)
   }
 
-  expect pieces.size == run.strokes.size + 1
-  expect pieces[0].size == 1 and pieces[pieces.size - 1].size == 1
-  pieces[1..pieces.size - 1]
+  if from == to { return link == [from] }
+
+  // A link that was straight but for its corners may have been in a seam already.
+  was_straight = was.all(corner => model.is_on_edge(corner, (from, to)))
+  link == [from, to]
+    and not model.strays(from, to, polygon)
+    and model.clearance(from, to, polygon) >= margin - 1e-9
+    and (was_straight or model.borders_the_shape(from, to, polygon))
 }

@@ -1,5 +1,5 @@
-// Hatches drawings that are large in different ways, and prints how long each took. It fails if the
-// strokes don't add up to a drawing's area.
+// Hatches drawings that are large in different ways, with and without straight links, and prints
+// how long each took. It fails if the strokes don't add up to a drawing's area.
 
 import hatching { Point, Polygon, Settings, hatch, point }
 import math { tau }
@@ -8,7 +8,11 @@ data Drawing { name: Text, polygons: List<Polygon>, spacing: F64 }
 
 fn main() -> u8 {
   var is_right = true
-  for index in 0..6 { is_right = measure(drawing(index)) and is_right }
+  for index in 0..6 {
+    next = drawing(index)
+    for straight_links in [false, true] { is_right = measure(next, straight_links) and is_right }
+  }
+
   if is_right { 0 } else { 1 }
 }
 
@@ -66,13 +70,15 @@ fn drawing(index: Int) -> Drawing {
   }
 }
 
-fn measure(drawing: Drawing) -> Bool {
+fn measure(drawing: Drawing, straight_links: Bool) -> Bool {
   start = Clock.monotonic()
-  result = hatch(drawing.polygons, Settings { spacing: drawing.spacing, angle: 33.0 })
+  result =
+    hatch(drawing.polygons, Settings { spacing: drawing.spacing, angle: 33.0, straight_links })
   time = Clock.monotonic() - start
 
   strokes = result.runs.sum(run => run.strokes.size)
-  Console.print("{drawing.name}: {strokes} strokes in {result.runs.size} runs, {time.ms()} ms")
+  name = if straight_links { "  with straight links" } else { drawing.name }
+  Console.print("{name}: {strokes} strokes in {result.runs.size} runs, {time.ms()} ms")
 
   length = result.runs.sum(run => run.strokes.sum(stroke => (stroke.to - stroke.from).length()))
   expected =

@@ -2,7 +2,7 @@
 
 part proofs/box_tree
 
-import ./geometry { Edge, Point, point }
+import ./geometry { Point, point }
 
 pub data Bounds { low: Point, high: Point }
 
@@ -57,18 +57,6 @@ fn Bounds.squared_distance(self, place: Point) -> F64 {
   (@low - place).max(place - @high).max(point(0.0, 0.0)).length_squared()
 }
 
-// This may also be true if the box is a little farther than that, off one of the edge's ends.
-fn Bounds.is_near(self, edge: Edge, reach: F64) -> Bool {
-  (from, to) = edge
-  gap = (@low - from.max(to)).max(from.min(to) - @high).max(point(0.0, 0.0))
-  if gap.length_squared() > reach * reach { return false }
-
-  // A long, slanting edge misses most of what's in its own box.
-  across = (to - from).perpendicular()
-  half_width = across.abs().dot(@high - @low) / 2.0
-  across.dot(@center() - from).abs() <= half_width + reach * across.length()
-}
-
 pub fn BoxTree.new(boxes: [Bounds]) -> BoxTree {
   claim result.items_left() == boxes.size
   claim result.size() == boxes.size and every item in 0..boxes.size { result.has(item) }
@@ -106,20 +94,6 @@ pub fn BoxTree.new(boxes: [Bounds]) -> BoxTree {
 pub fn BoxTree.overlapping(self, bounds: Bounds) -> List<Size> {
   claim every item in result { item < @size() }
 
-  @search(held => held.overlaps(bounds))
-}
-
-// Returns the items whose boxes are within reach of an edge, and maybe some that are nearly so.
-pub fn BoxTree.near(self, edge: Edge, reach: F64) -> List<Size> {
-  claim every item in result { item < @size() }
-
-  @search(held => held.is_near(edge, reach))
-}
-
-// If a box is wanted, then so must be any box that holds it.
-fn BoxTree.search(self, is_wanted: pure fn(Bounds) -> Bool) -> List<Size> {
-  claim every item in result { item < @size() }
-
   var found = List<Size>(), waiting = @root()
   for step in 0..@longest_search() {
     invariant every each in waiting { @has_node(each) }
@@ -127,7 +101,7 @@ fn BoxTree.search(self, is_wanted: pure fn(Bounds) -> Bool) -> List<Size> {
 
     node = waiting.pop() else break
     held = @bounds(node) else continue
-    if not is_wanted(held) { continue }
+    if not held.overlaps(bounds) { continue }
     if node.level == 0 {
       found.push(@items[node.index])
     } else {

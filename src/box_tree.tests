@@ -1,5 +1,3 @@
-import ./geometry { distance_to_edge }
-
 type Coordinate = Int where 0 <= it <= 20
 type Place = (Coordinate, Coordinate)
 
@@ -18,22 +16,6 @@ test "the tree finds the boxes that a plain search does" (
   }
 
   expect BoxTree(all).overlapping(wanted).sorted() == expected
-}
-
-test "the tree finds each box that's near an edge, and none that's far" (
-  places: List<Place>,
-  ends: (Place, Place),
-  size: Coordinate,
-  steps: Coordinate,
-) {
-  edge = (at(ends.0), at(ends.1))
-  (reach, half) = (F64(steps) / 4.0 + 0.01, F64(size) / 8.0)
-  found = BoxTree(places.map(place => Bounds.around([at(place)]).grown(half))).near(edge, reach)
-  for item, place in places {
-    gap = distance_to_edge(at(place), edge)
-    if gap <= reach + half { expect found.has(item) }
-    if gap > 3.0 * (reach + half) { expect not found.has(item) }
-  }
 }
 
 test "the nearest item is the nearest of those that are left" (places: List<Place>, from: Place) {

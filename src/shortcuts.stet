@@ -4,26 +4,18 @@
 // is one that meets a hole which lies between two lines, and which the link goes around.
 
 import ./boundary { Boundary }
-import ./box_tree { Bounds, BoxTree }
 import ./crossings { Crossing }
-import ./geometry {
-  Edge, Point, distance, distance_to_edge, edges_around, in_frame, is_same, point,
-}
+import ./geometry { Edge, Point, distance, distance_to_edge, in_frame, is_same, point }
 import ./lines { Lines }
-import ./untangle { crossing_of }
-
-// An edge that a step has to respect. Its ring is the one that it counts as.
-data Wall { ring: Size, edge: Edge }
+import ./walls { Wall, Walls }
 
 pub type Shortcuts {
-  walls: List<Wall>,
-  tree: BoxTree,
+  walls: Walls,
   // How far a step has to keep from the walls. It's none if they're the area's own edge.
   clearance: F64?,
   slack: F64,
   tolerance: F64,
 }
-  claim @tree.size() == @walls.size
 
 // Where a wall crosses one of two tracks, which run along the left and the right of a step.
 data Stop { along: F64, is_left: Bool, ring: Size }
@@ -43,16 +35,8 @@ const rounding_in_tolerances = 4.0
 pub fn Shortcuts.of(shape: Boundary, area: Boundary, margin: F64) -> Shortcuts {
   rounding = rounding_in_tolerances * area.tolerance
   clearance: F64? = if margin > 2.0 * rounding { margin - rounding } else { none }
-  boundary = if clearance is none { area } else { shape }
-
-  var walls = List<Wall>()
-  for index, ring in boundary.rings {
-    ring_counted = boundary.counted_as(index)
-    walls.append(edges_around(ring.corners).map(edge => Wall { ring: ring_counted, edge }))
-  }
-
-  tree = BoxTree(walls.map(wall => Bounds.around([wall.edge.0, wall.edge.1])))
-  Shortcuts { walls, tree, clearance, slack: area.slack, tolerance: area.tolerance }
+  walls = Walls.of(if clearance is none { area } else { shape })
+  Shortcuts { walls, clearance, slack: area.slack, tolerance: area.tolerance }
 }
 
 // Leaves out a link's corners, if that's safe. The link starts at the end of the stroke that was
@@ -77,14 +61,7 @@ fn Shortcuts.can_replace(self, link: [Point], entry: Crossing, lines: Lines) -> 
   clearance = @clearance else return @stays_inside(step, entry, lines)
 
   // The step starts in the shape, and can't leave it without coming near a wall.
-  @walls_near(step, clearance).all(wall => @gap_between(step, wall.edge) >= clearance)
-}
-
-fn Shortcuts.gap_between(self, a: Edge, b: Edge) -> F64 {
-  if crossing_of(a, b, @tolerance) is not none { return 0.0 }
-  from_a = min(distance_to_edge(a.0, b), distance_to_edge(a.1, b))
-  from_b = min(distance_to_edge(b.0, a), distance_to_edge(b.1, a))
-  min(from_a, from_b)
+  @walls.near(step, clearance).is_empty()
 }
 
 // A step often touches the edge or lies along it, where rounding decides which side it's on. So
@@ -93,7 +70,7 @@ fn Shortcuts.stays_inside(self, step: Edge, entry: Crossing, lines: Lines) -> Bo
   anchor = @anchor_near(step.0, entry, lines) else return false
   length = distance(step.0, step.1)
   direction = (step.1 - step.0).map(part => part / length)
-  walls = @walls_near(step, distance(step.0, anchor) + 2.0 * @tolerance).map(wall => Wall {
+  walls = @walls.near(step, distance(step.0, anchor) + 2.0 * @tolerance).map(wall => Wall {
     ..wall,
     edge: (in_frame(wall.edge.0 - step.0, direction), in_frame(wall.edge.1 - step.0, direction)),
   })
@@ -113,16 +90,11 @@ fn Shortcuts.anchor_near(self, exit: Point, entry: Crossing, lines: Lines) -> Po
   place =
     exit.mix(entry.point, anchor_share * min(lines.spacing / distance(exit, entry.point), 1.0))
   reach = 6.0 * @tolerance
-  is_clear = @walls_near((place, place), reach).all(wall => {
-    top = max(lines.level(wall.edge.0, @slack), lines.level(wall.edge.1, @slack))
-    top <= F64(entry.line) or distance_to_edge(place, wall.edge) > reach
+  is_clear = @walls.near((place, place), reach).all(wall => {
+    max(lines.level(wall.edge.0, @slack), lines.level(wall.edge.1, @slack)) <= F64(entry.line)
   })
 
   if is_clear { place + lines.direction.perpendicular() * (reach / 2.0) } else { none }
-}
-
-fn Shortcuts.walls_near(self, edge: Edge, reach: F64) -> List<Wall> {
-  @tree.near(edge, reach).map(item => @walls[item])
 }
 
 // Returns, in order, the stops on the tracks at y = offset and y = -offset. A place on a track is

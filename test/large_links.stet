@@ -10,6 +10,11 @@ fn main() -> u8 {
   fine = Settings { spacing: 0.0002, origin: point(0.0, 0.0001), straight_links: true }
   inset = Settings { ..fine, margin: 5.0 }
 
+  var star = Polygon { outline: circle(500.0, 100_000) }
+  for index in 0..star.outline.size by 2 { star.outline[index] = star.outline[index] * 0.01 }
+  coarse = Settings { spacing: 90.0, angle: 33.0, straight_links: true }
+  plain = hatch([star], Settings { ..coarse, straight_links: false }).runs
+
   outcomes = [
     measure("a million strokes", round, fine, runs => {
       runs is [run] and run.strokes.size == 1_000_000 and run.points.size == 2_000_000
@@ -19,6 +24,9 @@ fn main() -> u8 {
     }),
     measure("with a hole", washer, fine, runs => has_corners_only_within(51.0, runs)),
     measure("with both", washer, inset, runs => has_corners_only_within(56.0, runs)),
+    measure("50,000 long spikes", star, coarse, runs => {
+      runs.map(run => run.strokes) == plain.map(run => run.strokes)
+    }),
   ]
 
   if outcomes.all(is_right => is_right) { 0 } else { 1 }

@@ -11,13 +11,19 @@ import ./untangle { crossing_of }
 // Its ring is the one that it counts as.
 pub data Wall { ring: Size, edge: Edge }
 
-// Some walls that are all within `radius` of an axis. It holds them itself if they're few.
-// Otherwise they're in its parts, which are the bundles that come next.
-data Bundle { axis: Edge, radius: F64, walls: List<Wall>, parts: Size }
+// Some walls that are next to each other in the list, and all within `radius` of an axis.
+data Bundle { axis: Edge, radius: F64, size: Size } where size > 0
 
-pub type Walls { bundles: List<Bundle>, tolerance: F64 }
+pub type Walls {
+  // Neighbors in this list are neighbors in the plane.
+  walls: List<Wall>,
+  // The bundles that start at each wall, from the smallest up. There's one of 4 at every fourth
+  // wall, one of 8 at every eighth, and so on.
+  bundles: List<List<Bundle>>,
+  tolerance: F64,
+} where bundles.size == walls.size
 
-const most_walls_held = 4
+const smallest_bundle = 4
 
 pub fn Walls.of(boundary: Boundary) -> Walls {
   var walls = List<Wall>()
@@ -27,26 +33,24 @@ pub fn Walls.of(boundary: Boundary) -> Walls {
   }
 
   order = in_curve_order(walls.map(wall => wall.edge.0.mix(wall.edge.1, 0.5)))
-  var bundles = List<Bundle>()
-  add_bundles(order.map(index => walls[index]), edit bundles)
-  Walls { bundles, tolerance: boundary.tolerance }
+  walls = order.map(index => walls[index])
+  Walls { bundles: bundles_of(walls), walls, tolerance: boundary.tolerance }
 }
 
 // Returns the walls that come within reach of a step, which may be just a point.
 pub fn Walls.near(self, step: Edge, reach: F64) -> List<Wall> {
   var found = List<Wall>(), at = 0
-  while at < @bundles.size {
-    decreases @bundles.size - at
+  while at < @walls.size {
+    decreases @walls.size - at
 
-    bundle = @bundles[at]
-    at += 1
-    if @gap_between(step, bundle.axis) > bundle.radius + reach + @tolerance {
-      at += bundle.parts
-      continue
-    }
-
-    for wall in bundle.walls {
-      if @gap_between(step, wall.edge) < reach { found.push(wall) }
+    too_far = @bundles[at].last_where(
+      bundle => @gap_between(step, bundle.axis) > bundle.radius + reach + @tolerance
+    )
+    if too_far is some(bundle) {
+      at += bundle.size
+    } else {
+      if @gap_between(step, @walls[at].edge) < reach { found.push(@walls[at]) }
+      at += 1
     }
   }
 
@@ -60,12 +64,27 @@ fn Walls.gap_between(self, a: Edge, b: Edge) -> F64 {
   min(from_a, from_b)
 }
 
-fn add_bundles(walls: [Wall], edit bundles: List<Bundle>) {
-  decreases walls.size
-  claim bundles.size >= old bundles.size
+fn bundles_of(walls: [Wall]) -> List<List<Bundle>> {
+  claim result.size == walls.size
 
-  first = walls.first() else return
-  start = farthest_corner(walls, first.edge.0)
+  var bundles = List<List<Bundle>>.filled(walls.size, []), size = smallest_bundle
+  while size <= walls.size {
+    decreases walls.size - size
+
+    for start in 0..walls.size by size {
+      bundles[start].push(Bundle.around(walls[start..min(start + size, walls.size)]))
+    }
+
+    size *= 2
+  }
+
+  bundles
+}
+
+fn Bundle.around(walls: [Wall]) -> Bundle {
+  proved require walls.size > 0
+
+  start = farthest_corner(walls, walls[0].edge.0)
   axis = (start, farthest_corner(walls, start))
   var radius = 0.0
   for wall in walls {
@@ -73,16 +92,7 @@ fn add_bundles(walls: [Wall], edit bundles: List<Bundle>) {
       max(radius, max(distance_to_edge(wall.edge.0, axis), distance_to_edge(wall.edge.1, axis)))
   }
 
-  if walls.size <= most_walls_held {
-    bundles.push(Bundle { axis, radius, walls, parts: 0 })
-    return
-  }
-
-  at = bundles.size
-  bundles.push(Bundle { axis, radius, walls: [], parts: 0 })
-  add_bundles(walls[..walls.size / 2], edit bundles)
-  add_bundles(walls[walls.size / 2..], edit bundles)
-  bundles[at].parts = bundles.size - at - 1
+  Bundle { axis, radius, size: walls.size }
 }
 
 fn farthest_corner(walls: [Wall], from: Point) -> Point {

@@ -356,11 +356,12 @@ fn Fill.draw(self, route: Route) -> Run {
     if index == 0 {
       points.push(from.point)
     } else {
-      var link = @links.path(@boundary, @strokes, route[index - 1].opposite(), entry)
-      if @shortcuts is some(shortcuts) {
-        shortcuts.straighten(edit link, @strokes.crossing(route[index - 1]), @lines)
-      }
+      link = @link(route[index - 1], entry)
 
+      // A link of one step joins the last two strokes.
+      prove is_same(strokes[index - 1].to, link[0])
+        and is_same(strokes[index].from, link[link.size - 1])
+      prove if link.size == 2 { is_straight_link(link[0], link[1], strokes) }
       points.extend(link[1..])
     }
 
@@ -368,6 +369,26 @@ fn Fill.draw(self, route: Route) -> Run {
   }
 
   Run { polygon: @polygon, layer: @layer, points, strokes, drawn_length: 0.0, travel_length: 0.0 }
+}
+
+// Returns the path from the end of one stroke to the start of the next, given their entries.
+fn Fill.link(self, last: End, next: End) -> List<Point> {
+  proved require last.stroke < @strokes.count(),
+    next.stroke < @strokes.count(),
+    @links.joins(last.opposite(), next)
+  claim result.size > 0
+    and is_same(result[0], @strokes.crossing(last.opposite()).point)
+    and is_same(result[result.size - 1], @strokes.crossing(next).point)
+  claim (result.size == 2 and @shortcuts is not none) or every step in 1..result.size {
+    is_along_an_edge(result[step - 1], result[step], @boundary, @strokes.crossings)
+  }
+
+  var link = @links.path(@boundary, @strokes, last.opposite(), next)
+  if @shortcuts is some(shortcuts) {
+    shortcuts.straighten(edit link, @strokes.crossing(last), @lines)
+  }
+
+  link
 }
 
 fn in_drawing_order(take runs: List<Run>) -> List<Run> {

@@ -335,6 +335,9 @@ fn Fill.draw(self, route: Route) -> Run {
     invariant strokes.size == index and (index == 0) == points.is_empty()
     invariant index == 0
       or identical(points[points.size - 1], @strokes.crossing(route[index - 1].opposite()).point)
+
+    // The pen is at the end of the last stroke, so that's where a straight link starts.
+    invariant index == 0 or identical(points[points.size - 1], strokes[index - 1].to)
     invariant has_each_stroke(points, strokes)
       and has_only_safe_steps(
         points,
@@ -359,8 +362,6 @@ fn Fill.draw(self, route: Route) -> Run {
       link = @link(route[index - 1], entry)
 
       // A link of one step joins the last two strokes.
-      prove is_same(strokes[index - 1].to, link[0])
-        and is_same(strokes[index].from, link[link.size - 1])
       prove if link.size == 2 { is_straight_link(link[0], link[1], strokes) }
       points.extend(link[1..])
     }

@@ -5,7 +5,7 @@
 
 import ./boundary { Boundary }
 import ./box_tree { in_curve_order }
-import ./geometry { Edge, Point, distance_to_edge, edges_around }
+import ./geometry { Edge, Point, distance, distance_to_edge, edges_around }
 import ./untangle { crossing_of }
 
 // Its ring is the one that it counts as.
@@ -39,22 +39,29 @@ pub fn Walls.of(boundary: Boundary) -> Walls {
 
 // Returns the walls that come within reach of a step, which may be just a point.
 pub fn Walls.near(self, step: Edge, reach: F64) -> List<Wall> {
+  length = distance(step.0, step.1)
   var found = List<Wall>(), at = 0
   while at < @walls.size {
     decreases @walls.size - at
 
     too_far = @bundles[at].last_where(
-      bundle => @gap_between(step, bundle.axis) > bundle.radius + reach + @tolerance
+      bundle => not @is_near(step, length, bundle.axis, bundle.radius + reach + @tolerance)
     )
     if too_far is some(bundle) {
       at += bundle.size
     } else {
-      if @gap_between(step, @walls[at].edge) < reach { found.push(@walls[at]) }
+      if @is_near(step, length, @walls[at].edge, reach) { found.push(@walls[at]) }
       at += 1
     }
   }
 
   found
+}
+
+// Most steps are short, so the distance from one end usually settles it.
+inline fn Walls.is_near(self, step: Edge, length: F64, edge: Edge, reach: F64) -> Bool {
+  gap = distance_to_edge(step.0, edge)
+  gap < reach or (gap < reach + length + @tolerance and @gap_between(step, edge) < reach)
 }
 
 fn Walls.gap_between(self, a: Edge, b: Edge) -> F64 {

@@ -37,12 +37,13 @@ demo/main.stet is a longer program, which prints a picture: `stet run demo/main.
 | `cross_angle` | The direction of a second set of lines, for crossed strokes. There's none by default. |
 | `margin` | How far to keep from every edge of a polygon, such as half the width of the pen or the blade. The default is 0. What's left to fill is the *area*. |
 | `edge_pass` | Whether to finish by going once around each loop of the area's edge. The default is false. |
+| `straight_links` | Whether a link is one straight step from the end of a stroke to the start of the next, without the corners between. **A link still follows the edge if that step would enter a hole, leave the outline or come within the margin.** The default is false. |
 
 `hatch` returns the `runs` in drawing order, with their total `drawn_length` and `travel_length`. Each run has:
 
 | Field | What it is |
 |-|-|
-| `points` | The path to follow with the pen down: strokes, and the links along the edge between them. |
+| `points` | The path to follow with the pen down: strokes, and the links between them. |
 | `strokes` | Just the strokes, each with its `from`, `to`, `line` and `cell`. A section drawing would use these. An edge pass has none. |
 | `polygon`, `layer` | The index of the polygon that it fills, and `:main`, `:cross`, or `:edge` for an edge pass. |
 | `drawn_length`, `travel_length` | The length of `points`, and the distance from the end of the run before. |
@@ -55,9 +56,11 @@ It fails with a `Problem` if a number isn't finite, a coordinate, the spacing or
 - Strokes and links go right up to the area's edge. Beside a straight edge of the polygon, that's at exactly the margin. Around a corner it's an arc of straight steps, up to 1% of the margin farther out.
 - A neck or a gap no wider than twice the margin closes, so the area may be in pieces, or be empty. The lines don't move.
 - Edge passes come after all other runs, and don't change them. Each ends where it starts, at its corner that's nearest the pen. Holes that overlap are gone around as one.
+- Straight links change nothing but the links and the drawn lengths. A round outline of 20,000 corners and 200 strokes goes from 9,763 points to 400. Links along a round hole or across a dent keep their corners, and on a shaky outline that may be all of them.
 - **Travel is a straight line with the pen up, and may cross a hole or the margin.**
 - Pen lifts and travel are kept low by greedy searches, and aren't always the least possible. With no margin, each place where two rings meet or part may cost a lift.
 - A million strokes take about a second and 300 MB. **Nothing limits their number,** so check a spacing that comes from a user.
+- Straight links add next to nothing to that. They add 2 to 3 seconds for 100,000 holes, and about 1 for a million corners.
 - Holes whose bounding boxes overlap are compared pair by pair. So 2,000 long, slanting slots take about a second and 8,000 take ten, and 1,000 concentric arcs of 200 corners each take four.
 - With a margin, 10,000 holes of 16 corners take about 3 seconds and 220 MB, and 13 seconds if it's five times the distance between them. A smooth outline of 20,000 corners takes 0.2 seconds, and a shaky one takes 2.
 - A margin or an edge pass compares all edges whose bounding boxes overlap, even in one ring. The edge pass around a star of 5,000 long spikes takes half a second. With 20,000 it takes ten, and a thin margin takes over 100.
@@ -65,18 +68,19 @@ It fails with a `Problem` if a number isn't finite, a coordinate, the spacing or
 ## What's proved
 These hold of whatever `hatch` returns, after the runs have been ordered and reversed. src/rules.stet has their exact terms.
 - **Each stroke is in exactly one run.** That's each stroke found for any polygon and layer, with its ends and its line. The runs have no others.
-- **The pen only draws strokes and edges.** The path of a run of strokes has each of them, and every other step joins two points on one edge of its own polygon. With a margin, that's an edge of the area that was found for it.
+- **The pen only draws strokes and edges.** The path of a run of strokes has each of them, and every other step joins two points on one edge of its own polygon. With a margin, that's an edge of the area that was found for it. Only with straight links may a step join the end of one stroke to the start of the next instead. That such a step is safe is only tested.
 - **Each loop that's found around an area gets one edge pass,** if those are asked for, and there are no others. It goes through the loop's corners in turn, ends where it starts, has no strokes, and comes after every run that has.
 - **The lengths are those of the runs,** to the last bit, and so are their totals.
 
 These hold of the stages that find the strokes and links. A *crossing* is where an edge was found to meet a line. With a margin, the area's loops together count as the outline, and there are no holes.
 - **No crossing is missed or made up.** On a line that meets the outline, an edge has one crossing if just one of its corners is above the line, and otherwise none. So a line that goes into a ring always comes out again, however it meets the corners.
 - **Strokes keep out of holes, and cover the rest once.** A place on a line is in one stroke if the crossings before it put it inside the outline and outside every hole, and otherwise in none. That says nothing of a place between two crossings that differ only by rounding, and it lets a sliver between two edges that coincide go undrawn.
-- **With no margin, no link passes a place where another ring was found to meet its own, or to part from it.**
+- **With no margin, no link along a ring passes a place where another ring was found to meet it, or to part from it.**
+- **Straightening a link keeps its ends, and never adds a point.** It either leaves the link as it was, or makes it one step.
 
 Given enough memory, `hatch` always ends, and no index or sum in it can go out of range. It has one panic, for a line's number that's too large, which is checked on every call. Refusing a spacing that's too fine should rule that out, but this is only tested. The proofs take std's claims as given.
 
-A project that imports the package proves the indexes and sums again. Most of that wait comes when the package is added: `stet add` has taken 88 to 91 seconds. The first `stet prove` or release may then take another half a minute.
+A project that imports the package proves the indexes and sums again. Most of that wait comes when the package is added: `stet add` has taken 88 to 93 seconds. The first `stet prove` or release may then take another half a minute.
 
 ## What's only tested
 The proofs stop at the geometry, which is done in floats. So these are only tested:
@@ -85,9 +89,10 @@ The proofs stop at the geometry, which is done in floats. So these are only test
 - Tidying the rings, which side of a line a corner is on, and that a crossing's point is on its edge and its line.
 - The size of the tolerance and what counts as a sliver, and so that a grazed corner doesn't break or make a stroke.
 - That links keep out of holes. Beyond what's proved, that takes finding every place where rings meet or part, handing those to the stage that makes the links, and going the right way around a ring.
+- That a straight link keeps out of holes, inside the outline and clear of the margin, and that a link is straight wherever it can be. Also that the setting changes nothing but the links, and makes no run longer.
 - That a run's path draws its strokes once each, and in the order that they're listed.
 - That adjoining shapes line up, including those with holes and an island in a hole, in both layers, and that an edge which they share is drawn once.
 - The cells, that the pen stays down through each, that there are few lifts, and that the nearest run is next.
 - Which inputs are refused, and that all others are accepted.
 
-Most of that is compared with a plain model (tests/), on one or several generated polygons whose rings cross, touch and lie along the lines. test/large.stet checks the area covered in large drawings, and test/large_margins.stet checks their edge passes and their time.
+Most of that is compared with a plain model (tests/), on one or several generated polygons whose rings cross, touch and lie along the lines. test/large.stet checks the area covered in large drawings, test/large_margins.stet checks their edge passes and their time, and test/large_links.stet does that for straight links.

@@ -327,6 +327,7 @@ fn Fill.draw(self, route: Route) -> Run {
 
   var points = List<Point>(), strokes = List<Stroke>()
   for index, entry in route {
+    // The strokes so far are those of the route so far.
     invariant every segment: Segment {
       strokes.count(stroke => segment.is_at(stroke.line, stroke.from, stroke.to))
         == times_in_route(segment, route[..index], @strokes)

@@ -78,6 +78,7 @@ pub fn order_loops(rings: [Ring], pen: Point?) -> List<Start> {
     place = rings[start.ring].corners[start.corner]
   }
 
+  // Each pass took a new ring, so none is left.
   prove every each in is_left { not each }
   starts
 }

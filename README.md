@@ -66,26 +66,28 @@ It fails with a `Problem` if a number isn't finite, a coordinate, the spacing or
 - A margin or an edge pass compares all edges whose bounding boxes overlap, even in one ring. The edge pass around a star of 5,000 long spikes takes half a second. With 20,000 it takes ten, and a thin margin takes over 100.
 
 ## What's proved
-These hold of whatever `hatch` returns, after the runs have been ordered and reversed. src/rules.stet has their exact terms.
-- **Each stroke is in exactly one run.** That's each stroke found for any polygon and layer, with its ends and its line. The runs have no others.
-- **The pen only draws strokes and edges.** The path of a run of strokes has each of them, and every other step joins two points on one edge of its own polygon. With a margin, that's an edge of the area that was found for it. Only with straight links may a step join the end of one stroke to the start of the next instead. That such a step is safe is only tested.
-- **Each loop that's found around an area gets one edge pass,** if those are asked for, and there are no others. It goes through the loop's corners in turn, ends where it starts, has no strokes, and comes after every run that has.
+The proofs cover what's done with the edges, crossings and strokes that are *found*. Finding them in the right places is geometry in floats, which is only tested. **So keeping out of holes is only partly proved, and with a margin, or for a straight link, it's only tested.**
+
+These hold of whatever `hatch` returns. src/rules.stet has their exact terms.
+- **Each stroke that's found is in exactly one run,** with its ends and its line. The runs have no others.
+- **The pen only draws strokes and links,** until the edge passes. A run's path has each of its strokes, and every other step is along an edge of its polygon, or with a margin, of its area. With straight links, a step may instead go from the end of one stroke to the start of the next.
+- **Each loop that's found around an area gets one edge pass,** if those are asked for, and there are no others. A pass goes through the loop's corners in turn, ends where it starts, and has no strokes. Passes come after all other runs.
 - **The lengths are those of the runs,** to the last bit, and so are their totals.
 
-These hold of the stages that find the strokes and links. A *crossing* is where an edge was found to meet a line. With a margin, the area's loops together count as the outline, and there are no holes.
+Each of these holds of one stage inside `hatch`. A *crossing* is where an edge was found to meet a line. With a margin, "the outline" means all of the area's loops, including those around holes.
 - **No crossing is missed or made up.** On a line that meets the outline, an edge has one crossing if just one of its corners is above the line, and otherwise none. So a line that goes into a ring always comes out again, however it meets the corners.
-- **Strokes keep out of holes, and cover the rest once.** A place on a line is in one stroke if the crossings before it put it inside the outline and outside every hole, and otherwise in none. That says nothing of a place between two crossings that differ only by rounding, and it lets a sliver between two edges that coincide go undrawn.
-- **With no margin, no link along a ring passes a place where another ring was found to meet it, or to part from it.**
-- **Straightening a link keeps its ends, and never adds a point.** It either leaves the link as it was, or makes it one step.
+- **Going by the crossings, strokes keep out of holes, and cover the rest once.** A place on a line is in one stroke if it's inside the outline and outside every hole, and otherwise in none. That leaves out places between two crossings that differ only by rounding, and lets a sliver between two edges that coincide go undrawn.
+- **With no margin, two strokes are only linked if there's a clear way between them along one ring.** A way is clear if no other ring was found to meet it or part from it. That the link then goes that way around the ring is only tested.
+- **Straightening a link keeps its ends, and never adds a point.** It either leaves the link as it was, or makes it one step. Which of those it does is only tested.
 
 Given enough memory, `hatch` always ends, and no index or sum in it can go out of range. It has one panic, for a line's number that's too large, which is checked on every call. Refusing a spacing that's too fine should rule that out, but this is only tested. The proofs take std's claims as given.
 
 A project that imports the package proves the indexes and sums again. Most of that wait comes when the package is added: `stet add` has taken 88 to 93 seconds. The first `stet prove` or release may then take another half a minute.
 
 ## What's only tested
-The proofs stop at the geometry, which is done in floats. So these are only tested:
-- Finding the area and its loops. So it's only tested that **nothing is drawn nearer than the margin,** that all that's over 1.01 margins from the edges is covered, and that edge passes follow the real edge.
-- That the edge pass leaves the other runs just as they were, and that each pass starts at the nearest corner.
+- That the lines have the spacing, angle and origin that you asked for.
+- Finding the area and its loops. So with a margin, it's only tested that **nothing is drawn in a hole, outside the outline or nearer than the margin,** and that all that's over 1.01 margins from the edges is covered.
+- That edge passes follow the real edge, start at the nearest corner, and leave the other runs just as they were.
 - Tidying the rings, which side of a line a corner is on, and that a crossing's point is on its edge and its line.
 - The size of the tolerance and what counts as a sliver, and so that a grazed corner doesn't break or make a stroke.
 - That links keep out of holes. Beyond what's proved, that takes finding every place where rings meet or part, handing those to the stage that makes the links, and going the right way around a ring.

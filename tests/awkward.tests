@@ -45,6 +45,24 @@ pub fn blocky_polygon(edit rng: random.Rng) -> Polygon {
   Polygon { outline: placed[0], holes: placed[1..] }
 }
 
+// Its rings go out and come back the same way, as for a whisker, a bridge or a slit to an island.
+// It's turned, so the two ways may only coincide to within rounding.
+pub fn retraced_polygon(edit rng: random.Rng, degrees: F64, offset: Point) -> Polygon {
+  polygon = random_polygon(edit rng, 1.0, point(0.0, 0.0))
+  turn = point(degrees.to_radians().cos(), degrees.to_radians().sin()) * 0.7
+  var rings: List<List<Point>> = [polygon.outline] + polygon.holes.first_items(2)
+  for edit ring in rings {
+    at = rng.below(ring.size)
+    far = random_ring(edit rng, 1 + rng.below(4))
+    halfway = ring[at].mix(far[0], 0.5)
+    way_back: List<Point> = if rng.below(2) == 0 { [far[0]] } else { [far[0], halfway] }
+    detour = far[..rng.below(4)] + way_back
+    ring = (ring[..at + 1] + detour + ring[at..]).map(corner => corner.rotate(turn) + offset)
+  }
+
+  Polygon { outline: rings[0], holes: rings[1..] }
+}
+
 fn random_ring(edit rng: random.Rng, width: Int) -> List<Point> {
   (left, bottom) = (rng.below(9 - width), rng.below(9 - width))
   var ring = List<Point>()

@@ -2,7 +2,9 @@
 
 import hatching { Hatching, Layer, Point, Polygon, Run, Settings, Stroke, hatch, point }
 import random
-import ./awkward { Corners, Holes, blocky_polygon, random_polygon, ring_of, square, through_grid }
+import ./awkward {
+  Corners, Holes, blocky_polygon, random_polygon, retraced_polygon, ring_of, square, through_grid,
+}
 import ./model { Stretch, slack }
 
 // The lines follow this step across the grid, and pass through its points.
@@ -154,10 +156,18 @@ test "no link goes between two holes, or behind one that's flush with the outlin
     spacing = 0.7 * grid.spacing * F64(1 + rng.below(3))
     settings = Settings { ..grid, spacing, origin: point(100.1, -30.3) }
     expect_rules([polygon], settings)
-    for run in hatch([polygon], settings).runs {
-      for index in 1..run.points.size {
-        expect model.borders_the_shape(run.points[index - 1], run.points[index], polygon)
-      }
+  }
+}
+
+test "every link has area beside it, when rings go over their own edges" (seed: u32) {
+  var rng = random.new(seed)
+  for origin in [point(0.0, 0.0), point(100.1, -30.3), point(431_200.7, 5_411_900.1)] {
+    for _ in 0..5 {
+      degrees = F64(rng.below(2) * rng.below(360))
+      polygon = retraced_polygon(edit rng, degrees, origin)
+      angle = degrees + F64(45 * rng.below(4))
+      settings = Settings { spacing: 0.35 * F64(1 + rng.below(4)), angle, origin }
+      for run in hatch([polygon], settings).runs { expect_safe_path(run, polygon) }
     }
   }
 }
@@ -234,7 +244,8 @@ fn expect_each_stroke_once(strokes: [Stroke], polygon: Polygon, settings: Settin
   }
 }
 
-// The path is the run's strokes in order, with nothing between them but pieces of edges.
+// The path is the run's strokes in order, with nothing between them but pieces of edges that have
+// the shape beside them.
 fn expect_safe_path(run: Run, polygon: Polygon) {
   expect run.points.first() == run.strokes.first()?.from
   expect run.points.last() == run.strokes.last()?.to
@@ -247,6 +258,7 @@ fn expect_safe_path(run: Run, polygon: Polygon) {
       drawn += 1
     } else {
       expect model.follows_an_edge(from, to, polygon)
+      expect model.borders_the_shape(from, to, polygon)
     }
   }
 

@@ -2,7 +2,9 @@
 
 import hatching { Point, Polygon, Run, Settings, Stroke, hatch, point }
 import random
-import ./awkward { Corners, Holes, blocky_polygon, random_polygon, ring_of, through_grid }
+import ./awkward {
+  Corners, Holes, blocky_polygon, random_polygon, retraced_polygon, ring_of, through_grid,
+}
 import ./margin_rules { traced }
 import ./model
 import ./rules { expect_lengths }
@@ -29,7 +31,12 @@ test "the rules hold when steps meet corners and seams only to within rounding" 
   var rng = random.new(seed)
   origin = point(100.1, -30.3)
   for _ in 0..10 {
-    polygons = [blocky_polygon(edit rng), random_polygon(edit rng, 0.7, origin)]
+    polygons = [
+      blocky_polygon(edit rng),
+      random_polygon(edit rng, 0.7, origin),
+      retraced_polygon(edit rng, 0.0, origin),
+    ]
+
     grid = through_grid(rng.below(7) - 3, rng.below(3))
     spacing = 0.7 * grid.spacing * F64(1 + rng.below(5))
     expect_rules(polygons, Settings { ..grid, spacing, origin })
@@ -137,11 +144,8 @@ fn is_right_link(link: [Point], was: [Point], polygon: Polygon, margin: F64) -> 
   }
 
   if from == to { return link == [from] }
-
-  // A link that was straight but for its corners may have been in a seam already.
-  was_straight = was.all(corner => model.is_on_edge(corner, (from, to)))
   link == [from, to]
     and not model.strays(from, to, polygon)
     and model.clearance(from, to, polygon) >= margin - 1e-9
-    and (was_straight or model.borders_the_shape(from, to, polygon))
+    and model.borders_the_shape(from, to, polygon)
 }

@@ -15,6 +15,9 @@ pub const smallest_number = 1e-100
 // own arithmetic room for a few dozen more.
 const relative_tolerance = 64.0 * F64.epsilon()
 
+// A direction of length 1 that a drawing's edges and rows seldom follow.
+pub const slant = point(1.0.cos(), 1.0.sin())
+
 pub fn point(x: F64, y: F64) -> Point { Point { x, y } }
 
 // This is false for an infinity or a NaN too.

@@ -8,7 +8,7 @@ The *area* is the part of a polygon's shape that's at least the margin from ever
 
 1. The whole area is covered: every place on a line that's in the shape, and over 1.01 margins from every edge, is in exactly one stroke.
 2. Every stroke appears in exactly one run.
-3. No stroke, link or edge pass enters a hole, leaves the outline, or comes nearer to an edge of its polygon than the margin.
+3. No stroke, link or edge pass enters a hole, leaves the outline, or comes nearer to an edge of its polygon than the margin. Nor does it go along a *seam*, which is a stretch of edge that has area on neither side.
 4. A line that only grazes a corner doesn't switch between inside and outside.
 5. Adjoining shapes hatched with the same settings have strokes that line up. A margin doesn't move the lines or their numbers.
 6. The pen stays down for the whole of a cell, going back and forth along its edge, or by straight links.
@@ -27,9 +27,10 @@ The *area* is the part of a polygon's shape that's at least the margin from ever
 - A ring that crosses itself encloses what's inside it an odd number of times. One with fewer than three corners encloses nothing, has no margin, and isn't an error.
 - A hole or a notch that lies wholly between two lines doesn't split a cell, unless it's a hole that touches the cell's edge.
 - With no margin, a link doesn't change rings, and isn't used if another ring crosses it, touches it, or starts or stops running along it. The cell ends there, which may cost a pen lift.
+- A link that would go along a seam isn't used, even if a straight step could cut it off. The cell ends there, which may cost a pen lift. A stretch that's shorter than 1,000 times the rounding doesn't count as a seam.
 - With no margin, where two rings run along each other, links follow them, and a cell ends only at a corner that they don't both have. Rounding may still end a few cells where the lines are within a degree or so of such an edge.
 - A link that isn't straight follows every turn of the edge between two strokes, however long that is. Where the edge lies along a line, any link may go over part of that line's stroke.
-- With straight links, a link is one step wherever that keeps rule 3, and otherwise is just as it would be without them. The step may touch the edge, run along it or cross a slit with no width, but doesn't go down a seam that has no area on either side.
+- With straight links, a link is one step wherever that keeps rule 3, and otherwise is just as it would be without them. The step may touch the edge, run along it or cross a slit with no width, but doesn't go along a seam.
 - A straight link keeps the margin from the polygon's own edges, so it may cut across the extra 1% around a corner.
 - A link may also keep its corners if the stroke before it, or the area around its step, is barely wider than rounding.
 - A run may pass through several cells, but stays in one polygon and one layer.

@@ -23,6 +23,7 @@ import ./src/lines { Lines, farthest_line, line_above }
 import ./src/links { Links, is_along_an_edge }
 import ./src/ordering { order_by_travel, order_loops, times_started, times_visited }
 import ./src/routes { Route, is_linked, plan_routes, times_in }
+import ./src/seams { find_seams }
 import ./src/shortcuts { Shortcuts }
 import ./src/strokes { End, Strokes }
 
@@ -230,6 +231,8 @@ fn work_for(index: Size, polygon: Polygon, layers: [(Layer, Lines)], settings: S
 
   // The loops that a margin leaves have the area beside them all the way, so every link is safe.
   contacts = if settings.margin > 0.0 { [] } else { find_contacts(boundary) }
+  seams = if settings.margin > 0.0 { [] } else { find_seams(boundary) }
+  barriers = contacts + seams
   shortcuts = shortcuts_for(polygon, boundary, settings)
   var runs = List<Run>()
   for done, (layer, lines) in layers {
@@ -244,7 +247,7 @@ fn work_for(index: Size, polygon: Polygon, layers: [(Layer, Lines)], settings: S
     }
 
     strokes = Strokes.of(boundary, lines)
-    links = Links.of(strokes, contacts)
+    links = Links.of(strokes, barriers)
     cells = find_cells(strokes, links)
     fill = Fill { polygon: index, layer, boundary, strokes, links, cells, lines, shortcuts }
     runs.append(fill.runs())

@@ -13,7 +13,7 @@ pub data Contact { ring: Size, edge: Size, from: F64, to: F64 }
 
 // The strokes are found as if each corner had moved by up to the tolerance, so two rings may seem
 // to swap sides anywhere within twice that. This leaves as much again for rounding.
-const reach_in_tolerances = 4.0
+pub const reach_in_tolerances = 4.0
 
 pub fn find_contacts(boundary: Boundary) -> List<Contact> {
   rings = boundary.rings
@@ -101,7 +101,7 @@ fn around_edge(edge: (Point, Point), reach: F64) -> Bounds {
 
 // Returns the stretch of an edge that another comes within reach of. It clips the other to a strip
 // around this one. Solving for where they meet would be unreliable when they're nearly parallel.
-fn stretch_near(edge: (Point, Point), other: (Point, Point), reach: F64) -> (F64, F64)? {
+pub fn stretch_near(edge: (Point, Point), other: (Point, Point), reach: F64) -> (F64, F64)? {
   step = edge.1 - edge.0
   length = step.x.hypot(step.y)
   direction = step.map(part => part / length)

@@ -17,7 +17,8 @@ data Neighbors { forward: End? = none, backward: End? = none }
 
 pub type Links { neighbors: List<Neighbors> }
 
-// Leaves out each link that has a contact on it, since it might pass into a hole there.
+// Leaves out each link that has a contact on it, since it might pass into a hole there. A seam is
+// given as a contact too.
 pub fn Links.of(strokes: Strokes, contacts: [Contact]) -> Links {
   claim result.fits(strokes)
 

@@ -5,11 +5,11 @@
 
 import ./boundary { Boundary }
 import ./box_tree { in_curve_order }
-import ./geometry { Edge, Point, distance, distance_to_edge, edges_around }
+import ./geometry { Edge, Point, distance, distance_to_edge }
 import ./untangle { crossing_of }
 
-// Its ring is the one that it counts as.
-pub data Wall { ring: Size, edge: Edge }
+// Its ring is the one that it counts as, and its index is the edge's number in its own.
+pub data Wall { ring: Size, index: Size, edge: Edge }
 
 // Some walls that are next to each other in the list, and all within `radius` of an axis.
 data Bundle { axis: Edge, radius: F64, size: Size } where size > 0
@@ -25,16 +25,23 @@ pub type Walls {
 
 const smallest_bundle = 4
 
-pub fn Walls.of(boundary: Boundary) -> Walls {
+pub fn walls_of(boundary: Boundary) -> List<Wall> {
   var walls = List<Wall>()
-  for index, ring in boundary.rings {
-    counted = boundary.counted_as(index)
-    walls.append(edges_around(ring.corners).map(edge => Wall { ring: counted, edge }))
+  for number, ring in boundary.rings {
+    for index in 0..ring.corners.size {
+      walls.push(Wall { ring: boundary.counted_as(number), index, edge: ring.edge(index) })
+    }
   }
 
-  order = in_curve_order(walls.map(wall => wall.edge.0.mix(wall.edge.1, 0.5)))
-  walls = order.map(index => walls[index])
-  Walls { bundles: bundles_of(walls), walls, tolerance: boundary.tolerance }
+  walls
+}
+
+pub fn Walls.of(boundary: Boundary) -> Walls { Walls(walls_of(boundary), boundary.tolerance) }
+
+pub fn Walls.new(unsorted: [Wall], tolerance: F64) -> Walls {
+  order = in_curve_order(unsorted.map(wall => wall.edge.0.mix(wall.edge.1, 0.5)))
+  walls = order.map(index => unsorted[index])
+  Walls { bundles: bundles_of(walls), walls, tolerance }
 }
 
 // Returns the walls that come within reach of a step, which may be just a point.

@@ -1,4 +1,4 @@
-import ./geometry { point }
+import ./geometry { edges_around, point }
 import ./shapes { boundary_of, points, rectangle }
 
 type Coordinate = Int where 0 <= it <= 20

@@ -1,0 +1,56 @@
+import math { tau }
+import random
+import ./boundary { Ring }
+import ./geometry { edges_around, point }
+import ./shapes { boundary_of, points }
+import ./walls { walls_of }
+
+const site = point(431_200.7, 5_411_900.1)
+
+// Returns the numbers of the edges that are found.
+fn overlaps_in(outline: [Point]) -> Set<Size> {
+  shape = boundary_of(outline)
+  Set.of(overlapping_walls(walls_of(shape), 4.0 * shape.tolerance).map(wall => wall.index))
+}
+
+fn circle(corners: Int) -> List<Point> {
+  List.filled_by(corners, index => {
+    angle = tau * F64(index) / F64(corners)
+    site + point(angle.cos(), angle.sin()) * 0.1
+  })
+}
+
+test "the walls that share a stretch are found, however the ring is turned" (seed: u32) {
+  var rng = random.new(seed)
+  ring = Ring.of(points(List.filled_by(20, _ => (rng.below(4), rng.below(4))))) else return
+  edges = edges_around(ring.corners)
+  expected = List<Size>
+    .filled_by(edges.size, index => index)
+    .filter(index => edges.count(other => share_a_stretch(edges[index], other)) > 1)
+
+  angle = F64(rng.below(2)) * tau * rng.float()
+  turned = ring.corners.map(corner => corner.rotate(point(angle.cos(), angle.sin())) + site)
+  found = overlaps_in(turned)
+  expect expected.all(index => found.has(index))
+}
+
+test "walls that are only parallel, or carry on from each other, aren't found" {
+  expect overlaps_in(points([(0, 0), (1, 0), (2, 0), (2, 1), (1, 1), (0, 1)])).is_empty()
+}
+
+// Each edge is so short that rounding could give it the direction of the next.
+test "on a fine curve, only the slit is found" {
+  ring = circle(4000)
+  expect overlaps_in(ring).is_empty()
+  expect overlaps_in([ring[0], site] + ring) == Set.of([0, 1])
+}
+
+// The corners are whole numbers, so this is exact.
+fn share_a_stretch(edge: Edge, other: Edge) -> Bool {
+  step = edge.1 - edge.0
+  (a, b) = (other.0 - edge.0, other.1 - edge.0)
+  step.cross(a) == 0.0
+    and step.cross(b) == 0.0
+    and max(step.dot(a), step.dot(b)) > 0.0
+    and min(step.dot(a), step.dot(b)) < step.dot(step)
+}

@@ -1,0 +1,74 @@
+// Finds the seams: the stretches of edge that have area on neither side, such as a whisker, or the
+// slit that joins a pond to its island.
+//
+// Contacts keep a link from going into a hole or out of the outline. So it only loses the area
+// beside it where another edge lies along its own, and only those edges are looked at.
+
+import ./boundary { Boundary }
+import ./contacts { Contact, reach_in_tolerances, stretch_near }
+import ./geometry { Edge, Point, distance }
+import ./overlaps { overlapping_walls, shortest_overlap_in_reaches }
+import ./places { are_in_shape }
+import ./walls { Wall, Walls, walls_of }
+
+// A stretch of an edge that nothing crosses, and a place just off each side of it.
+data Piece { stretch: Contact, left: Point, right: Point }
+
+// Where two edges meet at a shallow angle, the area narrows to nothing at an end of a piece or at
+// its middle. This far along, it's wider than the tolerance.
+const probe_share = 0.7
+
+// The shape is a polygon's own. Each seam stops just short of its ends, so that a link can still
+// end there or go past.
+pub fn find_seams(shape: Boundary) -> List<Contact> {
+  reach = reach_in_tolerances * shape.tolerance
+  suspects = overlapping_walls(walls_of(shape), reach)
+  if suspects.is_empty() { return [] }
+
+  var pieces = List<Piece>()
+  for _, (wall, cuts) in cuts_in(Walls(suspects, shape.tolerance), shape, reach) {
+    pieces.append(pieces_of(wall, cuts.sorted(), reach, shape.tolerance))
+  }
+
+  on_left = are_in_shape(pieces.map(piece => piece.left), shape)
+  on_right = are_in_shape(pieces.map(piece => piece.right), shape)
+  var seams = List<Contact>()
+  for index, piece in pieces {
+    if not on_left[index] and not on_right[index] { seams.push(piece.stretch) }
+  }
+
+  seams
+}
+
+// Returns each suspect, with the fractions of its length at which an edge comes within reach of it
+// or leaves. A wall is within reach of itself, so those include 0 and 1.
+fn cuts_in(suspects: Walls, shape: Boundary, reach: F64) -> Map<(Size, Size), (Wall, List<F64>)> {
+  var cuts = Map<(Size, Size), (Wall, List<F64>)>()
+  for other in walls_of(shape) {
+    for wall in suspects.near(other.edge, reach) {
+      (from, to) = stretch_near(wall.edge, other.edge, reach) else continue
+      cuts.get_or_insert((wall.ring, wall.index), (wall, [])).1.extend([from, to])
+    }
+  }
+
+  cuts
+}
+
+// Leaves out the short stretch around each crossing, where rounding would decide what's beside it.
+fn pieces_of(wall: Wall, cuts: [F64], reach: F64, tolerance: F64) -> List<Piece> {
+  (start, end) = wall.edge
+  length = distance(start, end)
+  aside = (end - start).perpendicular() * (tolerance / length)
+
+  var pieces = List<Piece>()
+  for at in 1..cuts.size {
+    (from, to) = (cuts[at - 1], cuts[at])
+    if (to - from) * length <= shortest_overlap_in_reaches * reach { continue }
+
+    place = start.mix(end, from + (to - from) * probe_share)
+    stretch = Contact { ring: wall.ring, edge: wall.index, from, to }
+    pieces.push(Piece { stretch, left: place + aside, right: place - aside })
+  }
+
+  pieces
+}

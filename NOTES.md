@@ -27,7 +27,7 @@ The *area* is the part of a polygon's shape that's at least the margin from ever
 - A ring that crosses itself encloses what's inside it an odd number of times. One with fewer than three corners encloses nothing, has no margin, and isn't an error.
 - A hole or a notch that lies wholly between two lines doesn't split a cell, unless it's a hole that touches the cell's edge.
 - With no margin, a link doesn't change rings, and isn't used if another ring crosses it, touches it, or starts or stops running along it. The cell ends there, which may cost a pen lift.
-- A link that would go along a seam isn't used, even if a straight step could cut it off. The cell ends there, which may cost a pen lift. A stretch that's shorter than 1,000 times the rounding doesn't count as a seam.
+- A link that would go along a seam isn't used, even if a straight step could cut it off. The cell ends there, which may cost a pen lift, but only if the runs would otherwise have used a seam. A stretch that's shorter than 1,000 times the rounding doesn't count as a seam.
 - With no margin, where two rings run along each other, links follow them, and a cell ends only at a corner that they don't both have. Rounding may still end a few cells where the lines are within a degree or so of such an edge.
 - A link that isn't straight follows every turn of the edge between two strokes, however long that is. Where the edge lies along a line, any link may go over part of that line's stroke.
 - With straight links, a link is one step wherever that keeps rule 3, and otherwise is just as it would be without them. The step may touch the edge, run along it or cross a slit with no width, but doesn't go along a seam.

@@ -250,7 +250,8 @@ fn work_for(index: Size, polygon: Polygon, layers: [(Layer, Lines)], settings: S
     links = Links.of(strokes, barriers)
     cells = find_cells(strokes, links)
     fill = Fill { polygon: index, layer, boundary, strokes, links, cells, lines, shortcuts }
-    runs.append(fill.runs())
+    with_seams: Links? = if seams.is_empty() { none } else { Links.of(strokes, contacts) }
+    runs.append(fill.runs(with_seams))
   }
 
   Work { runs, loops: loops_to_pass(boundary, settings) }
@@ -286,7 +287,8 @@ fn Polygon.has_only(self, is_allowed: fn(Point) -> Bool) -> Bool {
   @outline.all(is_allowed) and @holes.all(hole => hole.all(is_allowed))
 }
 
-fn Fill.runs(self) -> List<Run> {
+fn Fill.runs(self, with_seams: Links?) -> List<Run> {
+  proved require if with_seams is some(more) { more.fits(@strokes) }
   claim have_points(result), every run in result { run.polygon == @polygon and run.layer == @layer }
   claim every run in result {
     is_safe_path(run, @boundary, @strokes.crossings, @shortcuts is not none)
@@ -296,7 +298,7 @@ fn Fill.runs(self) -> List<Run> {
     result.sum(run => times_in_run(segment, run)) == times_among(segment, @strokes)
   }
 
-  routes = plan_routes(@strokes, @links, @cells)
+  routes = plan_routes(@strokes, @links, @cells, with_seams)
   proof each_is_routed_once(routes, @strokes)
   var runs = List<Run>()
   for done, route in routes {

@@ -39,6 +39,14 @@ test "a slit with area on both sides costs no lift" {
   expect runs_in(outline).map(run => run.strokes.size) == [12]
 }
 
+test "a whisker that the pen had no need of costs no lift" {
+  plain = points([(1, 2), (0, 0), (3, 2), (3, 4), (2, 1)])
+  whiskered = plain[..3] + [point(2.0, 2.0)] + plain[2..]
+  settings = Settings { spacing: 1.0, origin: point(0.0, 0.5) }
+  expect hatch([Polygon { outline: whiskered }], settings).runs is [run]
+    and hatch([Polygon { outline: plain }], settings).runs.map(each => each.points) == [run.points]
+}
+
 // It starts and ends where a slit along y = 4.5 meets it.
 fn island() -> List<Point> {
   halves([(18, 9), (18, 11), (22, 11), (22, 7), (18, 7), (18, 9)])

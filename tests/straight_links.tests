@@ -102,6 +102,15 @@ test "a link keeps its corners if a step would come within the margin of a hole"
   expect sizes_of(hatch([Polygon { outline, holes: [hole] }], settings)) == [(2, size)]
 }
 
+test "a link is straight where a line meets the edge at a very shallow angle, even on a map" {
+  site = each(point(0.0, 0.0), point(431_000.0, 5_411_900.0))
+  corners = [point(0.0, -0.001), point(1000.0, 0.001), point(1000.0, 1.0), point(0.0, 1.0)]
+  field = Polygon { outline: corners.map(corner => corner + site) }
+  expect paths_of(hatch([field], Settings { ..on, spacing: 0.5 })) is [path]
+    and path.map(each => (each - site).map(part => part.round_to(2)))
+      == [point(0.0, 0.0), point(500.0, 0.0), point(1000.0, 0.5), point(0.0, 0.5)]
+}
+
 fn paths_of(result: Hatching) -> List<List<Point>> { result.runs.map(run => run.points) }
 
 // Each run's strokes and points.

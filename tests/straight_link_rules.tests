@@ -73,6 +73,36 @@ test "the rules hold on map coordinates, or when the origin is far away" (seed: 
   }
 }
 
+test "every link in a convex field is one step, however nearly its edges follow the lines" (
+  seed: u32,
+) {
+  var rng = random.new(seed)
+  for site in [point(0.0, 0.0), point(431_000.0, 5_411_900.0)] {
+    (below, above) = (slight_tilt(edit rng), slight_tilt(edit rng))
+    height = 0.5 * F64(1 + rng.below(4))
+    corners = [
+      point(0.0, -below),
+      point(1000.0, below),
+      point(1000.3, 0.25),
+      point(1000.0, height + above),
+      point(0.0, height - above),
+      point(-0.3, 0.25),
+    ]
+
+    angle = F64(rng.below(2) * rng.below(360))
+    turn = point(angle.to_radians().cos(), angle.to_radians().sin())
+    field = Polygon { outline: corners.map(corner => corner.rotate(turn) + site) }
+    settings = Settings { spacing: 0.5, angle, origin: site, straight_links: true }
+    expect hatch([field], settings).runs is [run]
+      and run.points == run.strokes.flat_map(stroke => [stroke.from, stroke.to])
+  }
+}
+
+// From plain to see, down to below rounding.
+fn slight_tilt(edit rng: random.Rng) -> F64 {
+  10.0.pow(-1.0 - 10.0 * rng.float()) * if rng.below(2) == 0 { 1.0 } else { -1.0 }
+}
+
 test "the unit makes no difference, from tiny to huge" (seed: u32) {
   var rng = random.new(seed)
   polygon = random_polygon(edit rng, 1.0, point(0.0, 0.0))

@@ -32,7 +32,7 @@ The *area* is the part of a polygon's shape that's at least the margin from ever
 - A link that isn't straight follows every turn of the edge between two strokes, however long that is. Where the edge lies along a line, any link may go over part of that line's stroke.
 - With straight links, a link is one step wherever that keeps rule 3, and otherwise is just as it would be without them. The step may touch the edge, run along it or cross a slit with no width, but doesn't go along a seam.
 - A straight link keeps the margin from the polygon's own edges, so it may cut across the extra 1% around a corner.
-- A link may also keep its corners if the stroke before it, or the area around its step, is barely wider than rounding.
+- A link may also keep its corners if the area at the end of the stroke before it, or around its step, is barely wider than rounding.
 - A run may pass through several cells, but stays in one polygon and one layer.
 - Drawing starts with the run that has the lowest stroke of the first polygon with any. After that the nearest run of strokes is next, whatever its polygon or layer.
 - A margin that's negative, not finite or beyond 1e100 is refused.

@@ -20,6 +20,9 @@ pub type Shortcuts {
 // Where a wall crosses one of two tracks, which run along the left and the right of a step.
 data Stop { along: F64, is_left: Bool, ring: Size }
 
+// Where a wall is from a place on a stroke.
+type Side = above | below | across
+
 // A step may have no area on either track for this far, as where it starts in a corner as sharp as
 // a tenth of a degree. If it goes on for longer, it's in a seam between two holes.
 const longest_pinch_in_tolerances = 1000.0
@@ -84,17 +87,35 @@ fn Shortcuts.stays_inside(self, step: Edge, entry: Crossing, lines: Lines) -> Bo
     })
 }
 
-// Returns a place that's surely in the area, near the end of a stroke. It's just above the stroke,
-// since that may lie along the edge. There's none if another edge is too near to be sure.
+// Returns a place that's surely in the area, near the end of a stroke. The stroke may lie along an
+// edge, or all but do so, so this is just off it on the side that's clear. There's none if neither
+// is.
 fn Shortcuts.anchor_near(self, exit: Point, entry: Crossing, lines: Lines) -> Point? {
   place =
     exit.mix(entry.point, anchor_share * min(lines.spacing / distance(exit, entry.point), 1.0))
   reach = 6.0 * @tolerance
-  is_clear = @walls.near((place, place), reach).all(wall => {
-    max(lines.level(wall.edge.0, @slack), lines.level(wall.edge.1, @slack)) <= F64(entry.line)
+
+  // The levels are those that the stroke was found by, so rounding can't put a wall on the other
+  // side of it.
+  sides = @walls.near((place, place), reach).map(wall => {
+    ends = [wall.edge.0, wall.edge.1].map(end => {
+      point(lines.position(end - place), lines.level(end, @slack) - F64(entry.line))
+    })
+
+    side_of_origin((ends[0], ends[1]), reach)
   })
 
-  if is_clear { place + lines.direction.perpendicular() * (reach / 2.0) } else { none }
+  up = lines.direction.perpendicular() * (reach / 2.0)
+  if sides.all(side => side == :below) { return place + up }
+  if sides.all(side => side == :above) { place - up } else { none }
+}
+
+// An edge that lies along the x axis counts as being below it.
+fn side_of_origin(edge: Edge, reach: F64) -> Side {
+  high = if edge.0.y > edge.1.y { edge.0 } else { edge.1 }
+  x = x_at(0.0, edge) else return if high.y > 0.0 { :above } else { :below }
+  if x.abs() <= reach { return :across }
+  if (high.x < x) == (0.0 < x) { :above } else { :below }
 }
 
 // Returns, in order, the stops on the tracks at y = offset and y = -offset. A place on a track is

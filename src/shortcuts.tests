@@ -69,6 +69,14 @@ test "a step along the line may not cross the hole that the stroke ends on" {
   expect not can_step(point(3.0, 0.0), point(5.0, 0.0), shape)
 }
 
+test "a stroke that all but lies along an edge shows which side is safe, whichever that is" {
+  (tilt, up) = (each(2e-13, 1e-12, 1e-6), each(1.0, -1.0))
+  corners = [point(0.0, -tilt), point(8.0, tilt), point(8.0, 2.0), point(0.0, 2.0)]
+  shape = boundary_of(corners.map(corner => point(corner.x, corner.y * up)))
+  expect can_step(point(4.0, 0.0), point(8.0, up), shape)
+  expect not can_step(point(4.0, 0.0), point(8.0, -up), shape)
+}
+
 test "a stroke with next to no area above it can't show which side is safe" {
   sliver = rectangle(0.0, 0.0, 9.0, 2e-13)
   expect not can_step(point(9.0, 0.0), point(0.0, 1.0), boundary_of(sliver))

@@ -93,8 +93,11 @@ test "every link in a convex field is one step, however nearly its edges follow 
     turn = point(angle.to_radians().cos(), angle.to_radians().sin())
     field = Polygon { outline: corners.map(corner => corner.rotate(turn) + site) }
     settings = Settings { spacing: 0.5, angle, origin: site, straight_links: true }
-    expect hatch([field], settings).runs is [run]
-      and run.points == run.strokes.flat_map(stroke => [stroke.from, stroke.to])
+    runs = hatch([field], settings).runs
+
+    // Rounding may put both lines just outside a field that's one spacing high.
+    expect runs.size == 1 or (runs.is_empty() and height == 0.5)
+    expect runs.all(run => run.points == run.strokes.flat_map(stroke => [stroke.from, stroke.to]))
   }
 }
 

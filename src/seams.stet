@@ -11,30 +11,30 @@ import ./overlaps { overlapping_walls, shortest_overlap_in_reaches }
 import ./places { are_in_shape }
 import ./walls { Wall, Walls, walls_of }
 
-// A stretch of an edge that nothing crosses, and a place just off each side of it.
-data Piece { stretch: Contact, left: Point, right: Point }
+// A place on an edge, and a point just off each side of it.
+data Probe { place: Contact, left: Point, right: Point }
 
-// Where two edges meet at a shallow angle, the area narrows to nothing at an end of a piece or at
-// its middle. This far along, it's wider than the tolerance.
+// Where two edges meet at a shallow angle, the area narrows to nothing at an end of the stretch
+// where they're within reach, or at its middle. This far along, it's wider than the tolerance.
 const probe_share = 0.7
 
-// The shape is a polygon's own. Each seam stops just short of its ends, so that a link can still
-// end there or go past.
+// The shape is a polygon's own. Returns a place on each edge of each seam, which any link along it
+// has to pass. A seam's ends aren't returned, since other links may end there.
 pub fn find_seams(shape: Boundary) -> List<Contact> {
   reach = reach_in_tolerances * shape.tolerance
   suspects = overlapping_walls(walls_of(shape), reach)
   if suspects.is_empty() { return [] }
 
-  var pieces = List<Piece>()
+  var probes = List<Probe>()
   for _, (wall, cuts) in cuts_in(Walls(suspects, shape.tolerance), shape, reach) {
-    pieces.append(pieces_of(wall, cuts.sorted(), reach, shape.tolerance))
+    probes.append(probes_of(wall, cuts.sorted(), reach, shape.tolerance))
   }
 
-  on_left = are_in_shape(pieces.map(piece => piece.left), shape)
-  on_right = are_in_shape(pieces.map(piece => piece.right), shape)
+  on_left = are_in_shape(probes.map(probe => probe.left), shape)
+  on_right = are_in_shape(probes.map(probe => probe.right), shape)
   var seams = List<Contact>()
-  for index, piece in pieces {
-    if not on_left[index] and not on_right[index] { seams.push(piece.stretch) }
+  for index, probe in probes {
+    if not on_left[index] and not on_right[index] { seams.push(probe.place) }
   }
 
   seams
@@ -54,21 +54,23 @@ fn cuts_in(suspects: Walls, shape: Boundary, reach: F64) -> Map<(Size, Size), (W
   cuts
 }
 
-// Leaves out the short stretch around each crossing, where rounding would decide what's beside it.
-fn pieces_of(wall: Wall, cuts: [F64], reach: F64, tolerance: F64) -> List<Piece> {
+// Returns one for each stretch between two cuts, but not for the short one around a crossing, where
+// rounding would decide what's beside it.
+fn probes_of(wall: Wall, cuts: [F64], reach: F64, tolerance: F64) -> List<Probe> {
   (start, end) = wall.edge
   length = distance(start, end)
   aside = (end - start).perpendicular() * (tolerance / length)
 
-  var pieces = List<Piece>()
+  var probes = List<Probe>()
   for at in 1..cuts.size {
     (from, to) = (cuts[at - 1], cuts[at])
     if (to - from) * length <= shortest_overlap_in_reaches * reach { continue }
 
-    place = start.mix(end, from + (to - from) * probe_share)
-    stretch = Contact { ring: wall.ring, edge: wall.index, from, to }
-    pieces.push(Piece { stretch, left: place + aside, right: place - aside })
+    fraction = from + (to - from) * probe_share
+    on_wall = start.mix(end, fraction)
+    place = Contact { ring: wall.ring, edge: wall.index, from: fraction, to: fraction }
+    probes.push(Probe { place, left: on_wall + aside, right: on_wall - aside })
   }
 
-  pieces
+  probes
 }

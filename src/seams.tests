@@ -1,10 +1,10 @@
 import ./geometry { point }
 import ./shapes { boundary_of, points, rectangle }
 
-// Lists the seams as "ring.edge: from..to".
+// Lists the places as "ring.edge: fraction". Each is 0.7 of the way along its seam.
 fn seams_in(outline: [Point], holes: [List<Point>] = []) -> List<Text> {
   find_seams(boundary_of(outline, holes))
-    .map(each => "{each.ring}.{each.edge}: {each.from.round_to(6)}..{each.to.round_to(6)}")
+    .map(each => "{each.ring}.{each.edge}: {each.from.round_to(6)}")
     .sorted()
 }
 
@@ -14,19 +14,19 @@ fn square_with(tip: Point) -> List<Point> {
 }
 
 test "a whisker is a seam both ways, and a slit into the area isn't" {
-  expect seams_in(square_with(point(12.0, 4.0))) == ["0.0: 0..1", "0.1: 0..1"]
+  expect seams_in(square_with(point(12.0, 4.0))) == ["0.0: 0.7", "0.1: 0.7"]
   expect seams_in(square_with(point(4.0, 4.0))) == []
 }
 
 test "a slit is a seam only where it's in a hole, or has come out of the outline" {
-  expect seams_in(square_with(point(-2.0, 4.0))) == ["0.0: 0.8..1", "0.1: 0..0.2"]
+  expect seams_in(square_with(point(-2.0, 4.0))) == ["0.0: 0.94", "0.1: 0.14"]
   expect seams_in(square_with(point(4.0, 4.0)), [rectangle(5.0, 3.0, 6.0, 5.0)])
-    == ["0.0: 0.5..0.75", "0.1: 0.25..0.5"]
+    == ["0.0: 0.675", "0.1: 0.425"]
 }
 
 test "a hole that crosses itself on the outline's edge makes a seam of the part that's inside" {
   hole = points([(8, 1), (8, 5), (7, 4), (9, 2)])
-  expect seams_in(rectangle(0.0, 0.0, 8.0, 8.0), [hole]) == ["0.1: 0.375..0.625", "1.0: 0.5..1"]
+  expect seams_in(rectangle(0.0, 0.0, 8.0, 8.0), [hole]) == ["0.1: 0.55", "1.0: 0.85"]
 }
 
 test "a spike is only a seam if it's as thin as rounding" {

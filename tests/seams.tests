@@ -39,6 +39,17 @@ test "a slit with area on both sides costs no lift" {
   expect runs_in(outline).map(run => run.strokes.size) == [12]
 }
 
+test "a slit costs no lift where it comes out of a hole at a shallow angle" {
+  corners = halves([(0, 4), (1000, 4), (1000, 8), (0, 8), (1000, 2), (500, 5), (0, 8)])
+  rings = [rectangle(0.0, 0.0, 1000.0, 4.0), corners].map(ring => {
+    // This puts the hole's lower edge just off a line, so that strokes end on the slit.
+    ring.map(corner => corner + point(0.0, 1.8e-10 - 2.6e-13 * corner.x))
+  })
+
+  lawn = Polygon { outline: rings[0], holes: [rings[1]] }
+  expect hatch([lawn], Settings { spacing: 1.0 }).runs.size == 2
+}
+
 test "a whisker that the pen had no need of costs no lift" {
   plain = points([(1, 2), (0, 0), (3, 2), (3, 4), (2, 1)])
   whiskered = plain[..3] + [point(2.0, 2.0)] + plain[2..]

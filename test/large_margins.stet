@@ -41,6 +41,15 @@ fn main() -> u8 {
         passes.map(pass => pass.drawn_length.to_fixed(1)).sorted() == ["37.7", "596.9"]
       },
     ),
+    measure(
+      "a pause of 6,000 points",
+      Polygon { outline: paused_lawn(0.05) },
+      0.25,
+      (others, _) => {
+        others is [run]
+          and run.strokes.map(stroke => stroke.line) == List.filled_by(119, index => index + 1)
+      },
+    ),
   ]
 
   if outcomes.all(is_right => is_right) { 0 } else { 1 }
@@ -58,6 +67,16 @@ fn measure(name: Str, polygon: Polygon, margin: F64, check: fn([Run], [Run]) -> 
   if not is_right { Log.line("those are the wrong runs") }
   if time >= 10s { Log.line("that's too slow") }
   is_right and time < 10s
+}
+
+// A receiver stood still at one corner, and logged points that are scattered this far from it.
+fn paused_lawn(scatter: F64) -> List<Point> {
+  cloud = List.filled_by(6000, index => {
+    k = F64(index + 1)
+    point(100.0 + scatter * (k * k).sin(), scatter * (k * k * k).cos())
+  })
+
+  [point(0.0, 0.0)] + cloud + [point(100.0, 60.0), point(0.0, 60.0)]
 }
 
 fn circle(around: Point, radius: F64, corners: Int) -> List<Point> {

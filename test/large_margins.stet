@@ -19,7 +19,7 @@ fn main() -> u8 {
     .map(each => each + point(rng.float() - 0.5, rng.float() - 0.5) * 0.1)
   post = circle(center, 1.0, 5000)
 
-  outcomes = [
+  var outcomes: List<Bool> = [
     measure(
       "10,000 holes",
       Polygon { outline: square, holes },
@@ -51,6 +51,17 @@ fn main() -> u8 {
       },
     ),
   ]
+
+  // A pause is cheap in any ring, whether it's scattered less widely than the margin or more.
+  field = square.map(corner => corner * 0.2 - point(50.0, 50.0))
+  for scatter in [0.001, 0.2, 1.0] {
+    lawn = paused_lawn(scatter)
+    for polygon in [Polygon { outline: lawn }, Polygon { outline: copy field, holes: [lawn] }] {
+      rings = 1 + polygon.holes.size
+      name = "a pause in ring {rings}, scattered by {scatter}"
+      outcomes.push(measure(name, polygon, 0.25, (_, passes) => passes.size == rings))
+    }
+  }
 
   if outcomes.all(is_right => is_right) { 0 } else { 1 }
 }

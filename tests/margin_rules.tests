@@ -47,6 +47,18 @@ test "the rules hold for traced rings, whose edges are much shorter than the mar
   expect_rules(Polygon { outline, holes: [hole] }, settings)
 }
 
+test "the rules hold for rings with a pause in them, where the corners make a cloud" (seed: u32) {
+  var rng = random.new(seed)
+  var rings = [traced(edit rng, point(0.0, 0.0), 4.0, 6), traced(edit rng, point(1.0, 0.0), 1.0, 4)]
+  for edit ring in rings {
+    scatter = 10.0.pow(0.3 - 3.0 * rng.float())
+    ring.append(List.filled_by(12, _ => ring[0] + point(rng.float(), rng.float()) * scatter))
+  }
+
+  settings = Settings { spacing: 0.5, angle: 180.0 * rng.float(), margin: 0.5 * rng.float() }
+  expect_rules(Polygon { outline: rings[0], holes: [rings[1]] }, settings)
+}
+
 test "the unit makes no difference, from tiny to huge" (seed: u32) {
   var rng = random.new(seed)
   polygon = random_polygon(edit rng, 1.0, point(0.0, 0.0))

@@ -2,11 +2,15 @@
 
 import ./boundary { Boundary, Ring, outline_index }
 import ./box_tree { Bounds }
-import ./geometry { edges_around }
+import ./geometry { Edge, edges_around }
 import ./loops { loops_of }
 import ./piles { gathered }
+import ./places { are_in_shape }
 import ./regions { Region, region_inside }
 import ./ribbons { ribbons_along }
+
+// Rounding could break a narrower ribbon, so that it no longer parts the inside from the outside.
+const thin_margin_in_tolerances = 1000.0
 
 // The shape is a polygon's own, with one ring for its outline. The area is the part of the shape
 // that's at least the margin from every edge. Each loop has it on its left.
@@ -15,17 +19,39 @@ pub fn loops_around(shape: Boundary, margin: F64) -> List<Ring> {
   bounds = Bounds.around(shape.rings[outline_index].corners)
   if 2.0 * margin >= min(bounds.high.x - bounds.low.x, bounds.high.y - bounds.low.y) { return [] }
 
+  if margin > thin_margin_in_tolerances * shape.tolerance {
+    between_ribbons(shape, margin)
+  } else {
+    inside_rings(shape, margin)
+  }
+}
+
+// The ribbons cover every edge, so each gap between them is wholly in the shape or wholly out of
+// it. That saves finding where the rings cross, which a cloud of corners does millions of times.
+fn between_ribbons(shape: Boundary, margin: F64) -> List<Ring> {
+  tolerance = shape.tolerance
+  ribbons = shape.rings.flat_map(ring => ribbons_of(ring, margin, tolerance))
+  covered = region_inside(gathered(ribbons, tolerance), :positive, tolerance)
+  gaps = loops_of(turned_around(covered), tolerance)
+
+  var loops = List<Ring>()
+  for index, is_in_shape in are_in_shape(gaps.map(gap => gap.corners[0]), shape) {
+    if is_in_shape { loops.push(gaps[index]) }
+  }
+
+  loops
+}
+
+fn inside_rings(shape: Boundary, margin: F64) -> List<Ring> {
   tolerance = shape.tolerance
   var obstacles = shape.rings[outline_index + 1..].map(hole => inside(hole, tolerance))
   if margin > 0.0 {
-    for ring in shape.rings {
-      obstacles.append(ribbons_along(ring, margin, tolerance).map(ribbon => edges_around(ribbon)))
-    }
+    for ring in shape.rings { obstacles.append(ribbons_of(ring, margin, tolerance)) }
   }
 
   // An obstacle that's turned around takes 1 from the winding number of each place that it covers.
-  edges = inside(shape.rings[outline_index], tolerance)
-    + gathered(obstacles, tolerance).map(((from, to)) => (to, from))
+  edges =
+    inside(shape.rings[outline_index], tolerance) + turned_around(gathered(obstacles, tolerance))
 
   loops_of(region_inside(edges, :positive, tolerance), tolerance)
 }
@@ -33,3 +59,9 @@ pub fn loops_around(shape: Boundary, margin: F64) -> List<Ring> {
 fn inside(ring: Ring, tolerance: F64) -> Region {
   region_inside(edges_around(ring.corners), :odd, tolerance)
 }
+
+fn ribbons_of(ring: Ring, margin: F64, tolerance: F64) -> List<List<Edge>> {
+  ribbons_along(ring, margin, tolerance).map(ribbon => edges_around(ribbon))
+}
+
+fn turned_around(edges: [Edge]) -> List<Edge> { edges.map(((from, to)) => (to, from)) }

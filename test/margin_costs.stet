@@ -1,0 +1,61 @@
+// Times pairs of drawings that should cost about the same with a margin. It fails if the first of a
+// pair takes much longer than the second, or if one has the wrong number of edge passes.
+
+import hatching { Point, Polygon, Settings, hatch, point }
+import math { tau }
+
+data Drawing { polygon: Polygon, settings: Settings }
+
+fn main() -> u8 {
+  var outcomes = List<Bool>()
+  for corners in [16, 64] {
+    outcomes.push(compare_sizes("round holes of {corners} corners", circle(corners)))
+  }
+
+  if outcomes.all(is_right => is_right) { 0 } else { 1 }
+}
+
+// The trunk is about 1 in radius. Both sizes leave nearly the same area.
+fn compare_sizes(name: Str, trunk: [Point]) -> Bool {
+  compare("small and large {name}", [orchard(trunk, 0.3, 0.5), orchard(trunk, 0.55, 0.25)], 2.0)
+}
+
+// Each is timed a few times in turn, so that other work on the machine doesn't decide it.
+fn compare(name: Str, pair: [Drawing; 2], most: F64) -> Bool {
+  var best = [F64.infinity(), F64.infinity()], is_right = true
+  for _ in 0..3 {
+    for index, drawing in pair {
+      start = Clock.monotonic()
+      runs = hatch([drawing.polygon], drawing.settings).runs
+      best[index] = min(best[index], (Clock.monotonic() - start).float_seconds())
+      passes = runs.count(run => run.layer == :edge)
+      is_right = is_right and passes == 1 + drawing.polygon.holes.size
+    }
+  }
+
+  Console.print("{name}: {best[0].to_fixed(2)} and {best[1].to_fixed(2)} seconds")
+  is_fast = best[0] <= most * best[1]
+  if not is_right { Log.line("those are the wrong runs") }
+  if not is_fast { Log.line("that's too slow") }
+  is_right and is_fast
+}
+
+fn orchard(trunk: [Point], radius: F64, margin: F64) -> Drawing {
+  holes = List.filled_by(2500, index => {
+    center = point(F64(index % 50), F64(index / 50)) * 10.0 + point(5.0, 5.0)
+    trunk.map(corner => center + corner * radius)
+  })
+
+  outline = [point(0.0, 0.0), point(500.0, 0.0), point(500.0, 500.0), point(0.0, 500.0)]
+  Drawing {
+    polygon: Polygon { outline, holes },
+    settings: Settings { spacing: 0.5, margin, edge_pass: true },
+  }
+}
+
+fn circle(corners: Int) -> List<Point> {
+  List.filled_by(corners, index => {
+    angle = tau * F64(index) / F64(corners)
+    point(angle.cos(), angle.sin())
+  })
+}

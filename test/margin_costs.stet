@@ -3,6 +3,7 @@
 
 import hatching { Point, Polygon, Settings, hatch, point }
 import math { tau }
+import random
 
 data Drawing { polygon: Polygon, settings: Settings }
 
@@ -12,6 +13,7 @@ fn main() -> u8 {
     outcomes.push(compare_sizes("round holes of {corners} corners", circle(corners)))
   }
 
+  for (name, trunk) in other_trunks() { outcomes.push(compare_sizes(name, trunk)) }
   if outcomes.all(is_right => is_right) { 0 } else { 1 }
 }
 
@@ -51,6 +53,18 @@ fn orchard(trunk: [Point], radius: F64, margin: F64) -> Drawing {
     polygon: Polygon { outline, holes },
     settings: Settings { spacing: 0.5, margin, edge_pass: true },
   }
+}
+
+fn other_trunks() -> List<(Text, List<Point>)> {
+  var rng = random.new(1)
+  round = circle(24)
+  [
+    ("clockwise holes", round.reversed()),
+    ("oval holes", round.map(corner => point(corner.x, 0.5 * corner.y))),
+    ("holes with a dent", round.map(corner => corner * (1.0 - 0.7 * max(corner.x, 0.0).powi(4)))),
+    ("holes with a notch", round[2..] + [point(0.0, 0.0)]),
+    ("rough holes", round.map(corner => corner * (1.0 - 0.1 * rng.float()))),
+  ]
 }
 
 fn circle(corners: Int) -> List<Point> {

@@ -4,7 +4,7 @@ import hatching { Point, Polygon, Run, Settings, hatch, point }
 import math { tau }
 import random
 import ../src/shapes { winding_at }
-import ./awkward { Corners, Holes, blocky_polygon, random_polygon, ring_of, through_grid }
+import ./awkward { Corners, Holes, blocky_polygon, random_polygon, ring_of, square, through_grid }
 import ./edge_pass { checked_passes, steps_of }
 import ./model { slack }
 import ./rules { expect_drawing_order, expect_whole_cells, stretches_of }
@@ -45,6 +45,21 @@ test "the rules hold for traced rings, whose edges are much shorter than the mar
   hole = traced(edit rng, point(3.0 * rng.float(), 0.0), 0.3, 20)
   settings = Settings { spacing: 1.0, angle: 180.0 * rng.float(), margin: 1.0 + rng.float() }
   expect_rules(Polygon { outline, holes: [hole] }, settings)
+}
+
+test "the rules hold for dented holes of about the margin's size, or far smaller" (seed: u32) {
+  var rng = random.new(seed)
+  holes = List.filled_by(2, hole => {
+    (count, radius) = (3 + rng.below(10), 10.0.pow(0.3 - 2.0 * rng.float()))
+    way = if rng.below(2) == 0 { tau } else { -tau }
+    List.filled_by(count, index => {
+      angle = way * F64(index) / F64(count)
+      point(3.0 + 2.0 * F64(hole), 4.0) + point(angle.cos(), angle.sin()) * (radius * rng.float())
+    })
+  })
+
+  settings = Settings { spacing: 0.5, angle: 180.0 * rng.float(), margin: 0.1 + rng.float() }
+  expect_rules(Polygon { outline: square, holes }, settings)
 }
 
 test "the rules hold for rings with a pause in them, where the corners make a cloud" (seed: u32) {

@@ -7,7 +7,7 @@ import ./loops { loops_of }
 import ./piles { gathered }
 import ./places { are_in_shape }
 import ./regions { Region, region_inside }
-import ./ribbons { ribbons_along }
+import ./ribbons { ribbons_along, rim_around }
 
 // Rounding could break a narrower ribbon, so that it no longer parts the inside from the outside.
 const thin_margin_in_tolerances = 1000.0
@@ -26,12 +26,21 @@ pub fn loops_around(shape: Boundary, margin: F64) -> List<Ring> {
   }
 }
 
-// The ribbons cover every edge, so each gap between them is wholly in the shape or wholly out of
-// it. That saves finding where the rings cross, which a cloud of corners does millions of times.
+// The ribbons and rims cover every edge, so each gap between them is wholly in the shape or wholly
+// out of it. That saves finding where the rings cross, which a cloud of corners does millions of
+// times.
 fn between_ribbons(shape: Boundary, margin: F64) -> List<Ring> {
   tolerance = shape.tolerance
-  ribbons = shape.rings.flat_map(ring => ribbons_of(ring, margin, tolerance))
-  covered = region_inside(gathered(ribbons, tolerance), :positive, tolerance)
+  var obstacles = ribbons_of(shape.rings[outline_index], margin, tolerance)
+  for hole in shape.rings[outline_index + 1..] {
+    if rim_around(hole, margin, tolerance) is some(rim) {
+      obstacles.push(rim)
+    } else {
+      obstacles.append(ribbons_of(hole, margin, tolerance))
+    }
+  }
+
+  covered = region_inside(gathered(obstacles, tolerance), :positive, tolerance)
   gaps = loops_of(turned_around(covered), tolerance)
 
   var loops = List<Ring>()

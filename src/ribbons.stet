@@ -4,13 +4,21 @@
 // straight steps, and has a miter on the inside. Where the edges are too short for that miter, the
 // ribbon ends and another begins. Each has pointed ends that reach well into the next, so that
 // rounding can't open a crack between them.
+//
+// A hole only needs its outer side, which is its rim. That stays in one piece however small the
+// hole is, where the ribbons would be one for each edge, all on top of each other.
 
 import math { pi }
 import ./boundary { Ring }
-import ./geometry { Point, distance, point }
+import ./geometry { Edge, Point, distance, edges_around, point }
+import ./regions { region_inside }
+import ./untangle { meets_itself }
 
 // Each step touches the true arc, and at this angle its ends are 0.98% farther out.
 const widest_step = 16.0 * pi / 180.0
+
+// A ribbon costs about as much as this many meetings in a rim. That only affects the speed.
+const meetings_per_ribbon = 32
 
 // A corner, and how the ring turns there.
 data Joint {
@@ -42,6 +50,39 @@ pub fn ribbons_along(ring: Ring, margin: F64, tolerance: F64) -> List<List<Point
 
   ribbons.push(ribbon.finish(first))
   ribbons
+}
+
+// Returns loops whose winding number is positive in a hole and its margin, and 0 elsewhere. There
+// are none if the hole has no one outer side, or if ribbons would be faster.
+pub fn rim_around(hole: Ring, margin: F64, tolerance: F64) -> List<Edge>? {
+  var corners = distinct_corners(hole, tolerance)
+  if corners.size < 3 or meets_itself(edges_around(corners), tolerance) { return none }
+
+  // The ring has to run counterclockwise, and so turn left at its leftmost corner.
+  leftmost = corners.find_min_by(corner => (corner.x, corner.y)) else never
+  if joint_at(corners, leftmost).turn < 0.0 { corners.reverse() }
+
+  var rim = List<Point>(), dents = 0
+  for index in 0..corners.size {
+    joint = joint_at(corners, index)
+    if joint.turn > 0.0 {
+      rim.append(joint.steps(margin))
+    } else if joint.has_room_for_miter(margin) {
+      rim.push(joint.corner + miter(joint.before, joint.after) * margin)
+    } else {
+      // This doubles back, but opens no gap. The winding number at a place is still at least the
+      // number of pieces of the hole that are within the margin of it.
+      rim.extend([joint.corner + joint.before * margin, joint.corner + joint.after * margin])
+      dents += 1
+    }
+  }
+
+  edges = edges_around(rim)
+  if dents == 0 { return edges }
+  if meets_itself(edges, tolerance, more_than: meetings_per_ribbon * dents) { return none }
+
+  // Dropping the hidden edges now saves holding those of every hole at once.
+  region_inside(edges, :positive, tolerance)
 }
 
 // An edge that's no longer than rounding has no real direction, so it's left out.

@@ -32,6 +32,27 @@ pub fn untangled(edges: [Edge], tolerance: F64, rounds: Size = most_rounds) -> L
   []
 }
 
+// Whether a loop's edges cross or touch, other than end to end. A crossing counts for both of its
+// edges. This stops counting once it knows, so a loop that crosses itself everywhere is quick.
+pub fn meets_itself(edges: [Edge], tolerance: F64, more_than: Int = 0) -> Bool {
+  boxes = edges.map(((from, to)) => Bounds.around([from, to]))
+  tree = BoxTree(boxes)
+
+  var allowed = more_than
+  for index, edge in edges {
+    meetings = tree.overlapping(boxes[index].grown(tolerance)).count(item => {
+      is_own_corner = item == index or item == (index + 1) % edges.size
+      (not is_own_corner and distance_to_edge(edges[item].0, edge) <= tolerance)
+        or crossing_of(edge, edges[item], tolerance) is not none
+    })
+
+    if meetings > allowed { return true }
+    allowed -= meetings
+  }
+
+  false
+}
+
 fn settled(edges: [Edge], tolerance: F64, rounds: Size) -> List<Edge>? {
   var corners = Corners { gap: corner_gap_in_tolerances * tolerance }
   var pieces = edges.map(((from, to)) => (corners.snap(from), corners.snap(to)))

@@ -1,7 +1,7 @@
 // Times pairs of drawings that should cost about the same with a margin. It fails if the first of a
-// pair takes much longer than the second, or if one has the wrong number of edge passes.
+// pair takes much longer than the second, or if one has the wrong runs.
 
-import hatching { Point, Polygon, Settings, hatch, point }
+import hatching { Point, Polygon, Run, Settings, hatch, point }
 import math { tau }
 import random
 
@@ -14,24 +14,39 @@ fn main() -> u8 {
   }
 
   for (name, trunk) in other_trunks() { outcomes.push(compare_sizes(name, trunk)) }
+
+  row = strip(60_000)
+  outcomes.push(
+    compare(
+      "a strip upright and on its side",
+      [row.swapped(), row],
+      1.5,
+      runs => runs.size == 30_001,
+    )
+  )
   if outcomes.all(is_right => is_right) { 0 } else { 1 }
 }
 
 // The trunk is about 1 in radius. Both sizes leave nearly the same area.
 fn compare_sizes(name: Str, trunk: [Point]) -> Bool {
-  compare("small and large {name}", [orchard(trunk, 0.3, 0.5), orchard(trunk, 0.55, 0.25)], 2.0)
+  pair = [orchard(trunk, 0.3, 0.5), orchard(trunk, 0.55, 0.25)]
+  compare(
+    "small and large {name}",
+    pair,
+    2.0,
+    runs => runs.count(run => run.layer == :edge) == 2501,
+  )
 }
 
 // Each is timed a few times in turn, so that other work on the machine doesn't decide it.
-fn compare(name: Str, pair: [Drawing; 2], most: F64) -> Bool {
+fn compare(name: Str, pair: [Drawing; 2], most: F64, check: fn([Run]) -> Bool) -> Bool {
   var best = [F64.infinity(), F64.infinity()], is_right = true
   for _ in 0..3 {
     for index, drawing in pair {
       start = Clock.monotonic()
       runs = hatch([drawing.polygon], drawing.settings).runs
       best[index] = min(best[index], (Clock.monotonic() - start).float_seconds())
-      passes = runs.count(run => run.layer == :edge)
-      is_right = is_right and passes == 1 + drawing.polygon.holes.size
+      is_right = is_right and check(runs)
     }
   }
 
@@ -52,6 +67,27 @@ fn orchard(trunk: [Point], radius: F64, margin: F64) -> Drawing {
   Drawing {
     polygon: Polygon { outline, holes },
     settings: Settings { spacing: 0.5, margin, edge_pass: true },
+  }
+}
+
+// A row of holes along the x axis.
+fn strip(count: Int) -> Drawing {
+  holes = List.filled_by(count, index => {
+    center = point(5.0 + 10.0 * F64(index), 5.0)
+    circle(16).map(corner => center + corner * 3.0)
+  })
+
+  length = 10.0 * F64(count)
+  outline = [point(0.0, 0.0), point(length, 0.0), point(length, 10.0), point(0.0, 10.0)]
+  Drawing { polygon: Polygon { outline, holes }, settings: Settings { spacing: 0.5, margin: 0.5 } }
+}
+
+// The same drawing and lines, with x and y swapped.
+fn Drawing.swapped(self) -> Drawing {
+  rings = ([@polygon.outline] + @polygon.holes).map(ring => ring.map(each => point(each.y, each.x)))
+  Drawing {
+    polygon: Polygon { outline: rings[0], holes: rings[1..] },
+    settings: Settings { ..@settings, angle: 90.0 - @settings.angle },
   }
 }
 

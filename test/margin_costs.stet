@@ -24,6 +24,12 @@ fn main() -> u8 {
       runs => runs.size == 30_001,
     )
   )
+  outcomes.append([
+    compare_layouts("along y", along => point(0.0, along)),
+    compare_layouts("straggling along y", along => point((along * along).sin(), along)),
+    compare_layouts("along both x and y", along => point(max(along, 0.0), max(-along, 0.0))),
+  ])
+
   if outcomes.all(is_right => is_right) { 0 } else { 1 }
 }
 
@@ -36,6 +42,14 @@ fn compare_sizes(name: Str, trunk: [Point]) -> Bool {
     2.0,
     runs => runs.count(run => run.layer == :edge) == 2501,
   )
+}
+
+// The edge pass finds the area as a margin does, and has less other work to hide the cost.
+fn compare_layouts(name: Str, layout: fn(F64) -> Point) -> Bool {
+  pair = [row_of_holes(layout), row_of_holes(along => point(along, 0.0))]
+  compare("holes {name}, and along x", pair, 1.5, runs => {
+    runs.count(run => run.layer == :edge) == 100_001
+  })
 }
 
 // Each is timed a few times in turn, so that other work on the machine doesn't decide it.
@@ -80,6 +94,19 @@ fn strip(count: Int) -> Drawing {
   length = 10.0 * F64(count)
   outline = [point(0.0, 0.0), point(length, 0.0), point(length, 10.0), point(0.0, 10.0)]
   Drawing { polygon: Polygon { outline, holes }, settings: Settings { spacing: 0.5, margin: 0.5 } }
+}
+
+// The layout says where a hole is, given how far it is from the middle of the row.
+fn row_of_holes(layout: fn(F64) -> Point) -> Drawing {
+  holes = List.filled_by(100_000, index => {
+    center = layout(10.0 * F64(index - 50_000))
+    circle(4).map(corner => center + corner * 3.0)
+  })
+
+  Drawing {
+    polygon: Polygon { outline: circle(4).map(corner => corner * 1e6), holes },
+    settings: Settings { spacing: 1e5, origin: point(0.0, 5.0), edge_pass: true },
+  }
 }
 
 // The same drawing and lines, with x and y swapped.

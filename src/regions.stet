@@ -17,17 +17,28 @@ data Event { corner: Point, other_end: Point, is_start: Bool }
 // An edge that the sweep has reached but not passed.
 data Open { left: Point, right: Point, winding_above: Int }
 
+// The open edges are kept in blocks of about this many at most, so that a change to a long column
+// of them only moves a few.
+const largest_block = 128
+
 // The edges have to make up closed loops, in any order.
-pub fn region_inside(edges: [Edge], rule: Rule, tolerance: F64) -> Region {
+pub fn region_inside(
+  edges: [Edge],
+  rule: Rule,
+  tolerance: F64,
+  block_size: Size = largest_block,
+) -> Region {
   events = events_of(untangled(edges, tolerance))
 
   // No edges cross, so the open ones keep their order, which is from the bottom up.
-  var open = List<Open>(), region = Region()
+  var blocks: List<List<Open>> = [[]], region = Region()
   corners = events.chunks_by(event => event.corner)
   for done, at_corner in corners {
-    invariant every edge in open { edge.winding_above.abs() <= events_in(corners[..done]) }
+    invariant blocks.size > 0 and are_within(events_in(corners[..done]), blocks)
 
     corner = at_corner[0].corner
+    block = block_for(corner, edit blocks)
+    edit open = blocks[block]
     first = open.partition_point(edge => edge.is_below(corner))
     var end = first
     while end < open.size and open[end].right == corner { end += 1 }
@@ -52,9 +63,33 @@ pub fn region_inside(edges: [Edge], rule: Rule, tolerance: F64) -> Region {
     }
 
     open.replace_range(first, end, opened)
+    if open.size > block_size {
+      upper = open.split_off(open.size / 2)
+      blocks.insert(block + 1, upper)
+    }
   }
 
   region
+}
+
+// Returns a block that has all the edges which end at a corner, and the one below them if there is
+// one. To make that so, it may join some blocks. Only the lowest block can ever be left empty.
+fn block_for(corner: Point, edit blocks: List<List<Open>>) -> Size {
+  proved require blocks.size > 0
+  claim result < blocks.size
+  claim every most: Int {
+    if are_within(most, old blocks) { are_within(most, blocks) }
+  }
+
+  block = blocks[1..].partition_point(each => each.first() is some(edge) and edge.is_below(corner))
+  while block + 1 < blocks.size and blocks[block + 1].first()?.right == corner {
+    decreases blocks.size
+
+    next = blocks.remove(block + 1)
+    blocks[block].append(next)
+  }
+
+  block
 }
 
 // The edges at each corner are in order of slope, so copies of one edge are side by side.
@@ -93,3 +128,9 @@ fn Rule.includes(self, winding: Int) -> Bool {
 
 // Each event changes a winding number by at most 1, so this keeps those in range.
 spec fn events_in(groups: [[Event]]) -> Int { groups.sum(group => group.size) }
+
+spec fn are_within(most: Int, blocks: [List<Open>]) -> Bool {
+  every block in blocks {
+    every edge in block { edge.winding_above.abs() <= most }
+  }
+}

@@ -28,5 +28,6 @@ test "a region goes once around each place that its rule includes" (seed: u32, r
       == Int(if rule == :odd { winding % 2 != 0 } else { winding > 0 })
   }
 
+  expect region_inside(edges, rule, 1e-12, block_size: 1 + rng.below(4)) == found
   expect found.all(((from, to)) => not found.has((to, from)))
 }

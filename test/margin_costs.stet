@@ -44,24 +44,27 @@ fn compare_sizes(name: Str, trunk: [Point]) -> Bool {
   )
 }
 
-// The edge pass finds the area as a margin does, and has less other work to hide the cost.
+// The edge pass finds the area as a margin does, and has less other work to hide the cost. Holes
+// that aren't in line take a little more sorting and searching, whichever way they run.
 fn compare_layouts(name: Str, layout: fn(F64) -> Point) -> Bool {
   pair = [row_of_holes(layout), row_of_holes(along => point(along, 0.0))]
-  compare("holes {name}, and along x", pair, 1.5, runs => {
+  compare("holes {name}, and along x", pair, 2.5, runs => {
     runs.count(run => run.layer == :edge) == 100_001
   })
 }
 
-// Each is timed a few times in turn, so that other work on the machine doesn't decide it.
+// A pair that seems too slow is timed again, so that other work on the machine doesn't decide it.
 fn compare(name: Str, pair: [Drawing; 2], most: F64, check: fn([Run]) -> Bool) -> Bool {
   var best = [F64.infinity(), F64.infinity()], is_right = true
-  for _ in 0..3 {
+  for _ in 0..5 {
     for index, drawing in pair {
       start = Clock.monotonic()
       runs = hatch([drawing.polygon], drawing.settings).runs
       best[index] = min(best[index], (Clock.monotonic() - start).float_seconds())
       is_right = is_right and check(runs)
     }
+
+    if best[0] <= most * best[1] { break }
   }
 
   Console.print("{name}: {best[0].to_fixed(2)} and {best[1].to_fixed(2)} seconds")

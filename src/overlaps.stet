@@ -44,6 +44,8 @@ fn each_group(walls: [Wall], range_of: fn(Edge) -> Range, visit: fn([Wall])) {
 
   var group = List<(Range, Size)>(), reached = -F64.infinity(), next_review = 0
   for (range, index) in ranges {
+    invariant every member in group { member.1 < walls.size }
+
     // On a fine curve each range overlaps the next, and a group would never end by itself. So it
     // also ends once most of its ranges have, and the rest carry over.
     if range.low > reached or group.size == next_review {

@@ -23,7 +23,7 @@ import ./src/lines { Lines, farthest_line, line_above }
 import ./src/links { Links, is_along_an_edge }
 import ./src/ordering { order_by_travel, order_loops, times_started, times_visited }
 import ./src/routes { Route, is_linked, plan_routes, times_in }
-import ./src/seams { find_seams }
+import ./src/seams { find_suspects, seams_under }
 import ./src/shortcuts { Shortcuts }
 import ./src/strokes { End, Strokes }
 
@@ -231,8 +231,7 @@ fn work_for(index: Size, polygon: Polygon, layers: [(Layer, Lines)], settings: S
 
   // The loops that a margin leaves have the area beside them all the way, so every link is safe.
   contacts = if settings.margin > 0.0 { [] } else { find_contacts(boundary) }
-  seams = if settings.margin > 0.0 { [] } else { find_seams(boundary) }
-  barriers = contacts + seams
+  suspects = if settings.margin > 0.0 { [] } else { find_suspects(boundary) }
   shortcuts = shortcuts_for(polygon, boundary, settings)
   var runs = List<Run>()
   for done, (layer, lines) in layers {
@@ -247,10 +246,14 @@ fn work_for(index: Size, polygon: Polygon, layers: [(Layer, Lines)], settings: S
     }
 
     strokes = Strokes.of(boundary, lines)
-    links = Links.of(strokes, barriers)
+    var links = Links.of(strokes, contacts), with_seams: Links? = none
+    seams = seams_under(links, strokes, suspects, boundary)
+    if not seams.is_empty() {
+      with_seams = replace(edit links, Links.of(strokes, seams + copy contacts))
+    }
+
     cells = find_cells(strokes, links)
     fill = Fill { polygon: index, layer, boundary, strokes, links, cells, lines, shortcuts }
-    with_seams: Links? = if seams.is_empty() { none } else { Links.of(strokes, contacts) }
     runs.append(fill.runs(with_seams))
   }
 

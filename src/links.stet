@@ -102,6 +102,25 @@ pub fn Links.path(self, boundary: Boundary, strokes: Strokes, from: End, to: End
   if path_length(backward) < path_length(forward) { backward } else { forward }
 }
 
+// Returns the ring and number of each edge that some link goes along.
+pub fn Links.edges_passed(self, boundary: Boundary, strokes: Strokes) -> Set<(Size, Size)> {
+  proved require @fits(strokes), strokes.is_on(boundary)
+
+  var passed = Set<(Size, Size)>()
+  for stroke in 0..strokes.count() {
+    for side in Side.all {
+      end = End { stroke, side }
+      next = @neighbors[slot(end)].forward else continue
+      (from, to) = (strokes.crossing(end), strokes.crossing(next))
+      count = boundary.rings[from.ring].corners.size
+      laps = if place_on_ring(to) < place_on_ring(from) { 1 } else { 0 }
+      for edge in from.edge..=to.edge + laps * count { passed.add((from.ring, edge % count)) }
+    }
+  }
+
+  passed
+}
+
 fn slot(end: End) -> Int { 2 * end.stroke + Int(end.side) }
 
 // Returns every end, ring by ring, in the order that a walk around each ring meets them.

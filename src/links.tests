@@ -39,6 +39,19 @@ test "there's no link where a hole straddles the edge between two lines" {
   expect link_from(shape, 1, :right, :up) is not none
 }
 
+test "the edges that links pass leave out those that only a blocked link would" {
+  corners = points([(0, 0), (9, 0), (9, 3), (0, 3)])
+  start = each(0..4)
+  (hole_top, edges) = each((2.75, 4), (3.5, 3))
+  shape = boundary_of(corners[start..] + corners[..start], [rectangle(4.0, 2.5, 5.0, hole_top)])
+  strokes = Strokes.of(shape, unit_lines())
+  passed = Links.of(strokes, find_contacts(shape)).edges_passed(shape, strokes)
+  expect passed.size == edges
+  for edge in 0..4 {
+    expect passed.has((0, edge)) == (edges == 4 or (start + edge) % 4 != 2)
+  }
+}
+
 test "a link to an earlier place on its own edge goes all the way around" {
   shape = boundary_of(rectangle(0.0, 0.0, 9.0, 3.0))
   crossings = Strokes.of(shape, unit_lines()).crossings

@@ -7,8 +7,10 @@
 import ./boundary { Boundary }
 import ./contacts { Contact, reach_in_tolerances, stretch_near }
 import ./geometry { Edge, Point, distance }
+import ./links { Links }
 import ./overlaps { overlapping_walls, shortest_overlap_in_reaches }
 import ./places { are_in_shape }
+import ./strokes { Strokes }
 import ./walls { Wall, Walls, walls_of }
 
 // A place on an edge, and a point just off each side of it.
@@ -18,13 +20,29 @@ data Probe { place: Contact, left: Point, right: Point }
 // where they're within reach, or at its middle. This far along, it's wider than the tolerance.
 const probe_share = 0.7
 
-// The shape is a polygon's own. Returns a place on each edge of each seam, which any link along it
-// has to pass. A seam's ends aren't returned, since other links may end there.
-pub fn find_seams(shape: Boundary) -> List<Contact> {
-  reach = reach_in_tolerances * shape.tolerance
-  suspects = overlapping_walls(walls_of(shape), reach)
-  if suspects.is_empty() { return [] }
+// Returns the edges that may have a seam on them. The shape is a polygon's own.
+pub fn find_suspects(shape: Boundary) -> List<Wall> {
+  overlapping_walls(walls_of(shape), reach_in_tolerances * shape.tolerance)
+}
 
+// Returns the seams that some link may go along. Where holes adjoin, no link passes most suspects.
+pub fn seams_under(
+  links: Links,
+  strokes: Strokes,
+  suspects: [Wall],
+  shape: Boundary,
+) -> List<Contact> {
+  proved require links.fits(strokes), strokes.is_on(shape)
+
+  if suspects.is_empty() { return [] }
+  passed = links.edges_passed(shape, strokes)
+  seams_on(suspects.filter(wall => passed.has((wall.ring, wall.index))), shape)
+}
+
+// Returns a place on each seam, which any link along it has to pass. A seam's ends aren't returned,
+// since other links may end there.
+fn seams_on(suspects: [Wall], shape: Boundary) -> List<Contact> {
+  reach = reach_in_tolerances * shape.tolerance
   var probes = List<Probe>()
   for _, (wall, cuts) in cuts_in(Walls(suspects, shape.tolerance), shape, reach) {
     probes.append(probes_of(wall, cuts.sorted(), reach, shape.tolerance))

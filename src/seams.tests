@@ -3,7 +3,8 @@ import ./shapes { boundary_of, points, rectangle }
 
 // Lists the places as "ring.edge: fraction". Each is 0.7 of the way along its seam.
 fn seams_in(outline: [Point], holes: [List<Point>] = []) -> List<Text> {
-  find_seams(boundary_of(outline, holes))
+  shape = boundary_of(outline, holes)
+  seams_on(find_suspects(shape), shape)
     .map(each => "{each.ring}.{each.edge}: {each.from.round_to(6)}")
     .sorted()
 }

@@ -136,6 +136,20 @@ test "a slit has a margin, and a ring with fewer than three corners doesn't" {
   expect with_edge_pass([ignored], 0.5) == with_edge_pass([lawn], 0.5)
 }
 
+test "a tiny triangle stands for a post, and corners that go out and back for a bent fence" {
+  post = [point(2.0, 2.0), point(2.0 + 1e-6, 2.0), point(2.0, 2.0 + 1e-6)]
+  fence = points([(5, 1), (5, 4), (9, 4), (5, 4)])
+  spans = spans_of(with_edge_pass([Polygon { ..lawn, holes: [post, fence] }], 0.5))
+  expect spans.filter(span => span.0 == 2).map(span => (span.1.round_to(3), span.2.round_to(3)))
+    == [(0.5, 1.5), (2.5, 4.5), (5.5, 9.5)]
+}
+
+test "a hole that goes around twice is filled, apart from the margin of its edges" {
+  hole = rectangle(3.0, 1.5, 7.0, 4.5)
+  spans = spans_of(with_edge_pass([Polygon { ..lawn, holes: [hole + hole] }], 0.5))
+  expect spans.filter(span => span.0 == 3) == [(3, 0.5, 2.5), (3, 3.5, 6.5), (3, 7.5, 9.5)]
+}
+
 fn with_edge_pass(polygons: [Polygon], margin: F64) -> Hatching {
   hatch(polygons, Settings { spacing: 1.0, margin, edge_pass: true })
 }

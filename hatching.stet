@@ -231,7 +231,7 @@ fn work_for(index: Size, polygon: Polygon, layers: [(Layer, Lines)], settings: S
 
   // The loops that a margin leaves have the area beside them all the way, so every link is safe.
   contacts = if settings.margin > 0.0 { [] } else { find_contacts(boundary) }
-  suspects = if settings.margin > 0.0 { [] } else { find_suspects(boundary) }
+  suspects = if settings.margin > 0.0 { Set() } else { find_suspects(boundary) }
   shortcuts = shortcuts_for(polygon, boundary, settings)
   var runs = List<Run>()
   for done, (layer, lines) in layers {

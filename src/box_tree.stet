@@ -46,7 +46,7 @@ pub fn Bounds.center(self) -> Point { (@low + @high) * 0.5 }
 
 pub fn Bounds.area(self) -> F64 { (@high.x - @low.x) * (@high.y - @low.y) }
 
-fn Bounds.overlaps(self, other: Bounds) -> Bool {
+pub fn Bounds.overlaps(self, other: Bounds) -> Bool {
   @low.x <= other.high.x
     and other.low.x <= @high.x
     and @low.y <= other.high.y

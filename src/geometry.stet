@@ -47,6 +47,13 @@ pub fn in_frame(offset: Point, direction: Point) -> Point {
   Point { x: direction.dot(offset), y: direction.cross(offset) }
 }
 
+// Where an edge crosses a level line. A corner that's on the line counts as being below it.
+pub fn x_at(y: F64, edge: Edge) -> F64? {
+  (from, to) = edge
+  if (from.y > y) == (to.y > y) { return none }
+  from.mix(to, (y - from.y) / (to.y - from.y)).x
+}
+
 // The last edge returns to the first corner.
 pub fn edges_around(corners: [Point]) -> List<Edge> {
   List.filled_by(corners.size, index => (corners[index], corners[(index + 1) % corners.size]))

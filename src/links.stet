@@ -102,23 +102,38 @@ pub fn Links.path(self, boundary: Boundary, strokes: Strokes, from: End, to: End
   if path_length(backward) < path_length(forward) { backward } else { forward }
 }
 
-// Returns the ring and number of each edge that some link goes along.
-pub fn Links.edges_passed(self, boundary: Boundary, strokes: Strokes) -> Set<(Size, Size)> {
+// Returns the stretches of some edges that each link goes along, for the links that have any.
+// They're in order around each ring. An edge is given by its ring and its number.
+pub fn Links.stretches_on(
+  self,
+  edges: Set<(Size, Size)>,
+  boundary: Boundary,
+  strokes: Strokes,
+) -> List<List<Contact>> {
   proved require @fits(strokes), strokes.is_on(boundary)
-
-  var passed = Set<(Size, Size)>()
-  for stroke in 0..strokes.count() {
-    for side in Side.all {
-      end = End { stroke, side }
-      next = @neighbors[slot(end)].forward else continue
-      (from, to) = (strokes.crossing(end), strokes.crossing(next))
-      count = boundary.rings[from.ring].corners.size
-      laps = if place_on_ring(to) < place_on_ring(from) { 1 } else { 0 }
-      for edge in from.edge..=to.edge + laps * count { passed.add((from.ring, edge % count)) }
-    }
+  claim every link in result {
+    every stretch in link { boundary.has_edge(stretch.ring, stretch.edge) }
   }
 
-  passed
+  var found = List<List<Contact>>()
+  for end in in_ring_order(strokes) {
+    next = @neighbors[slot(end)].forward else continue
+    (start, finish) = (strokes.crossing(end), strokes.crossing(next))
+    count = boundary.rings[start.ring].corners.size
+    last = finish.edge + if place_on_ring(finish) < place_on_ring(start) { count } else { 0 }
+
+    var stretches = List<Contact>()
+    for passed in start.edge..last + 1 {
+      if not edges.has((start.ring, passed % count)) { continue }
+      from = if passed == start.edge { start.fraction } else { 0.0 }
+      to = if passed == last { finish.fraction } else { 1.0 }
+      stretches.push(Contact { ring: start.ring, edge: passed % count, from, to })
+    }
+
+    if not stretches.is_empty() { found.push(stretches) }
+  }
+
+  found
 }
 
 fn slot(end: End) -> Int { 2 * end.stroke + Int(end.side) }

@@ -39,17 +39,13 @@ test "there's no link where a hole straddles the edge between two lines" {
   expect link_from(shape, 1, :right, :up) is not none
 }
 
-test "the edges that links pass leave out those that only a blocked link would" {
-  corners = points([(0, 0), (9, 0), (9, 3), (0, 3)])
-  start = each(0..4)
-  (hole_top, edges) = each((2.75, 4), (3.5, 3))
-  shape = boundary_of(corners[start..] + corners[..start], [rectangle(4.0, 2.5, 5.0, hole_top)])
+test "each link has its own stretches of an edge, and one that's blocked has none" {
+  shape = boundary_of(rectangle(0.0, 0.0, 9.0, 4.0), [rectangle(8.0, 1.25, 10.0, 1.75)])
   strokes = Strokes.of(shape, unit_lines())
-  passed = Links.of(strokes, find_contacts(shape)).edges_passed(shape, strokes)
-  expect passed.size == edges
-  for edge in 0..4 {
-    expect passed.has((0, edge)) == (edges == 4 or (start + edge) % 4 != 2)
-  }
+  links = Links.of(strokes, find_contacts(shape))
+  found = links.stretches_on(Set.of([(0, 0), (0, 1)]), shape, strokes)
+  expect found.map(link => link.map(each => "{each.edge}: {each.from}..{each.to}").join(", "))
+    == ["1: 0..0.25", "1: 0.5..0.75", "1: 0.75..1", "0: 0..1, 1: 0..0"]
 }
 
 test "a link to an earlier place on its own edge goes all the way around" {

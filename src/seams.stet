@@ -4,91 +4,147 @@
 // Contacts keep a link from going into a hole or out of the outline. So it only loses the area
 // beside it where another edge lies along its own, and only those edges are looked at.
 
-import ./boundary { Boundary }
+import ./boundary { Boundary, outline_index }
+import ./box_tree { Bounds }
 import ./contacts { Contact, reach_in_tolerances, stretch_near }
-import ./geometry { Edge, Point, distance }
+import ./geometry { Edge, Point, distance, distance_to_edge, in_frame, point, x_at }
 import ./links { Links }
 import ./overlaps { overlapping_walls, shortest_overlap_in_reaches }
-import ./places { are_in_shape }
 import ./strokes { Strokes }
-import ./walls { Wall, Walls, walls_of }
+import ./walls { Walls, walls_of }
 
-// A place on an edge, and a point just off each side of it.
-data Probe { place: Contact, left: Point, right: Point }
+// Goes from place to place, and knows which side of each ring it's on by the walls that it crosses.
+// Those are few while each place is near the last.
+type Scout {
+  walls: Walls,
+  tolerance: F64,
+  // This is always clear of the walls, so that rounding can't make it lose count.
+  place: Point,
+  // The rings that it's on the wrong side of.
+  outside: Set<Size>,
+}
 
 // Where two edges meet at a shallow angle, the area narrows to nothing at an end of the stretch
 // where they're within reach, or at its middle. This far along, it's wider than the tolerance.
 const probe_share = 0.7
 
-// Returns the edges that may have a seam on them. The shape is a polygon's own.
-pub fn find_suspects(shape: Boundary) -> List<Wall> {
-  overlapping_walls(walls_of(shape), reach_in_tolerances * shape.tolerance)
+// Returns the ring and number of each edge that may have a seam on it. The shape is a polygon's
+// own.
+pub fn find_suspects(shape: Boundary) -> Set<(Size, Size)> {
+  walls = overlapping_walls(walls_of(shape), reach_in_tolerances * shape.tolerance)
+  Set.of(walls.map(wall => (wall.ring, wall.index)))
 }
 
-// Returns the seams that some link may go along. Where holes adjoin, no link passes most suspects.
+// Returns one place on each link that goes along a seam. Stopping at the first matters in a cloud
+// of corners, where one link may have millions.
 pub fn seams_under(
   links: Links,
   strokes: Strokes,
-  suspects: [Wall],
+  suspects: Set<(Size, Size)>,
   shape: Boundary,
 ) -> List<Contact> {
   proved require links.fits(strokes), strokes.is_on(shape)
 
   if suspects.is_empty() { return [] }
-  passed = links.edges_passed(shape, strokes)
-  seams_on(suspects.filter(wall => passed.has((wall.ring, wall.index))), shape)
-}
+  passed = links.stretches_on(suspects, shape, strokes)
 
-// Returns a place on each seam, which any link along it has to pass. A seam's ends aren't returned,
-// since other links may end there.
-fn seams_on(suspects: [Wall], shape: Boundary) -> List<Contact> {
-  reach = reach_in_tolerances * shape.tolerance
-  var probes = List<Probe>()
-  for _, (wall, cuts) in cuts_in(Walls(suspects, shape.tolerance), shape, reach) {
-    probes.append(probes_of(wall, cuts.sorted(), reach, shape.tolerance))
+  var bounds = Bounds.around([])
+  for link in passed {
+    for stretch in link {
+      (from, to) = ends_of(stretch, shape)
+      bounds = bounds.union(Bounds.around([from, to]))
+    }
   }
 
-  on_left = are_in_shape(probes.map(probe => probe.left), shape)
-  on_right = are_in_shape(probes.map(probe => probe.right), shape)
-  var seams = List<Contact>()
-  for index, probe in probes {
-    if not on_left[index] and not on_right[index] { seams.push(probe.place) }
+  if passed.is_empty() { return [] }
+  var scout = Scout(shape, bounds), seams = List<Contact>()
+  for link in passed {
+    for stretch in link {
+      share = scout.seam_on(ends_of(stretch, shape)) else continue
+      fraction = stretch.from + (stretch.to - stretch.from) * share
+      seams.push(Contact { ..stretch, from: fraction, to: fraction })
+      break
+    }
   }
 
   seams
 }
 
-// Returns each suspect, with the fractions of its length at which an edge comes within reach of it
-// or leaves. A wall is within reach of itself, so those include 0 and 1.
-fn cuts_in(suspects: Walls, shape: Boundary, reach: F64) -> Map<(Size, Size), (Wall, List<F64>)> {
-  var cuts = Map<(Size, Size), (Wall, List<F64>)>()
-  for other in walls_of(shape) {
-    for wall in suspects.near(other.edge, reach) {
-      (from, to) = stretch_near(wall.edge, other.edge, reach) else continue
-      cuts.get_or_insert((wall.ring, wall.index), (wall, [])).1.extend([from, to])
+fn ends_of(stretch: Contact, shape: Boundary) -> Edge {
+  proved require shape.has_edge(stretch.ring, stretch.edge)
+
+  (start, end) = shape.rings[stretch.ring].edge(stretch.edge)
+  (start.mix(end, stretch.from), start.mix(end, stretch.to))
+}
+
+// It starts outside every ring, and only knows the walls on its way to the bounds and within them.
+fn Scout.new(shape: Boundary, bounds: Bounds) -> Scout {
+  reach = reach_in_tolerances * shape.tolerance
+  var left = F64.infinity()
+  for ring in shape.rings { left = min(left, Bounds.around(ring.corners).low.x) }
+
+  place = point(left - reach, bounds.low.y)
+  range = bounds.union(Bounds.around([place])).grown(2.0 * reach)
+  walls = walls_of(shape).filter(wall => Bounds.around([wall.edge.0, wall.edge.1]).overlaps(range))
+  Scout {
+    walls: Walls(walls, shape.tolerance),
+    tolerance: shape.tolerance,
+    place,
+    outside: Set.of([outline_index]),
+  }
+}
+
+// Returns how far along a stretch of edge there's a seam. What's beside it only changes where
+// another edge comes within reach, so this tries one place between each two of those.
+fn Scout.seam_on(edit self, stretch: Edge) -> F64? {
+  (start, end) = stretch
+  (length, reach) = (distance(start, end), reach_in_tolerances * @tolerance)
+  shortest = shortest_overlap_in_reaches * reach
+  if length <= shortest { return none }
+
+  near = @walls.near(stretch, reach).filter_map(wall => stretch_near(stretch, wall.edge, reach))
+  (comes, leaves) = (near.map(each => each.0).sorted(), near.map(each => each.1).sorted())
+  cuts = (comes + leaves).sorted()
+  aside = (end - start).perpendicular() * (@tolerance / length)
+  for at in 1..cuts.size {
+    // Around a crossing, rounding would decide what's beside it.
+    if (cuts[at] - cuts[at - 1]) * length <= shortest { continue }
+
+    // One of the edges that are within reach is its own.
+    share = cuts[at - 1] + (cuts[at] - cuts[at - 1]) * probe_share
+    if comes.partition_point(cut => cut < share) - leaves.partition_point(cut => cut < share) < 2 {
+      continue
+    }
+
+    place = start.mix(end, share)
+    if not @finds_area_at(place + aside) and not @finds_area_at(place - aside) { return share }
+  }
+
+  none
+}
+
+fn Scout.finds_area_at(edit self, place: Point) -> Bool {
+  if place == @place { return @outside.is_empty() }
+  length = distance(@place, place)
+  direction = (place - @place).map(part => part / length)
+  walls = @walls.near((@place, place), @tolerance)
+
+  var outside = copy @outside
+  for wall in walls {
+    edge = (in_frame(wall.edge.0 - @place, direction), in_frame(wall.edge.1 - @place, direction))
+    if x_at(0.0, edge) is some(along) and 0.0 <= along < length {
+      if outside.has(wall.ring) {
+        _ = outside.swap_remove(wall.ring)
+      } else {
+        outside.add(wall.ring)
+      }
     }
   }
 
-  cuts
-}
-
-// Returns one for each stretch between two cuts, but not for the short one around a crossing, where
-// rounding would decide what's beside it.
-fn probes_of(wall: Wall, cuts: [F64], reach: F64, tolerance: F64) -> List<Probe> {
-  (start, end) = wall.edge
-  length = distance(start, end)
-  aside = (end - start).perpendicular() * (tolerance / length)
-
-  var probes = List<Probe>()
-  for at in 1..cuts.size {
-    (from, to) = (cuts[at - 1], cuts[at])
-    if (to - from) * length <= shortest_overlap_in_reaches * reach { continue }
-
-    fraction = from + (to - from) * probe_share
-    on_wall = start.mix(end, fraction)
-    place = Contact { ring: wall.ring, edge: wall.index, from: fraction, to: fraction }
-    probes.push(Probe { place, left: on_wall + aside, right: on_wall - aside })
+  is_in_area = outside.is_empty()
+  if walls.all(wall => distance_to_edge(place, wall.edge) > @tolerance / 2.0) {
+    (@place, @outside) = (place, outside)
   }
 
-  probes
+  is_in_area
 }

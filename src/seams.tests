@@ -1,12 +1,19 @@
-import ./geometry { point }
-import ./shapes { boundary_of, points, rectangle }
+import random
+import ./geometry { edges_around }
+import ./shapes { boundary_of, points, rectangle, winding_at }
 
-// Lists the places as "ring.edge: fraction". Each is 0.7 of the way along its seam.
+// Lists the first seam on each edge, as "ring.edge: fraction". That's 0.7 of the way along the
+// seam.
 fn seams_in(outline: [Point], holes: [List<Point>] = []) -> List<Text> {
   shape = boundary_of(outline, holes)
-  seams_on(find_suspects(shape), shape)
-    .map(each => "{each.ring}.{each.edge}: {each.from.round_to(6)}")
-    .sorted()
+  var scout = Scout(shape, Bounds.around(shape.rings.flat_map(ring => ring.corners)))
+  var seams = List<Text>()
+  for wall in walls_of(shape) {
+    share = scout.seam_on(wall.edge) else continue
+    seams.push("{wall.ring}.{wall.index}: {share.round_to(6)}")
+  }
+
+  seams
 }
 
 // The ring goes from (8, 4) to the tip, and back.
@@ -43,4 +50,22 @@ test "the pinch where an edge crosses a doubled one at a shallow angle isn't a s
   rise = each(1e-1, 1e-3, 1e-5)
   bow: List<Point> = [point(0.0, 0.0), point(8.0, 0.0), point(8.0, rise), point(0.0, -rise)]
   expect seams_in(bow + bow + bow) == []
+}
+
+test "a scout never loses count, even after places that are on an edge or a corner" (seed: u32) {
+  var rng = random.new(seed)
+  rings = List.filled_by(3, _ => {
+    List.filled_by(8, _ => point(F64(rng.below(5)), F64(rng.below(5))) * 0.7)
+  })
+
+  shape = boundary_of(rings[0], rings[1..])
+  var scout = Scout(shape, Bounds.around([point(0.0, 0.0), point(2.8, 2.8)]))
+  for _ in 0..100 {
+    // The way between two of these often goes along edges and through corners.
+    place = point(F64(rng.below(9)), F64(rng.below(9))) * 0.35
+    is_in_area = scout.finds_area_at(place)
+    if walls_of(shape).any(wall => distance_to_edge(place, wall.edge) < 1e-9) { continue }
+    is_inside = rings.map(ring => winding_at(place, edges_around(ring)) % 2 != 0)
+    expect is_in_area == (is_inside == [true, false, false])
+  }
 }

@@ -5,7 +5,7 @@
 
 import ./boundary { Boundary }
 import ./crossings { Crossing }
-import ./geometry { Edge, Point, distance, distance_to_edge, in_frame, is_same, point }
+import ./geometry { Edge, Point, distance, distance_to_edge, in_frame, is_same, point, x_at }
 import ./lines { Lines }
 import ./walls { Wall, Walls }
 
@@ -144,12 +144,6 @@ fn stops_beside(walls: [Wall], anchor: Point, offset: F64) -> List<Stop> {
 
   stops.sort_by(stop => stop.along)
   stops
-}
-
-fn x_at(y: F64, edge: Edge) -> F64? {
-  (from, to) = edge
-  if (from.y > y) == (to.y > y) { return none }
-  from.mix(to, (y - from.y) / (to.y - from.y)).x
 }
 
 fn is_between_rays(corner: Point, anchor: Point, track: F64) -> Bool {

@@ -24,6 +24,7 @@ fn main() -> u8 {
       runs.sum(run => run.strokes.size) == 80_000
         and runs.all(run => run.points.all(each => (each.x - run.points[0].x).abs() <= 4.0))
     }),
+    measure("a pause, rounded to centimeters", paused_lawn(), fine, runs => runs.size <= 2),
   ]
 
   if outcomes.all(is_right => is_right) { 0 } else { 1 }
@@ -48,6 +49,16 @@ fn rooms(count: Int) -> List<Point> {
     .flat_map(x => [point(x, 0.0), point(x + 2.0, -2.0), point(x + 4.0, 0.0)])
 
   lower + lower.reversed().map(corner => point(corner.x, -corner.y))
+}
+
+// Its corners make a cloud at (100, 0), where thousands of edges cross and lie along each other.
+fn paused_lawn() -> List<Point> {
+  cloud = List.filled_by(20_000, index => {
+    k = F64(index)
+    point(100.0 + 0.05 * (k * k).sin(), 0.05 * (k * k * k).cos()).map(part => part.round_to(2))
+  })
+
+  [point(0.0, 0.0)] + cloud + [point(100.0, 60.0), point(0.0, 60.0)]
 }
 
 fn star(outer: F64, inner: F64, corners: Int) -> List<Point> {

@@ -67,7 +67,7 @@ It fails with a `Problem` if a number isn't finite, a coordinate, the spacing or
 - A million strokes take about a second and 300 MB. **Nothing limits their number,** so check a spacing that comes from a user.
 - Straight links add next to nothing to that. They add 2 to 3 seconds for 100,000 holes, and about 1 for a million corners.
 - Holes whose bounding boxes overlap are compared pair by pair. So 2,000 long, slanting slots take about a second and 8,000 take ten, and 1,000 concentric arcs of 200 corners each take four.
-- With no margin, looking for seams takes about 0.15 seconds for a million corners. Edges that lie along each other cost more: 2 seconds for a hole of 500,000 corners that's given twice, and 5 for a star of 20,000 spikes with no width.
+- With no margin, looking for seams takes about 0.15 seconds for a million corners. Links along edges that coincide cost more: 3 seconds for a hole of 500,000 corners that's given twice, and 5 for 20,000 long slits that nearly meet in one place.
 - With a margin, 10,000 holes of 16 corners take about a second and 120 MB, however large the margin is. 100,000 in a row take 8 seconds and 1 GB, whichever way it runs. A hole that's smaller than the margin takes 10 to 20 times as long if its ring touches or crosses itself, or has hundreds of jagged corners.
 - With a margin, a smooth outline of 20,000 corners takes 0.1 seconds, and a shaky one takes 2. A pause in a recorded outline takes about a second for every 8,000 points.
 - A margin or an edge pass may be slow on thousands of long edges whose bounding boxes overlap, even in one ring. The edge pass around a star of 5,000 long spikes takes half a second. With 20,000 it takes ten, and a thin margin takes about 16.

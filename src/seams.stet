@@ -21,12 +21,12 @@ type Scout {
   // This is always clear of the walls, so that rounding can't make it lose count.
   place: Point,
   // The rings that it's on the wrong side of.
-  outside: Set<Size>,
+  wrong_side: Set<Size>,
 }
 
-// Where two edges meet at a shallow angle, the area narrows to nothing at an end of the stretch
-// where they're within reach, or at its middle. This far along, it's wider than the tolerance.
-const probe_share = 0.7
+// Where edges meet at a shallow angle, the area narrows to nothing at one end of a piece or in its
+// middle. So a piece is tried near both ends.
+const probe_shares = [0.1, 0.9]
 
 // Returns the ring and number of each edge that may have a seam on it. The shape is a polygon's
 // own.
@@ -47,6 +47,7 @@ pub fn seams_under(
 
   if suspects.is_empty() { return [] }
   passed = links.stretches_on(suspects, shape, strokes)
+  if passed.is_empty() { return [] }
 
   var bounds = Bounds.around([])
   for link in passed {
@@ -56,7 +57,6 @@ pub fn seams_under(
     }
   }
 
-  if passed.is_empty() { return [] }
   var scout = Scout(shape, bounds), seams = List<Contact>()
   for link in passed {
     for stretch in link {
@@ -90,12 +90,12 @@ fn Scout.new(shape: Boundary, bounds: Bounds) -> Scout {
     walls: Walls(walls, shape.tolerance),
     tolerance: shape.tolerance,
     place,
-    outside: Set.of([outline_index]),
+    wrong_side: Set.of([outline_index]),
   }
 }
 
 // Returns how far along a stretch of edge there's a seam. What's beside it only changes where
-// another edge comes within reach, so this tries one place between each two of those.
+// another edge comes within reach, so this cuts it into pieces there, and tries each.
 fn Scout.seam_on(edit self, stretch: Edge) -> F64? {
   (start, end) = stretch
   (length, reach) = (distance(start, end), reach_in_tolerances * @tolerance)
@@ -108,42 +108,45 @@ fn Scout.seam_on(edit self, stretch: Edge) -> F64? {
   aside = (end - start).perpendicular() * (@tolerance / length)
   for at in 1..cuts.size {
     // Around a crossing, rounding would decide what's beside it.
-    if (cuts[at] - cuts[at - 1]) * length <= shortest { continue }
+    (from, to) = (cuts[at - 1], cuts[at])
+    if (to - from) * length <= shortest { continue }
 
     // One of the edges that are within reach is its own.
-    share = cuts[at - 1] + (cuts[at] - cuts[at - 1]) * probe_share
-    if comes.partition_point(cut => cut < share) - leaves.partition_point(cut => cut < share) < 2 {
-      continue
-    }
+    edges = comes.partition_point(cut => cut <= from) - leaves.partition_point(cut => cut <= from)
+    if edges < 2 { continue }
 
-    place = start.mix(end, share)
-    if not @finds_area_at(place + aside) and not @finds_area_at(place - aside) { return share }
+    has_area = probe_shares.any(share => {
+      place = start.mix(end, from + (to - from) * share)
+      @finds_area_at(place + aside) or @finds_area_at(place - aside)
+    })
+
+    if not has_area { return (from + to) / 2.0 }
   }
 
   none
 }
 
 fn Scout.finds_area_at(edit self, place: Point) -> Bool {
-  if place == @place { return @outside.is_empty() }
+  if place == @place { return @wrong_side.is_empty() }
   length = distance(@place, place)
   direction = (place - @place).map(part => part / length)
   walls = @walls.near((@place, place), @tolerance)
 
-  var outside = copy @outside
+  var wrong_side = copy @wrong_side
   for wall in walls {
     edge = (in_frame(wall.edge.0 - @place, direction), in_frame(wall.edge.1 - @place, direction))
     if x_at(0.0, edge) is some(along) and 0.0 <= along < length {
-      if outside.has(wall.ring) {
-        _ = outside.swap_remove(wall.ring)
+      if wrong_side.has(wall.ring) {
+        _ = wrong_side.swap_remove(wall.ring)
       } else {
-        outside.add(wall.ring)
+        wrong_side.add(wall.ring)
       }
     }
   }
 
-  is_in_area = outside.is_empty()
+  is_in_area = wrong_side.is_empty()
   if walls.all(wall => distance_to_edge(place, wall.edge) > @tolerance / 2.0) {
-    (@place, @outside) = (place, outside)
+    (@place, @wrong_side) = (place, wrong_side)
   }
 
   is_in_area

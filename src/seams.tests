@@ -2,8 +2,7 @@ import random
 import ./geometry { edges_around }
 import ./shapes { boundary_of, points, rectangle, winding_at }
 
-// Lists the first seam on each edge, as "ring.edge: fraction". That's 0.7 of the way along the
-// seam.
+// Lists the middle of the first seam on each edge, as "ring.edge: fraction".
 fn seams_in(outline: [Point], holes: [List<Point>] = []) -> List<Text> {
   shape = boundary_of(outline, holes)
   var scout = Scout(shape, Bounds.around(shape.rings.flat_map(ring => ring.corners)))
@@ -22,19 +21,19 @@ fn square_with(tip: Point) -> List<Point> {
 }
 
 test "a whisker is a seam both ways, and a slit into the area isn't" {
-  expect seams_in(square_with(point(12.0, 4.0))) == ["0.0: 0.7", "0.1: 0.7"]
+  expect seams_in(square_with(point(12.0, 4.0))) == ["0.0: 0.5", "0.1: 0.5"]
   expect seams_in(square_with(point(4.0, 4.0))) == []
 }
 
 test "a slit is a seam only where it's in a hole, or has come out of the outline" {
-  expect seams_in(square_with(point(-2.0, 4.0))) == ["0.0: 0.94", "0.1: 0.14"]
+  expect seams_in(square_with(point(-2.0, 4.0))) == ["0.0: 0.9", "0.1: 0.1"]
   expect seams_in(square_with(point(4.0, 4.0)), [rectangle(5.0, 3.0, 6.0, 5.0)])
-    == ["0.0: 0.675", "0.1: 0.425"]
+    == ["0.0: 0.625", "0.1: 0.375"]
 }
 
 test "a hole that crosses itself on the outline's edge makes a seam of the part that's inside" {
   hole = points([(8, 1), (8, 5), (7, 4), (9, 2)])
-  expect seams_in(rectangle(0.0, 0.0, 8.0, 8.0), [hole]) == ["0.1: 0.55", "1.0: 0.85"]
+  expect seams_in(rectangle(0.0, 0.0, 8.0, 8.0), [hole]) == ["0.1: 0.5", "1.0: 0.75"]
 }
 
 test "a spike is only a seam if it's as thin as rounding" {
@@ -50,6 +49,16 @@ test "the pinch where an edge crosses a doubled one at a shallow angle isn't a s
   rise = each(1e-1, 1e-3, 1e-5)
   bow: List<Point> = [point(0.0, 0.0), point(8.0, 0.0), point(8.0, rise), point(0.0, -rise)]
   expect seams_in(bow + bow + bow) == []
+}
+
+test "the tip of a very sharp corner isn't a seam, even if other edges leave it too" {
+  tip = points([(0, 0), (250, 0), (0, 0), (250, 0)]) + [point(250.0, 0.6)]
+  whisker = [point(0.0, 0.0), point(250.0, -0.9)]
+  var ring = tip + whisker
+  if each(false, true) { ring.reverse() }
+
+  // Those are the two ways along the whisker.
+  expect seams_in(ring).size == 2
 }
 
 test "a scout never loses count, even after places that are on an edge or a corner" (seed: u32) {

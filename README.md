@@ -68,7 +68,7 @@ It fails with a `Problem` if a number isn't finite, a coordinate, the spacing or
 - Straight links add next to nothing to that. They add 2 to 3 seconds for 100,000 holes, and about 1 for a million corners.
 - Holes whose bounding boxes overlap are compared pair by pair. So 2,000 long, slanting slots take about a second and 8,000 take ten, and 1,000 concentric arcs of 200 corners each take four.
 - With no margin, looking for seams takes about 0.15 seconds for a million corners. Links along edges that coincide cost more: 3 seconds for a hole of 500,000 corners that's given twice, and 5 for 20,000 long slits that nearly meet in one place.
-- With a margin, 10,000 holes of 16 corners take about a second and 120 MB, however large the margin is. 100,000 in a row take 8 seconds and 1 GB, whichever way it runs. A hole that's smaller than the margin takes 10 to 20 times as long if its ring touches or crosses itself, or has hundreds of jagged corners.
+- With a margin, 10,000 holes of 16 corners take about a second and 120 MB, however large the margin is. 100,000 in a row take 8 seconds and 1 GB, whichever way it runs. A hole that's smaller than the margin takes about 25 times as long if its ring touches or crosses itself, or has hundreds of jagged corners.
 - With a margin, a smooth outline of 20,000 corners takes 0.1 seconds, and a shaky one takes 2. A pause in a recorded outline takes about a second for every 8,000 points.
 - A margin or an edge pass may be slow on thousands of long edges whose bounding boxes overlap, even in one ring. The edge pass around a star of 5,000 long spikes takes half a second. With 20,000 it takes ten, and a thin margin takes about 16.
 
@@ -89,7 +89,7 @@ Each of these holds of one stage inside `hatch`. A *crossing* is where an edge w
 
 Given enough memory, `hatch` always ends, and no index or sum in it can go out of range. It has one panic, for a line's number that's too large, which is checked on every call. Refusing a spacing that's too fine should rule that out, but this is only tested. The proofs take std's claims as given.
 
-A project that imports the package proves the indexes and sums again. Most of that wait comes when the package is added: `stet add` has taken 88 to 93 seconds. The first `stet prove` or release may then take another half a minute.
+A project that imports the package proves the indexes and sums again. Most of that wait comes when the package is added: `stet add` has taken 68 to 93 seconds. The first `stet prove` or release may then take another half a minute.
 
 ## What's only tested
 - That the lines have the spacing, angle and origin that you asked for.

@@ -39,6 +39,11 @@ test "the rules hold for a margin of any size, down to far below rounding" (seed
   }
 }
 
+test "the rules hold for a margin that's just over the rounding" {
+  outline = ring_of([(4, 5), (1, 5), (6, 0), (8, 5)]).map(each => each * 0.7 + point(100.1, -30.3))
+  expect_rules(Polygon { outline }, Settings { spacing: 0.35, angle: 157.6, margin: 6.65e-11 })
+}
+
 test "the rules hold for traced rings, whose edges are much shorter than the margin" (seed: u32) {
   var rng = random.new(seed)
   outline = traced(edit rng, point(0.0, 0.0), 4.0, 50)

@@ -1,4 +1,5 @@
-import ./geometry { path_length }
+import random
+import ./geometry { path_length, point }
 import ./shapes { boundary_of, points, rectangle }
 
 fn lengths_of(loops: [Ring]) -> List<F64> {
@@ -24,4 +25,20 @@ test "a seam, a slit and a hole inside another don't border the area" {
 
   shape = boundary_of(rectangle(0.0, 0.0, 10.0, 10.0), [rectangle(2.0, 2.0, 5.0, 5.0), extra])
   expect lengths_of(loops_around(shape, 0.0)) == [12.0, 40.0]
+}
+
+test "a margin of about the tolerance leaves no sliver along an edge" (seed: u32) {
+  var rng = random.new(seed)
+  for _ in 0..50 {
+    corners = points(List.filled_by(5, _ => (rng.below(9), rng.below(9))))
+    if Ring.of(corners) is none { continue }
+    shape = boundary_of(corners.map(corner => corner * 0.7 + point(100.1, -30.3)))
+    for ring in loops_around(shape, 6.0 * rng.float() * shape.tolerance) {
+      start = ring.corners[0]
+      twice_area = edges_around(ring.corners).sum(((from, to)) => (from - start).cross(to - start))
+
+      // A loop that runs clockwise is around an obstacle, which may be a slit.
+      expect not 0.0 < twice_area < 1e-9
+    }
+  }
 }

@@ -35,6 +35,7 @@ The *area* is the part of a polygon's shape that's at least the margin from ever
 - A run may pass through several cells, but stays in one polygon and one layer.
 - Drawing starts with the run that has the lowest stroke of the first polygon with any. After that the nearest run of strokes is next, whatever its polygon or layer.
 - A margin that's negative, not finite or beyond 1e100 is refused.
+- A margin of under 4.5 times the rounding is lost in it, and the area is the whole shape.
 - Beside a straight edge, the area ends at exactly the margin. Around a corner it ends in straight steps, which are up to 1% of the margin farther out and never nearer. A corner that touches a straight edge from behind may push the area back by that 1% there.
 - A neck or a gap no wider than twice the margin closes. The pieces keep their polygon's index and share its cell numbers. If nothing is left, the polygon has no runs.
 - With a margin above 0, rings that grow into each other have one edge, and links follow it with no lift at the join.

@@ -12,6 +12,9 @@ import ./ribbons { ribbons_along, rim_around }
 // Rounding could break a narrower ribbon, so that it no longer parts the inside from the outside.
 const thin_margin_in_tolerances = 1000.0
 
+// Rounding could bend an edge out past a narrower ribbon, and leave a sliver of area beyond it.
+const lost_margin_in_tolerances = 4.5
+
 // The shape is a polygon's own, with one ring for its outline. The area is the part of the shape
 // that's at least the margin from every edge. Each loop has it on its left.
 pub fn loops_around(shape: Boundary, margin: F64) -> List<Ring> {
@@ -54,7 +57,7 @@ fn between_ribbons(shape: Boundary, margin: F64) -> List<Ring> {
 fn inside_rings(shape: Boundary, margin: F64) -> List<Ring> {
   tolerance = shape.tolerance
   var obstacles = shape.rings[outline_index + 1..].map(hole => inside(hole, tolerance))
-  if margin > 0.0 {
+  if margin > lost_margin_in_tolerances * tolerance {
     for ring in shape.rings { obstacles.append(ribbons_of(ring, margin, tolerance)) }
   }
 

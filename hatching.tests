@@ -53,6 +53,13 @@ test "the pen goes on to the nearest run, and draws it from its nearer end" {
   expect result.travel_length == 50.0
 }
 
+test "a polygon that's given twice is filled twice" {
+  polygon = Polygon { outline: rectangle(0.0, 0.0, 4.0, 2.0) }
+  result = hatch([polygon, polygon], Settings { spacing: 1.0 })
+  expect result.runs.map(run => (run.polygon, run.drawn_length)) == [(0, 9.0), (1, 9.0)]
+  expect result.travel_length == 0.0
+}
+
 test "shapes with no area have no runs" {
   nothing = Hatching { runs: [], drawn_length: 0.0, travel_length: 0.0 }
   square = rectangle(0.0, 0.0, 5.0, 5.0)
@@ -139,4 +146,20 @@ test "a problem says what's wrong" {
   expect "{Problem.too_fine(2)}"
     == "the spacing is too fine: polygon 2 or the origin is over 10000000000 spacings from 0"
   expect "{Problem.bad_margin}" == "the margin has to be from 0 to {1e100}"
+}
+
+test "problems are reported in order: spacing, origin, angles, margin and then polygons" {
+  polygons = [2.0, 2e100].map(top => Polygon { outline: rectangle(0.0, 0.0, 4.0, top) })
+  (spacing, origin_x, cross_angle, margin, start) = each(
+    (0.0, 2e100, 180.0, -1.0, "the spacing has to"),
+    (1.0, 2e100, 180.0, -1.0, "the origin's"),
+    (1.0, 0.0, 180.0, -1.0, "the cross angle gives"),
+    (1.0, 0.0, 90.0, -1.0, "the margin has to"),
+    (1.0, 0.0, 90.0, 0.0, "polygon 1 has a coordinate"),
+  )
+
+  settings = Settings { spacing, origin: point(origin_x, 0.0), cross_angle, margin }
+  var message = ""
+  _ = hatch(polygons, settings) catch problem { message = "{problem}" }
+  expect message.starts_with(start)
 }

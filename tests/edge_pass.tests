@@ -21,6 +21,14 @@ test "overlapping holes are gone around as one, and crossed strokes don't double
   expect passes.map(run => run.drawn_length).sorted() == [20.0, 44.0]
 }
 
+test "a hole that goes around twice is filled, and gets no pass" {
+  hole = rectangle(3.0, 1.5, 5.0, 3.5)
+  lawn = Polygon { outline: rectangle(0.0, 0.0, 9.0, 6.0), holes: [hole + hole] }
+  runs = hatch([lawn], Settings { spacing: 1.0, edge_pass: true }).runs
+  expect runs.map(run => (run.layer, run.strokes.size, run.drawn_length))
+    == [(:main, 6, 59.0), (:edge, 0, 30.0)]
+}
+
 test "a pass starts at its corner that's nearest the pen" {
   result = hatch([Polygon { outline: rectangle(0.0, 0.0, 10.0, 5.0) }], Settings {
     spacing: 2.0,

@@ -28,6 +28,15 @@ test "a line along the area's edge is drawn for one side" {
   expect result.drawn_length == 35.0
 }
 
+test "a tiny margin keeps the pen off the edge, unless it's lost in rounding" {
+  expect hatch([lawn], Settings { spacing: 1.0, margin: 1e-10 }).runs is [whole]
+    and whole.strokes.map(stroke => stroke.line) == [0, 1, 2, 3, 4, 5]
+    and whole.drawn_length == 65.0
+  expect hatch([lawn], Settings { spacing: 1.0, margin: each(1e-8, 1e-6) }).runs is [inset]
+    and inset.strokes.map(stroke => stroke.line) == [1, 2, 3, 4, 5]
+    and inset.drawn_length.to_fixed(3) == "54.000"
+}
+
 test "a margin may leave nothing, or a piece that only gets an edge pass" {
   expect with_edge_pass([lawn], each(3.0, 4.0, 1e100)).runs.is_empty()
 

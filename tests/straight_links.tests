@@ -40,6 +40,13 @@ test "a link cuts across a ledge" {
   expect result.drawn_length.to_fixed(3) == "22.083" and hatch([ledge], off).drawn_length == 23.0
 }
 
+test "a link under an overhang goes over part of the next stroke, straight links or not" {
+  overhang = Polygon { outline: points([(0, 0), (3, 0), (3, 1), (9, 1), (9, 3), (0, 3)]) }
+  result = hatch([overhang], each(off, on))
+  expect paths_of(result) == [points([(0, 0), (3, 0), (3, 1), (9, 1), (0, 1), (0, 2), (9, 2)])]
+  expect result.drawn_length == 29.0
+}
+
 test "a link goes across the mouth of a notch in a hole" {
   hole = rectangle(3.0, 1.5, 5.0, 3.5) + [point(3.0, 3.0), point(4.2, 2.5), point(3.0, 2.0)]
   lawn = Polygon { outline: rectangle(0.0, 0.0, 9.0, 6.0), holes: [hole] }

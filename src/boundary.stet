@@ -5,6 +5,9 @@ import ./geometry { Point, tolerance_at }
 // Edge i runs from corner i to the next, and the last edge returns to corner 0.
 pub type Ring { pub readonly corners: List<Point> } where corners.size >= 3
 
+// A stretch of one of a boundary's edges, in fractions of that edge's length.
+pub data EdgeStretch { ring: Size, edge: Size, from: F64, to: F64 }
+
 // The index of the outline's first ring.
 pub const outline_index = 0
 

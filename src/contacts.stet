@@ -1,28 +1,25 @@
-// Finds where one ring of a polygon meets another, or parts from it.
+// Finds the contacts: the places where one ring of a polygon meets another, or parts from it.
 //
 // A link follows one ring, so it can only get into a hole or out of the outline by way of such a
 // place. A tidy polygon has none, but a flower bed that was traced across the lawn's edge does.
 // Where two rings run along each other, a link is on the edge of both, so only the ends count.
 
-import ./boundary { Boundary, Ring }
+import ./boundary { Boundary, EdgeStretch, Ring }
 import ./box_tree { Bounds, BoxTree }
 import ./geometry { Point, distance, in_frame }
-
-// A stretch of an edge, in fractions of its length.
-pub data Contact { ring: Size, edge: Size, from: F64, to: F64 }
 
 // The strokes are found as if each corner had moved by up to the tolerance, so two rings may seem
 // to swap sides anywhere within twice that. This leaves as much again for rounding.
 pub const reach_in_tolerances = 4.0
 
-pub fn find_contacts(boundary: Boundary) -> List<Contact> {
+pub fn find_contacts(boundary: Boundary) -> List<EdgeStretch> {
   rings = boundary.rings
   reach = reach_in_tolerances * boundary.tolerance
   boxes = rings.map(ring => Bounds.around(ring.corners).grown(reach))
   tree = BoxTree(boxes)
 
   // Each pair of rings is compared once, by indexing the edges of the one that has more.
-  var contacts = List<Contact>()
+  var contacts = List<EdgeStretch>()
   for index, ring in rings {
     smaller = tree.overlapping(boxes[index])
       .filter(other => (rings[other].corners.size, other) < (ring.corners.size, index))
@@ -34,13 +31,13 @@ pub fn find_contacts(boundary: Boundary) -> List<Contact> {
 }
 
 // Returns both sides of each contact between one ring and some others.
-fn contacts_with(rings: [Ring], index: Size, others: [Size], reach: F64) -> List<Contact> {
+fn contacts_with(rings: [Ring], index: Size, others: [Size], reach: F64) -> List<EdgeStretch> {
   proved require index < rings.size, every other in others { other < rings.size }
 
   ring = rings[index]
   tree = BoxTree(List.filled_by(ring.corners.size, edge => around_edge(ring.edge(edge), reach)))
 
-  var contacts = List<Contact>()
+  var contacts = List<EdgeStretch>()
   for other in others {
     for other_edge in 0..rings[other].corners.size {
       theirs = rings[other].edge(other_edge)
@@ -57,11 +54,13 @@ fn contacts_with(rings: [Ring], index: Size, others: [Size], reach: F64) -> List
         }
 
         if on_ours is some((from, to)) {
-          contacts.append(Contact { ring: index, edge, from, to }.ends(ours, reach))
+          contact = EdgeStretch { ring: index, edge, from, to }
+          contacts.append(just_the_ends(contact, ours, reach))
         }
 
         if on_theirs is some((from, to)) {
-          contacts.append(Contact { ring: other, edge: other_edge, from, to }.ends(theirs, reach))
+          contact = EdgeStretch { ring: other, edge: other_edge, from, to }
+          contacts.append(just_the_ends(contact, theirs, reach))
         }
       }
     }
@@ -72,10 +71,13 @@ fn contacts_with(rings: [Ring], index: Size, others: [Size], reach: F64) -> List
 
 // Leaves out the middle of a long contact. What's left of each end still covers the corner that the
 // rings part at, or a link could start there and go down the seam between two holes.
-fn Contact.ends(self, edge: (Point, Point), reach: F64) -> List<Contact> {
-  margin = 2.0 * reach / distance(edge.0, edge.1)
-  if @to - @from <= 4.0 * margin { return [self] }
-  [Contact { ..self, to: @from + margin }, Contact { ..self, from: @to - margin }]
+fn just_the_ends(contact: EdgeStretch, edge: (Point, Point), reach: F64) -> List<EdgeStretch> {
+  end_share = 2.0 * reach / distance(edge.0, edge.1)
+  if contact.to - contact.from <= 4.0 * end_share { return [contact] }
+  [
+    EdgeStretch { ..contact, to: contact.from + end_share },
+    EdgeStretch { ..contact, from: contact.to - end_share },
+  ]
 }
 
 // Whether one of a ring's edges, or one next to it, is the same as another ring's edge.

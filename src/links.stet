@@ -3,8 +3,7 @@
 
 part proofs/links
 
-import ./boundary { Boundary, Ring }
-import ./contacts { Contact }
+import ./boundary { Boundary, EdgeStretch, Ring }
 import ./crossings { Crossing }
 import ./geometry { Point, is_same, path_length }
 import ./strokes { End, Side, Strokes }
@@ -17,16 +16,16 @@ data Neighbors { forward: End? = none, backward: End? = none }
 
 pub type Links { neighbors: List<Neighbors> }
 
-// Leaves out each link that has a contact on it, since it might pass into a hole there. A seam is
-// given as a contact too.
-pub fn Links.of(strokes: Strokes, contacts: [Contact]) -> Links {
+// Leaves out each link that has a barrier on it. A barrier is any place that the pen mustn't pass,
+// such as a contact with another ring, or a seam.
+pub fn Links.of(strokes: Strokes, barriers: [EdgeStretch]) -> Links {
   claim result.fits(strokes)
 
-  // No other ring was found to meet a link or part from it, even at its ends.
-  claim are_clear(result.neighbors, strokes, contacts)
+  // No link has a barrier on it, even at its ends.
+  claim are_clear(result.neighbors, strokes, barriers)
 
   ends = in_ring_order(strokes)
-  is_blocked = find_blocked(ends, strokes, contacts)
+  is_blocked = find_blocked(ends, strokes, barriers)
 
   // `first` is where the ends on the current ring start.
   var neighbors = List.filled(2 * strokes.count(), Neighbors {}), first = 0
@@ -36,7 +35,7 @@ pub fn Links.of(strokes: Strokes, contacts: [Contact]) -> Links {
       ring_of(ends[each], strokes) == ring_of(ends[first], strokes)
     }
 
-    invariant are_paired(neighbors, strokes), are_clear(neighbors, strokes, contacts)
+    invariant are_paired(neighbors, strokes), are_clear(neighbors, strokes, barriers)
     invariant first == 0
       or first == ends.size
       or ring_of(ends[first - 1], strokes) != ring_of(ends[first], strokes)
@@ -109,25 +108,25 @@ pub fn Links.stretches_on(
   edges: Set<(Size, Size)>,
   boundary: Boundary,
   strokes: Strokes,
-) -> List<List<Contact>> {
+) -> List<List<EdgeStretch>> {
   proved require @fits(strokes), strokes.is_on(boundary)
   claim every link in result {
     every stretch in link { boundary.has_edge(stretch.ring, stretch.edge) }
   }
 
-  var found = List<List<Contact>>()
+  var found = List<List<EdgeStretch>>()
   for end in in_ring_order(strokes) {
     next = @neighbors[slot(end)].forward else continue
     (start, finish) = (strokes.crossing(end), strokes.crossing(next))
     count = boundary.rings[start.ring].corners.size
     last = finish.edge + if place_on_ring(finish) < place_on_ring(start) { count } else { 0 }
 
-    var stretches = List<Contact>()
+    var stretches = List<EdgeStretch>()
     for passed in start.edge..last + 1 {
       if not edges.has((start.ring, passed % count)) { continue }
       from = if passed == start.edge { start.fraction } else { 0.0 }
       to = if passed == last { finish.fraction } else { 1.0 }
-      stretches.push(Contact { ring: start.ring, edge: passed % count, from, to })
+      stretches.push(EdgeStretch { ring: start.ring, edge: passed % count, from, to })
     }
 
     if not stretches.is_empty() { found.push(stretches) }
@@ -165,47 +164,47 @@ fn in_ring_order(strokes: Strokes) -> List<End> {
   by_crossing.filter_map(end => end)
 }
 
-// For each of the ends, says whether there's a contact between it and the next on its ring.
-fn find_blocked(ends: [End], strokes: Strokes, contacts: [Contact]) -> List<Bool> {
+// For each of the ends, says whether there's a barrier between it and the next on its ring.
+fn find_blocked(ends: [End], strokes: Strokes, barriers: [EdgeStretch]) -> List<Bool> {
   proved require every end in ends { end.stroke < strokes.count() }
   proved require are_in_walk_order(ends, strokes)
   claim result.size == ends.size
-  claim every contact in contacts { is_marked(contact, ends, strokes, result) }
+  claim every barrier in barriers { is_marked(barrier, ends, strokes, result) }
 
   var is_blocked = List.filled(ends.size, false)
-  for contact in contacts { block(contact, ends, strokes, edit is_blocked) }
+  for barrier in barriers { block(barrier, ends, strokes, edit is_blocked) }
 
   is_blocked
 }
 
-fn block(contact: Contact, ends: [End], strokes: Strokes, edit is_blocked: [Bool]) {
+fn block(barrier: EdgeStretch, ends: [End], strokes: Strokes, edit is_blocked: [Bool]) {
   proved require every end in ends { end.stroke < strokes.count() }
   proved require are_in_walk_order(ends, strokes), is_blocked.size == ends.size
-  claim is_marked(contact, ends, strokes, is_blocked)
+  claim is_marked(barrier, ends, strokes, is_blocked)
   claim every index in 0..ends.size { is_blocked[index] or not (old is_blocked)[index] }
 
-  first = ends.partition_point(end => strokes.crossing(end).ring < contact.ring)
+  first = ends.partition_point(end => strokes.crossing(end).ring < barrier.ring)
   rest = ends[first..]
-  on_ring = rest[..rest.partition_point(end => strokes.crossing(end).ring <= contact.ring)]
+  on_ring = rest[..rest.partition_point(end => strokes.crossing(end).ring <= barrier.ring)]
   prove every index, end in ends {
-    (ring_of(end, strokes) == contact.ring) == (first <= index < first + on_ring.size)
+    (ring_of(end, strokes) == barrier.ring) == (first <= index < first + on_ring.size)
   }
 
   if on_ring.is_empty() { return }
 
-  from = (contact.edge, contact.from)
-  to = (contact.edge, contact.to)
+  from = (barrier.edge, barrier.from)
+  to = (barrier.edge, barrier.to)
   before = on_ring.partition_point(end => place_on_ring(strokes.crossing(end)) < from)
   through = on_ring.partition_point(end => place_on_ring(strokes.crossing(end)) <= to)
   prove every index, end in on_ring {
-    if starts_by(contact, strokes.crossing(end)) { before <= index }
+    if starts_by(barrier, strokes.crossing(end)) { before <= index }
   }
 
   prove every index, end in on_ring {
-    if lasts_until(contact, strokes.crossing(end)) { index < through }
+    if lasts_until(barrier, strokes.crossing(end)) { index < through }
   }
 
-  // A contact that comes before the ring's first end is on the link from its last.
+  // A barrier that comes before the ring's first end is on the link from its last.
   if before == 0 { is_blocked[first + on_ring.size - 1] = true }
   for index in max(before - 1, 0)..through { is_blocked[first + index] = true }
 }
@@ -319,35 +318,35 @@ spec fn ring_of(end: End, strokes: Strokes) -> Int {
   strokes.crossing(end).ring
 }
 
-spec fn are_clear(neighbors: [Neighbors], strokes: Strokes, contacts: [Contact]) -> Bool {
+spec fn are_clear(neighbors: [Neighbors], strokes: Strokes, barriers: [EdgeStretch]) -> Bool {
   every end: End {
     if end.stroke < strokes.count()
         and neighbors.get(slot(end)) is some(each)
         and each.forward is some(next)
         and next.stroke < strokes.count() {
-      every contact in contacts {
-        not is_on_link(contact, strokes.crossing(end), strokes.crossing(next))
+      every barrier in barriers {
+        not is_on_link(barrier, strokes.crossing(end), strokes.crossing(next))
       }
     }
   }
 }
 
 // The link goes with its ring's corners, and so passes corner 0 if it ends before it starts.
-spec fn is_on_link(contact: Contact, from: Crossing, to: Crossing) -> Bool {
-  contact.ring == from.ring
+spec fn is_on_link(barrier: EdgeStretch, from: Crossing, to: Crossing) -> Bool {
+  barrier.ring == from.ring
     and if from.is_no_later_than(to) {
-      lasts_until(contact, from) and starts_by(contact, to)
+      lasts_until(barrier, from) and starts_by(barrier, to)
     } else {
-      lasts_until(contact, from) or starts_by(contact, to)
+      lasts_until(barrier, from) or starts_by(barrier, to)
     }
 }
 
-spec fn starts_by(contact: Contact, crossing: Crossing) -> Bool {
-  contact.edge < crossing.edge
-    or (contact.edge == crossing.edge and contact.from <= crossing.fraction)
+spec fn starts_by(barrier: EdgeStretch, crossing: Crossing) -> Bool {
+  barrier.edge < crossing.edge
+    or (barrier.edge == crossing.edge and barrier.from <= crossing.fraction)
 }
 
-spec fn lasts_until(contact: Contact, crossing: Crossing) -> Bool {
-  contact.edge > crossing.edge
-    or (contact.edge == crossing.edge and contact.to >= crossing.fraction)
+spec fn lasts_until(barrier: EdgeStretch, crossing: Crossing) -> Bool {
+  barrier.edge > crossing.edge
+    or (barrier.edge == crossing.edge and barrier.to >= crossing.fraction)
 }

@@ -4,9 +4,9 @@
 // Contacts keep a link from going into a hole or out of the outline. So it only loses the area
 // beside it where another edge lies along its own, and only those edges are looked at.
 
-import ./boundary { Boundary, outline_index }
+import ./boundary { Boundary, EdgeStretch, outline_index }
 import ./box_tree { Bounds }
-import ./contacts { Contact, reach_in_tolerances, stretch_near }
+import ./contacts { reach_in_tolerances, stretch_near }
 import ./geometry { Edge, Point, distance, distance_to_edge, in_frame, point, x_at }
 import ./links { Links }
 import ./overlaps { overlapping_walls, shortest_overlap_in_reaches }
@@ -42,7 +42,7 @@ pub fn seams_under(
   strokes: Strokes,
   suspects: Set<(Size, Size)>,
   shape: Boundary,
-) -> List<Contact> {
+) -> List<EdgeStretch> {
   proved require links.fits(strokes), strokes.is_on(shape)
 
   if suspects.is_empty() { return [] }
@@ -57,12 +57,12 @@ pub fn seams_under(
     }
   }
 
-  var scout = Scout(shape, bounds), seams = List<Contact>()
+  var scout = Scout(shape, bounds), seams = List<EdgeStretch>()
   for link in passed {
     for stretch in link {
       share = scout.seam_on(ends_of(stretch, shape)) else continue
       fraction = stretch.from + (stretch.to - stretch.from) * share
-      seams.push(Contact { ..stretch, from: fraction, to: fraction })
+      seams.push(EdgeStretch { ..stretch, from: fraction, to: fraction })
       break
     }
   }
@@ -70,7 +70,7 @@ pub fn seams_under(
   seams
 }
 
-fn ends_of(stretch: Contact, shape: Boundary) -> Edge {
+fn ends_of(stretch: EdgeStretch, shape: Boundary) -> Edge {
   proved require shape.has_edge(stretch.ring, stretch.edge)
 
   (start, end) = shape.rings[stretch.ring].edge(stretch.edge)

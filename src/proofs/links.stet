@@ -18,14 +18,14 @@ spec fn are_in_walk_order(ends: [End], strokes: Strokes) -> Bool {
   }
 }
 
-// Each end is marked if the contact is on the link to the next on its ring.
-spec fn is_marked(contact: Contact, ends: [End], strokes: Strokes, is_blocked: [Bool]) -> Bool {
+// Each end is marked if the barrier is on the link to the next on its ring.
+spec fn is_marked(barrier: EdgeStretch, ends: [End], strokes: Strokes, is_blocked: [Bool]) -> Bool {
   every index, end in ends {
     every next in 0..ends.size {
       if end.stroke < strokes.count()
           and ends[next].stroke < strokes.count()
           and is_next(next, index, ends, strokes)
-          and is_on_link(contact, strokes.crossing(end), strokes.crossing(ends[next])) {
+          and is_on_link(barrier, strokes.crossing(end), strokes.crossing(ends[next])) {
         is_blocked.get(index) == true
       }
     }

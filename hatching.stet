@@ -12,18 +12,16 @@ part src/rules, src/proofs/runs, src/proofs/passes
 
 import ./src/area { loops_around }
 import ./src/boundary { Boundary, Ring }
-import ./src/cells { find_cells }
-import ./src/contacts { find_contacts }
 import ./src/crossings { Crossing }
 import ./src/geometry {
   distance, is_in_range, is_same, largest_number, length_along, length_between, path_length,
   smallest_number,
 }
 import ./src/lines { Lines, farthest_line, line_above }
-import ./src/links { Links, is_along_an_edge }
+import ./src/links { is_along_an_edge }
 import ./src/ordering { order_by_travel, order_loops, times_started, times_visited }
-import ./src/routes { Route, is_linked, plan_routes, times_in }
-import ./src/seams { find_suspects, seams_under }
+import ./src/plans { Hazards, Plan }
+import ./src/routes { Route, is_linked, times_in }
 import ./src/shortcuts { Shortcuts }
 import ./src/strokes { End, Strokes }
 
@@ -114,13 +112,12 @@ type Fill {
   layer: Layer,
   boundary: read Boundary,
   strokes: read Strokes,
-  links: read Links,
-  cells: [Size],
+  plan: read Plan,
   lines: Lines,
   // This is none unless links are to be straight.
   shortcuts: read Shortcuts?,
 }
-  claim @strokes.is_on(@boundary) and @links.fits(@strokes) and @cells.size == @strokes.count()
+  claim @strokes.is_on(@boundary) and @plan.covers(@strokes)
 
 // One polygon's runs of strokes, and the loops that are to get an edge pass.
 data Work { runs: List<Run>, loops: List<Ring> }
@@ -230,8 +227,7 @@ fn work_for(index: Size, polygon: Polygon, layers: [(Layer, Lines)], settings: S
   boundary = boundary_to_fill(polygon, settings) else return Work { runs: [], loops: [] }
 
   // The loops that a margin leaves have the area beside them all the way, so every link is safe.
-  contacts = if settings.margin > 0.0 { [] } else { find_contacts(boundary) }
-  suspects = if settings.margin > 0.0 { Set() } else { find_suspects(boundary) }
+  hazards: Hazards? = if settings.margin > 0.0 { none } else { Hazards.of(boundary) }
   shortcuts = shortcuts_for(polygon, boundary, settings)
   var runs = List<Run>()
   for done, (layer, lines) in layers {
@@ -246,15 +242,8 @@ fn work_for(index: Size, polygon: Polygon, layers: [(Layer, Lines)], settings: S
     }
 
     strokes = Strokes.of(boundary, lines)
-    var links = Links.of(strokes, contacts), with_seams: Links? = none
-    seams = seams_under(links, strokes, suspects, boundary)
-    if not seams.is_empty() {
-      with_seams = replace(edit links, Links.of(strokes, seams + copy contacts))
-    }
-
-    cells = find_cells(strokes, links)
-    fill = Fill { polygon: index, layer, boundary, strokes, links, cells, lines, shortcuts }
-    runs.append(fill.runs(with_seams))
+    plan = Plan.of(strokes, hazards)
+    runs.append(Fill { polygon: index, layer, boundary, strokes, plan, lines, shortcuts }.runs())
   }
 
   Work { runs, loops: loops_to_pass(boundary, settings) }
@@ -290,8 +279,7 @@ fn Polygon.has_only(self, is_allowed: fn(Point) -> Bool) -> Bool {
   @outline.all(is_allowed) and @holes.all(hole => hole.all(is_allowed))
 }
 
-fn Fill.runs(self, with_seams: Links?) -> List<Run> {
-  proved require if with_seams is some(more) { more.fits(@strokes) }
+fn Fill.runs(self) -> List<Run> {
   claim have_points(result), every run in result { run.polygon == @polygon and run.layer == @layer }
   claim every run in result {
     is_safe_path(run, @boundary, @strokes.crossings, @shortcuts is not none)
@@ -301,7 +289,7 @@ fn Fill.runs(self, with_seams: Links?) -> List<Run> {
     result.sum(run => times_in_run(segment, run)) == times_among(segment, @strokes)
   }
 
-  routes = plan_routes(@strokes, @links, @cells, with_seams)
+  routes = @plan.routes
   proof each_is_routed_once(routes, @strokes)
   var runs = List<Run>()
   for done, route in routes {
@@ -317,7 +305,7 @@ fn Fill.runs(self, with_seams: Links?) -> List<Run> {
 }
 
 fn Fill.draw(self, route: Route) -> Run {
-  proved require route.size > 0, is_linked(route, @strokes, @links)
+  proved require route.size > 0, is_linked(route, @strokes, @plan.links)
   claim result.points.size > 0 and result.polygon == @polygon and result.layer == @layer
   claim is_safe_path(result, @boundary, @strokes.crossings, @shortcuts is not none)
   claim every segment: Segment {
@@ -362,7 +350,7 @@ fn Fill.draw(self, route: Route) -> Run {
       from: from.point,
       to: to.point,
       line: from.line,
-      cell: @cells[entry.stroke],
+      cell: @plan.cells[entry.stroke],
     })
 
     if index == 0 {
@@ -385,7 +373,7 @@ fn Fill.draw(self, route: Route) -> Run {
 fn Fill.link(self, last: End, next: End) -> List<Point> {
   proved require last.stroke < @strokes.count(),
     next.stroke < @strokes.count(),
-    @links.joins(last.opposite(), next)
+    @plan.links.joins(last.opposite(), next)
   claim result.size > 0
     and is_same(result[0], @strokes.crossing(last.opposite()).point)
     and is_same(result[result.size - 1], @strokes.crossing(next).point)
@@ -393,7 +381,7 @@ fn Fill.link(self, last: End, next: End) -> List<Point> {
     is_along_an_edge(result[step - 1], result[step], @boundary, @strokes.crossings)
   }
 
-  var link = @links.path(@boundary, @strokes, last.opposite(), next)
+  var link = @plan.links.path(@boundary, @strokes, last.opposite(), next)
   if @shortcuts is some(shortcuts) {
     shortcuts.straighten(edit link, @strokes.crossing(last), @lines)
   }

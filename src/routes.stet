@@ -4,7 +4,6 @@
 // to one that hasn't been drawn. Finding the fewest routes is a path cover problem, so this is a
 // greedy search.
 
-import ./cells { find_cells }
 import ./links { Links, Way }
 import ./strokes { End, Strokes }
 
@@ -15,17 +14,8 @@ pub type Route = List<End>
 type Planner { strokes: read Strokes, links: read Links, cells: [Size] }
   claim @links.fits(@strokes) and @cells.size == @strokes.count()
 
-// Losing a link can mislead the search, even if it wouldn't have used that link. So `with_seams`
-// has the links that there would be if seams were allowed, and a plan that's made with those is
-// kept if it needs no seam.
-pub fn plan_routes(
-  strokes: Strokes,
-  links: Links,
-  cells: [Size],
-  with_seams: Links? = none,
-) -> List<Route> {
+pub fn plan_routes(strokes: Strokes, links: Links, cells: [Size]) -> List<Route> {
   proved require links.fits(strokes), cells.size == strokes.count()
-  proved require if with_seams is some(more) { more.fits(strokes) }
 
   // Every stroke is in exactly one route, and only once.
   claim every stroke in 0..strokes.count() { result.sum(route => times_in(route, stroke)) == 1 }
@@ -33,23 +23,17 @@ pub fn plan_routes(
   // The pen only goes from one stroke to the next by a link.
   claim every route in result { route.size > 0 and is_linked(route, strokes, links) }
 
-  planner = Planner { strokes, links, cells }
-  if with_seams is some(more) {
-    their_cells = find_cells(strokes, more)
-    routes = Planner { strokes, links: more, cells: their_cells }.routes()
-    if routes.all(route => planner.can_follow(route)) { return routes }
-  }
-
-  planner.routes()
+  Planner { strokes, links, cells }.routes()
 }
 
-fn Planner.can_follow(self, route: Route) -> Bool {
-  proved require every entry in route { entry.stroke < @strokes.count() }
-  claim if result { is_linked(route, @strokes, @links) }
+// Whether these links include all that a route needs.
+pub fn can_follow(route: Route, strokes: Strokes, links: Links) -> Bool {
+  proved require links.fits(strokes), every entry in route { entry.stroke < strokes.count() }
+  claim if result { is_linked(route, strokes, links) }
 
   for index in 1..route.size {
     exit = route[index - 1].opposite()
-    if not Way.all.any(way => @links.follow(@strokes, exit, way) == route[index]) { return false }
+    if not Way.all.any(way => links.follow(strokes, exit, way) == route[index]) { return false }
   }
 
   true

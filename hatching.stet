@@ -10,8 +10,8 @@ must only panic explicitly
 
 part src/rules, src/proofs/runs, src/proofs/passes
 
-import ./src/area { loops_around }
-import ./src/boundary { Boundary, Ring }
+import ./src/area { Area, loops_around }
+import ./src/boundary { Boundary, Ring, Shape }
 import ./src/crossings { Crossing }
 import ./src/geometry {
   distance, is_in_range, is_same, largest_number, length_along, length_between, path_length,
@@ -190,25 +190,10 @@ pub fn hatch(polygons: [Polygon], settings: Settings) -> Hatching fails Problem 
   measured(ordered)
 }
 
-// Returns none if there's nothing to fill. With no margin, the polygon's own rings will do.
-fn boundary_to_fill(polygon: Polygon, settings: Settings) -> Boundary? {
-  shape = try Boundary.of(polygon.outline, polygon.holes, settings.origin, settings.spacing)
-  if settings.margin > 0.0 { shape.of_part(loops_around(shape, settings.margin)) } else { shape }
-}
-
-fn loops_to_pass(boundary: Boundary, settings: Settings) -> List<Ring> {
-  if not settings.edge_pass { return [] }
-
-  // A margin has already found the loops.
-  if settings.margin > 0.0 { boundary.rings } else { loops_around(boundary, settings.margin) }
-}
-
-fn shortcuts_for(polygon: Polygon, boundary: Boundary, settings: Settings) -> Shortcuts? {
-  claim settings.straight_links or result is none
-
-  if not settings.straight_links { return none }
-  shape = try Boundary.of(polygon.outline, polygon.holes, settings.origin, settings.spacing)
-  Shortcuts.of(shape, boundary, settings.margin)
+// Returns none if there's nothing to fill.
+fn area_to_fill(polygon: Polygon, settings: Settings) -> Area? {
+  shape = try Shape.of(polygon.outline, polygon.holes, settings.origin, settings.spacing)
+  Area.of(shape, settings.margin)
 }
 
 fn work_for(index: Size, polygon: Polygon, layers: [(Layer, Lines)], settings: Settings) -> Work {
@@ -224,11 +209,11 @@ fn work_for(index: Size, polygon: Polygon, layers: [(Layer, Lines)], settings: S
     }
   }
 
-  boundary = boundary_to_fill(polygon, settings) else return Work { runs: [], loops: [] }
+  area = area_to_fill(polygon, settings) else return Work { runs: [], loops: [] }
+  boundary = area.boundary()
+  hazards = Hazards.of(area)
+  shortcuts: Shortcuts? = if settings.straight_links { Shortcuts.of(area) } else { none }
 
-  // The loops that a margin leaves have the area beside them all the way, so every link is safe.
-  hazards: Hazards? = if settings.margin > 0.0 { none } else { Hazards.of(boundary) }
-  shortcuts = shortcuts_for(polygon, boundary, settings)
   var runs = List<Run>()
   for done, (layer, lines) in layers {
     invariant have_points(runs),
@@ -246,7 +231,7 @@ fn work_for(index: Size, polygon: Polygon, layers: [(Layer, Lines)], settings: S
     runs.append(Fill { polygon: index, layer, boundary, strokes, plan, lines, shortcuts }.runs())
   }
 
-  Work { runs, loops: loops_to_pass(boundary, settings) }
+  Work { runs, loops: if settings.edge_pass { area.loops() } else { [] } }
 }
 
 fn layers_for(settings: Settings) -> List<(Layer, Lines)> fails Problem {

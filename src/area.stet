@@ -1,6 +1,6 @@
-// Finds the edge of the area that a polygon leaves to fill, as loops that don't cross.
+// Finds the area that a polygon leaves to fill, and its edge, as loops that don't cross.
 
-import ./boundary { Boundary, Ring, outline_index }
+import ./boundary { Boundary, Ring, Shape }
 import ./box_tree { Bounds }
 import ./geometry { Edge, edges_around }
 import ./loops { loops_of }
@@ -9,20 +9,49 @@ import ./places { are_in_shape }
 import ./regions { Region, region_inside }
 import ./ribbons { ribbons_along, rim_around }
 
+// The part of a shape that's at least the margin from every edge.
+pub type Area {
+  pub readonly shape: Shape,
+  pub readonly margin: F64,
+  // The loops that the margin leaves. With no margin, the shape's own rings will do.
+  inset: Boundary?,
+}
+
 // Rounding could break a narrower ribbon, so that it no longer parts the inside from the outside.
 const thin_margin_in_tolerances = 1000.0
 
 // Rounding could bend an edge out past a narrower ribbon, and leave a sliver of area beyond it.
 const lost_margin_in_tolerances = 4.5
 
-// The shape is a polygon's own, with one ring for its outline. The area is the part of the shape
-// that's at least the margin from every edge. Each loop has it on its left.
-pub fn loops_around(shape: Boundary, margin: F64) -> List<Ring> {
+// Returns none if the margin leaves nothing to fill.
+pub fn Area.of(take shape: Shape, margin: F64) -> Area? {
+  if margin == 0.0 { return Area { shape, margin, inset: none } }
+  inset = try shape.boundary_of_part(loops_around(shape, margin))
+  Area { shape, margin, inset }
+}
+
+// The rings that strokes end on, and that links follow.
+pub fn Area.boundary(self) -> read Boundary {
+  if @inset is some(inset) { inset } else { @shape.boundary }
+}
+
+// Whether the boundary is made of loops, which never cross and have the area beside them all the
+// way. If it isn't, it's the shape's own.
+pub fn Area.is_inset(self) -> Bool { @inset is not none }
+
+// The real edge, which an edge pass follows.
+pub fn Area.loops(self) -> List<Ring> {
+  if @inset is some(inset) { inset.rings } else { loops_around(@shape, @margin) }
+}
+
+// Returns the loops around the part of a shape that's at least the margin from every edge. Each has
+// that part on its left.
+pub fn loops_around(shape: Shape, margin: F64) -> List<Ring> {
   // This also keeps the ribbons about as small as the shape, so that its tolerance suits them.
-  bounds = Bounds.around(shape.rings[outline_index].corners)
+  bounds = Bounds.around(shape.outline().corners)
   if 2.0 * margin >= min(bounds.high.x - bounds.low.x, bounds.high.y - bounds.low.y) { return [] }
 
-  if margin > thin_margin_in_tolerances * shape.tolerance {
+  if margin > thin_margin_in_tolerances * shape.boundary.tolerance {
     between_ribbons(shape, margin)
   } else {
     inside_rings(shape, margin)
@@ -32,10 +61,10 @@ pub fn loops_around(shape: Boundary, margin: F64) -> List<Ring> {
 // The ribbons and rims cover every edge, so each gap between them is wholly in the shape or wholly
 // out of it. That saves finding where the rings cross, which a cloud of corners does millions of
 // times.
-fn between_ribbons(shape: Boundary, margin: F64) -> List<Ring> {
-  tolerance = shape.tolerance
-  var obstacles = ribbons_of(shape.rings[outline_index], margin, tolerance)
-  for hole in shape.rings[outline_index + 1..] {
+fn between_ribbons(shape: Shape, margin: F64) -> List<Ring> {
+  tolerance = shape.boundary.tolerance
+  var obstacles = ribbons_of(shape.outline(), margin, tolerance)
+  for hole in shape.holes() {
     if rim_around(hole, margin, tolerance) is some(rim) {
       obstacles.push(rim)
     } else {
@@ -54,16 +83,15 @@ fn between_ribbons(shape: Boundary, margin: F64) -> List<Ring> {
   loops
 }
 
-fn inside_rings(shape: Boundary, margin: F64) -> List<Ring> {
-  tolerance = shape.tolerance
-  var obstacles = shape.rings[outline_index + 1..].map(hole => inside(hole, tolerance))
+fn inside_rings(shape: Shape, margin: F64) -> List<Ring> {
+  tolerance = shape.boundary.tolerance
+  var obstacles = shape.holes().map(hole => inside(hole, tolerance))
   if margin > lost_margin_in_tolerances * tolerance {
-    for ring in shape.rings { obstacles.append(ribbons_of(ring, margin, tolerance)) }
+    for ring in shape.boundary.rings { obstacles.append(ribbons_of(ring, margin, tolerance)) }
   }
 
   // An obstacle that's turned around takes 1 from the winding number of each place that it covers.
-  edges =
-    inside(shape.rings[outline_index], tolerance) + turned_around(gathered(obstacles, tolerance))
+  edges = inside(shape.outline(), tolerance) + turned_around(gathered(obstacles, tolerance))
 
   loops_of(region_inside(edges, :positive, tolerance), tolerance)
 }

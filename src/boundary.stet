@@ -14,6 +14,7 @@ pub const outline_index = 0
 // This covers the rounding of numbers that are a hundred thousand spacings in size.
 const slack_in_spacings = 1e-10
 
+// The rings that strokes are cut from. They're a `Shape`'s, or the loops around a part of one.
 pub type Boundary {
   pub readonly rings: List<Ring>,
   // This many of the rings make up the outline, and the rest are holes. The outline encloses what's
@@ -25,6 +26,10 @@ pub type Boundary {
   // Places that are closer than this count as one. It includes the slack.
   pub readonly tolerance: F64,
 } where 1 <= outline_rings <= rings.size
+
+// A polygon's own rings: one outline, and its holes. They may cross, touch and lie along each
+// other.
+pub type Shape { pub readonly boundary: Boundary } where boundary.outline_rings == 1
 
 // Leaves out repeated corners, and returns none if the rest are too few to enclose anything.
 pub fn Ring.of(points: [Point]) -> Ring? {
@@ -48,12 +53,7 @@ pub fn Ring.edge(self, edge: Size) -> (Point, Point) {
 
 // Returns none if the outline encloses nothing. Corners are measured from the origin of the lines,
 // so its rounding counts toward the tolerance.
-pub fn Boundary.of(
-  outline: [Point],
-  holes: [List<Point>],
-  origin: Point,
-  spacing: F64,
-) -> Boundary? {
+pub fn Shape.of(outline: [Point], holes: [List<Point>], origin: Point, spacing: F64) -> Shape? {
   var rings: List<Ring> = [try Ring.of(outline)]
   rings.append(holes.filter_map(hole => Ring.of(hole)))
 
@@ -68,13 +68,23 @@ pub fn Boundary.of(
   // Shapes that share a corner need the same slack, so it comes from the spacing. The exception is
   // a shape that's within one spacing of zero, which that could swallow whole.
   slack = slack_in_spacings * min(spacing, size)
-  Boundary { rings, outline_rings: 1, slack, tolerance: tolerance + tolerance_at(origin) + slack }
+  tolerance = tolerance + tolerance_at(origin) + slack
+  Shape { boundary: Boundary { rings, outline_rings: 1, slack, tolerance } }
 }
 
-// Returns the boundary of a part of this one's shape, or none if that has no loops around it.
-pub fn Boundary.of_part(self, take loops: List<Ring>) -> Boundary? {
+pub fn Shape.outline(self) -> read Ring { @boundary.rings[outline_index] }
+
+pub fn Shape.holes(self) -> [Ring] { @boundary.rings[outline_index + 1..] }
+
+// Returns the boundary of a part of the shape, or none if that has no loops around it.
+pub fn Shape.boundary_of_part(self, take loops: List<Ring>) -> Boundary? {
   if loops.is_empty() { return none }
-  Boundary { outline_rings: loops.size, rings: loops, slack: @slack, tolerance: @tolerance }
+  Boundary {
+    outline_rings: loops.size,
+    rings: loops,
+    slack: @boundary.slack,
+    tolerance: @boundary.tolerance,
+  }
 }
 
 // To tell inside from outside, all of the outline's rings count as its first.

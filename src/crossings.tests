@@ -23,6 +23,6 @@ test "an edge has the same crossings whichever way its ring runs" (degrees: u8) 
 }
 
 test "a hole is crossed only by the lines that cross the outline" {
-  shape = boundary_of(rectangle(0.0, 0.0, 4.0, 2.0), [rectangle(1.0, -1e9, 2.0, 1e9)])
-  expect find_crossings(shape, unit_lines()).size == 8
+  boundary = boundary_of(rectangle(0.0, 0.0, 4.0, 2.0), [rectangle(1.0, -1e9, 2.0, 1e9)])
+  expect find_crossings(boundary, unit_lines()).size == 8
 }

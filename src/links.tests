@@ -25,32 +25,33 @@ test "a link goes around the corners between two lines, however the ring is writ
 }
 
 test "a link between strokes on one line takes the shorter way around their hole" {
-  shape = boundary_of(rectangle(0.0, 0.5, 9.0, 1.9), [rectangle(3.0, 0.75, 5.0, 1.5)])
-  expect link_from(shape, 0, :right, :up)
+  boundary = boundary_of(rectangle(0.0, 0.5, 9.0, 1.9), [rectangle(3.0, 0.75, 5.0, 1.5)])
+  expect link_from(boundary, 0, :right, :up)
     == [point(3.0, 1.0), point(3.0, 0.75), point(5.0, 0.75), point(5.0, 1.0)]
 }
 
 test "there's no link where a hole straddles the edge between two lines" {
   corners = rectangle(0.0, 0.0, 9.0, 3.0)
   start = each(0..4)
-  shape = boundary_of(corners[start..] + corners[..start], [rectangle(8.0, 0.25, 10.0, 0.75)])
-  expect link_from(shape, 0, :right, :up) is none and link_from(shape, 1, :right, :down) is none
-  expect link_from(shape, 0, :left, :up) is not none
-  expect link_from(shape, 1, :right, :up) is not none
+  boundary = boundary_of(corners[start..] + corners[..start], [rectangle(8.0, 0.25, 10.0, 0.75)])
+  expect link_from(boundary, 0, :right, :up) is none
+    and link_from(boundary, 1, :right, :down) is none
+  expect link_from(boundary, 0, :left, :up) is not none
+  expect link_from(boundary, 1, :right, :up) is not none
 }
 
 test "each link has its own stretches of an edge, and one that's blocked has none" {
-  shape = boundary_of(rectangle(0.0, 0.0, 9.0, 4.0), [rectangle(8.0, 1.25, 10.0, 1.75)])
-  strokes = Strokes.of(shape, unit_lines())
-  links = Links.of(strokes, find_contacts(shape))
-  found = links.stretches_on(Set.of([(0, 0), (0, 1)]), shape, strokes)
+  boundary = boundary_of(rectangle(0.0, 0.0, 9.0, 4.0), [rectangle(8.0, 1.25, 10.0, 1.75)])
+  strokes = Strokes.of(boundary, unit_lines())
+  links = Links.of(strokes, find_contacts(boundary))
+  found = links.stretches_on(Set.of([(0, 0), (0, 1)]), boundary, strokes)
   expect found.map(link => link.map(each => "{each.edge}: {each.from}..{each.to}").join(", "))
     == ["1: 0..0.25", "1: 0.5..0.75", "1: 0.75..1", "0: 0..1, 1: 0..0"]
 }
 
 test "a link to an earlier place on its own edge goes all the way around" {
-  shape = boundary_of(rectangle(0.0, 0.0, 9.0, 3.0))
-  crossings = Strokes.of(shape, unit_lines()).crossings
-  expect along_ring(shape.rings[0], crossings[2], crossings[1])
+  boundary = boundary_of(rectangle(0.0, 0.0, 9.0, 3.0))
+  crossings = Strokes.of(boundary, unit_lines()).crossings
+  expect along_ring(boundary.rings[0], crossings[2], crossings[1])
     == points([(9, 2), (9, 3), (0, 3), (0, 0), (9, 0), (9, 1)])
 }

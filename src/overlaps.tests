@@ -9,8 +9,8 @@ const site = point(431_200.7, 5_411_900.1)
 
 // Returns the numbers of the edges that are found.
 fn overlaps_in(outline: [Point]) -> Set<Size> {
-  shape = boundary_of(outline)
-  Set.of(overlapping_walls(walls_of(shape), 4.0 * shape.tolerance).map(wall => wall.index))
+  boundary = boundary_of(outline)
+  Set.of(overlapping_walls(walls_of(boundary), 4.0 * boundary.tolerance).map(wall => wall.index))
 }
 
 fn circle(corners: Int) -> List<Point> {

@@ -1,6 +1,6 @@
 // Tells which of many places are in a shape, by counting the edges that cross a ray from each.
 
-import ./boundary { Boundary, Ring, outline_index }
+import ./boundary { Ring, Shape, outline_index }
 import ./box_tree { Bounds, BoxTree }
 import ./geometry { Point, edges_around, in_frame, slant }
 import ./untangle { side_of }
@@ -8,14 +8,13 @@ import ./untangle { side_of }
 // Its place is in the frame of the rays, which run along the x axis.
 data Probe { index: Size, place: Point, is_inside: Bool = false }
 
-// The shape is a polygon's own, with one ring for its outline. Rounding decides for a place that's
-// much nearer to an edge than the tolerance.
-pub fn are_in_shape(places: [Point], shape: Boundary) -> List<Bool> {
+// Rounding decides for a place that's much nearer to an edge than the tolerance.
+pub fn are_in_shape(places: [Point], shape: Shape) -> List<Bool> {
   claim result.size == places.size
 
   tree = BoxTree(places.map(place => Bounds.around([place])))
   var is_in_shape = List.filled(places.size, false)
-  for index, ring in shape.rings {
+  for index, ring in shape.boundary.rings {
     // The outline comes first, so the holes overrule it.
     for item in enclosed(tree.overlapping(Bounds.around(ring.corners)), places, ring) {
       is_in_shape[item] = index == outline_index

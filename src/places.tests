@@ -1,6 +1,6 @@
 import random
 import ./geometry { point }
-import ./shapes { boundary_of, points, rectangle, winding_at }
+import ./shapes { shape_of, points, rectangle, winding_at }
 
 test "a place is in the shape if it's inside the outline and outside every hole" (seed: u32) {
   var rng = random.new(seed)
@@ -10,7 +10,7 @@ test "a place is in the shape if it's inside the outline and outside every hole"
 
   if Ring.of(rings[0]) is none { return }
   places = List.filled_by(rng.below(200), _ => point(rng.float(), rng.float()) * 9.0)
-  expect are_in_shape(places, boundary_of(rings[0], rings[1..])) == places.map(place => {
+  expect are_in_shape(places, shape_of(rings[0], rings[1..])) == places.map(place => {
     is_inside = rings.map(ring => winding_at(place, edges_around(ring)) % 2 != 0)
     is_inside[0] and not is_inside[1..].has(true)
   })
@@ -18,7 +18,8 @@ test "a place is in the shape if it's inside the outline and outside every hole"
 
 test "one tolerance from an edge is far enough to tell its sides apart" {
   site = each(point(0.0, 0.0), point(431_200.7, 5_411_900.1))
-  shape = boundary_of(rectangle(0.0, 0.0, 9.0, 9.0).map(corner => corner + site))
-  places = points([(-1, 0), (1, 0)]).map(way => site + point(0.0, 4.0) + way * shape.tolerance)
+  shape = shape_of(rectangle(0.0, 0.0, 9.0, 9.0).map(corner => corner + site))
+  places =
+    points([(-1, 0), (1, 0)]).map(way => site + point(0.0, 4.0) + way * shape.boundary.tolerance)
   expect are_in_shape(places, shape) == [false, true]
 }

@@ -1,7 +1,8 @@
 // Decides how the pen gets through one layer of a polygon's strokes: which links it may use, the
 // cells that those make, and its routes.
 
-import ./boundary { Boundary, EdgeStretch }
+import ./area { Area }
+import ./boundary { EdgeStretch, Shape }
 import ./cells { find_cells }
 import ./contacts { find_contacts }
 import ./links { Links }
@@ -14,14 +15,17 @@ pub data Plan { links: Links, cells: List<Size>, routes: List<Route> }
 // What could lead a link out of the area, as it follows a polygon's own rings. It's the same for
 // every layer.
 pub type Hazards {
-  shape: read Boundary,
+  shape: read Shape,
   contacts: List<EdgeStretch>,
   // The edges that may have seams. Finding the seams costs more, so that's only done under links.
   suspects: Set<(Size, Size)>,
 }
 
-pub fn Hazards.of(shape: Boundary) -> Hazards {
-  Hazards { shape, contacts: find_contacts(shape), suspects: find_suspects(shape) }
+// Returns none if every link is safe, as it is along the loops that a margin leaves.
+pub fn Hazards.of(area: Area) -> Hazards? {
+  if area.is_inset() { return none }
+  shape = area.shape
+  Hazards { shape, contacts: find_contacts(shape.boundary), suspects: find_suspects(shape) }
 }
 
 pub fn Plan.of(strokes: Strokes, hazards: Hazards?) -> Plan {
@@ -30,7 +34,7 @@ pub fn Plan.of(strokes: Strokes, hazards: Hazards?) -> Plan {
 
   found = hazards else return Plan.avoiding([], strokes)
   draft = Plan.avoiding(found.contacts, strokes)
-  seams = seams_under(draft.links, strokes, found.suspects, found.shape)
+  seams = seams_under(draft.links, strokes, found.suspects, found.shape.boundary)
   if seams.is_empty() { return draft }
 
   links = Links.of(strokes, seams + found.contacts)
@@ -56,7 +60,7 @@ fn Plan.avoiding(barriers: [EdgeStretch], strokes: Strokes) -> Plan {
   Plan { links, cells, routes }
 }
 
-pub spec fn Hazards.are_for(self, strokes: Strokes) -> Bool { strokes.is_on(@shape) }
+pub spec fn Hazards.are_for(self, strokes: Strokes) -> Bool { strokes.is_on(@shape.boundary) }
 
 // Every stroke has a cell and is in exactly one route, and the routes only use the plan's links.
 pub spec fn Plan.covers(self, strokes: Strokes) -> Bool {

@@ -41,9 +41,9 @@ fn found_for(polygon: Polygon, layer: Layer, settings: Settings) -> Found? {
 }
 
 fn area_of(polygon: Polygon, settings: Settings) -> Boundary? {
-  shape = try Boundary.of(polygon.outline, polygon.holes, settings.origin, settings.spacing)
-  if settings.margin == 0.0 { return shape }
-  shape.of_part(loops_around(shape, settings.margin))
+  shape = try Shape.of(polygon.outline, polygon.holes, settings.origin, settings.spacing)
+  if settings.margin == 0.0 { return shape.boundary }
+  shape.boundary_of_part(loops_around(shape, settings.margin))
 }
 
 fn lines_of(layer: Layer, settings: Settings) -> Lines? {
@@ -144,7 +144,7 @@ spec fn loops_for(polygon: Polygon, settings: Settings) -> List<Ring> {
 
 // Like `found_for`, this is ordinary code that only claims call.
 fn loops_found(polygon: Polygon, settings: Settings) -> List<Ring>? {
-  shape = try Boundary.of(polygon.outline, polygon.holes, settings.origin, settings.spacing)
+  shape = try Shape.of(polygon.outline, polygon.holes, settings.origin, settings.spacing)
   loops_around(shape, settings.margin)
 }
 

@@ -4,7 +4,7 @@
 // Contacts keep a link from going into a hole or out of the outline. So it only loses the area
 // beside it where another edge lies along its own, and only those edges are looked at.
 
-import ./boundary { Boundary, EdgeStretch, outline_index }
+import ./boundary { Boundary, EdgeStretch, Shape, outline_index }
 import ./box_tree { Bounds }
 import ./contacts { reach_in_tolerances, stretch_near }
 import ./geometry { Edge, Point, distance, distance_to_edge, in_frame, point, x_at }
@@ -28,10 +28,10 @@ type Scout {
 // middle. So a piece is tried near both ends.
 const probe_shares = [0.1, 0.9]
 
-// Returns the ring and number of each edge that may have a seam on it. The shape is a polygon's
-// own.
-pub fn find_suspects(shape: Boundary) -> Set<(Size, Size)> {
-  walls = overlapping_walls(walls_of(shape), reach_in_tolerances * shape.tolerance)
+// Returns the ring and number of each edge that may have a seam on it.
+pub fn find_suspects(shape: Shape) -> Set<(Size, Size)> {
+  walls =
+    overlapping_walls(walls_of(shape.boundary), reach_in_tolerances * shape.boundary.tolerance)
   Set.of(walls.map(wall => (wall.ring, wall.index)))
 }
 
@@ -41,26 +41,26 @@ pub fn seams_under(
   links: Links,
   strokes: Strokes,
   suspects: Set<(Size, Size)>,
-  shape: Boundary,
+  boundary: Boundary,
 ) -> List<EdgeStretch> {
-  proved require links.fits(strokes), strokes.is_on(shape)
+  proved require links.fits(strokes), strokes.is_on(boundary)
 
   if suspects.is_empty() { return [] }
-  passed = links.stretches_on(suspects, shape, strokes)
+  passed = links.stretches_on(suspects, boundary, strokes)
   if passed.is_empty() { return [] }
 
   var bounds = Bounds.around([])
   for link in passed {
     for stretch in link {
-      (from, to) = ends_of(stretch, shape)
+      (from, to) = ends_of(stretch, boundary)
       bounds = bounds.union(Bounds.around([from, to]))
     }
   }
 
-  var scout = Scout(shape, bounds), seams = List<EdgeStretch>()
+  var scout = Scout(boundary, bounds), seams = List<EdgeStretch>()
   for link in passed {
     for stretch in link {
-      share = scout.seam_on(ends_of(stretch, shape)) else continue
+      share = scout.seam_on(ends_of(stretch, boundary)) else continue
       fraction = stretch.from + (stretch.to - stretch.from) * share
       seams.push(EdgeStretch { ..stretch, from: fraction, to: fraction })
       break
@@ -70,25 +70,26 @@ pub fn seams_under(
   seams
 }
 
-fn ends_of(stretch: EdgeStretch, shape: Boundary) -> Edge {
-  proved require shape.has_edge(stretch.ring, stretch.edge)
+fn ends_of(stretch: EdgeStretch, boundary: Boundary) -> Edge {
+  proved require boundary.has_edge(stretch.ring, stretch.edge)
 
-  (start, end) = shape.rings[stretch.ring].edge(stretch.edge)
+  (start, end) = boundary.rings[stretch.ring].edge(stretch.edge)
   (start.mix(end, stretch.from), start.mix(end, stretch.to))
 }
 
 // It starts outside every ring, and only knows the walls on its way to the bounds and within them.
-fn Scout.new(shape: Boundary, bounds: Bounds) -> Scout {
-  reach = reach_in_tolerances * shape.tolerance
+fn Scout.new(boundary: Boundary, bounds: Bounds) -> Scout {
+  reach = reach_in_tolerances * boundary.tolerance
   var left = F64.infinity()
-  for ring in shape.rings { left = min(left, Bounds.around(ring.corners).low.x) }
+  for ring in boundary.rings { left = min(left, Bounds.around(ring.corners).low.x) }
 
   place = point(left - reach, bounds.low.y)
   range = bounds.union(Bounds.around([place])).grown(2.0 * reach)
-  walls = walls_of(shape).filter(wall => Bounds.around([wall.edge.0, wall.edge.1]).overlaps(range))
+  walls =
+    walls_of(boundary).filter(wall => Bounds.around([wall.edge.0, wall.edge.1]).overlaps(range))
   Scout {
-    walls: Walls(walls, shape.tolerance),
-    tolerance: shape.tolerance,
+    walls: Walls(walls, boundary.tolerance),
+    tolerance: boundary.tolerance,
     place,
     wrong_side: Set.of([outline_index]),
   }

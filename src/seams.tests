@@ -4,10 +4,10 @@ import ./shapes { boundary_of, points, rectangle, winding_at }
 
 // Lists the middle of the first seam on each edge, as "ring.edge: fraction".
 fn seams_in(outline: [Point], holes: [List<Point>] = []) -> List<Text> {
-  shape = boundary_of(outline, holes)
-  var scout = Scout(shape, Bounds.around(shape.rings.flat_map(ring => ring.corners)))
+  boundary = boundary_of(outline, holes)
+  var scout = Scout(boundary, Bounds.around(boundary.rings.flat_map(ring => ring.corners)))
   var seams = List<Text>()
-  for wall in walls_of(shape) {
+  for wall in walls_of(boundary) {
     share = scout.seam_on(wall.edge) else continue
     seams.push("{wall.ring}.{wall.index}: {share.round_to(6)}")
   }
@@ -67,13 +67,13 @@ test "a scout never loses count, even after places that are on an edge or a corn
     List.filled_by(8, _ => point(F64(rng.below(5)), F64(rng.below(5))) * 0.7)
   })
 
-  shape = boundary_of(rings[0], rings[1..])
-  var scout = Scout(shape, Bounds.around([point(0.0, 0.0), point(2.8, 2.8)]))
+  boundary = boundary_of(rings[0], rings[1..])
+  var scout = Scout(boundary, Bounds.around([point(0.0, 0.0), point(2.8, 2.8)]))
   for _ in 0..100 {
     // The way between two of these often goes along edges and through corners.
     place = point(F64(rng.below(9)), F64(rng.below(9))) * 0.35
     is_in_area = scout.finds_area_at(place)
-    if walls_of(shape).any(wall => distance_to_edge(place, wall.edge) < 1e-9) { continue }
+    if walls_of(boundary).any(wall => distance_to_edge(place, wall.edge) < 1e-9) { continue }
     is_inside = rings.map(ring => winding_at(place, edges_around(ring)) % 2 != 0)
     expect is_in_area == (is_inside == [true, false, false])
   }

@@ -1,6 +1,6 @@
 // Shapes for the tests to share.
 
-import ./boundary { Boundary }
+import ./boundary { Boundary, Shape }
 import ./geometry { Edge, Point, point }
 import ./lines { Lines }
 
@@ -15,8 +15,12 @@ pub fn diamond(x: F64, y: F64, radius: F64) -> List<Point> {
 }
 
 // It has next to no slack, so that a test of a stage sees all of the rounding.
+pub fn shape_of(outline: [Point], holes: [List<Point>] = []) -> Shape {
+  Shape.of(outline, holes, point(0.0, 0.0), 1e-100) else panic("the outline encloses nothing")
+}
+
 pub fn boundary_of(outline: [Point], holes: [List<Point>] = []) -> Boundary {
-  Boundary.of(outline, holes, point(0.0, 0.0), 1e-100) else panic("the outline encloses nothing")
+  shape_of(outline, holes).boundary
 }
 
 // Line n is y = n.

@@ -3,7 +3,7 @@
 // A step across a bulge in the area is safe, but one across a dent or the side of a hole isn't. Nor
 // is one that meets a hole which lies between two lines, and which the link goes around.
 
-import ./boundary { Boundary }
+import ./area { Area }
 import ./crossings { Crossing }
 import ./geometry { Edge, Point, distance, distance_to_edge, in_frame, is_same, point, x_at }
 import ./lines { Lines }
@@ -33,13 +33,14 @@ const anchor_share = 0.381966011250105
 // The area's edge may be this much nearer than the margin, and so may the ends of a step.
 const rounding_in_tolerances = 4.0
 
-// The area is what the margin leaves of the shape. It stops a little short around corners, so a
-// step is measured from the shape itself, unless the margin is too thin to tell from rounding.
-pub fn Shortcuts.of(shape: Boundary, area: Boundary, margin: F64) -> Shortcuts {
-  rounding = rounding_in_tolerances * area.tolerance
-  clearance: F64? = if margin > 2.0 * rounding { margin - rounding } else { none }
-  walls = Walls.of(if clearance is none { area } else { shape })
-  Shortcuts { walls, clearance, slack: area.slack, tolerance: area.tolerance }
+// The area stops a little short around corners, so a step is measured from the shape itself, unless
+// the margin is too thin to tell from rounding.
+pub fn Shortcuts.of(area: Area) -> Shortcuts {
+  boundary = area.boundary()
+  rounding = rounding_in_tolerances * boundary.tolerance
+  clearance: F64? = if area.margin > 2.0 * rounding { area.margin - rounding } else { none }
+  walls = Walls.of(if clearance is none { boundary } else { area.shape.boundary })
+  Shortcuts { walls, clearance, slack: boundary.slack, tolerance: boundary.tolerance }
 }
 
 // Leaves out a link's corners, if that's safe. The link starts at the end of the stroke that was

@@ -1,6 +1,6 @@
 import ./boundary { Ring }
 import ./geometry { Point, point }
-import ./shapes { boundary_of, diamond, points, rectangle, unit_lines }
+import ./shapes { boundary_of, diamond, points, rectangle, shape_of, unit_lines }
 
 // Lists the strokes on the lines y = n, as "y: from..to".
 fn strokes_in(outline: [Point], holes: [List<Point>] = []) -> List<Text> {
@@ -29,7 +29,8 @@ test "an outline of several rings may have pieces, and an island inside a gap" {
     rectangle(1.0, 2.5, 2.0, 3.5),
   ]
 
-  part = boundary_of(rectangle(0.0, 0.0, 9.0, 9.0)).of_part(loops.filter_map(each => Ring.of(each)))
+  rings = loops.filter_map(each => Ring.of(each))
+  part = shape_of(rectangle(0.0, 0.0, 9.0, 9.0)).boundary_of_part(rings)
   expect part is some(found)
     and strokes_inside(found) == ["1: 0..2", "1: 3..4", "1: 5..9", "3: 1..2"]
 }
@@ -85,11 +86,11 @@ test "a shape that lies between two lines has no strokes" {
 
 test "two crossings make a sliver only if each is on the other's edge" {
   // The hole's corner touches the outline's left edge, and its first edge leads away from it.
-  shape = boundary_of(rectangle(0.0, 0.0, 9.0, 4.0), [points([(0, 1), (3, 2), (3, 3)])])
+  boundary = boundary_of(rectangle(0.0, 0.0, 9.0, 4.0), [points([(0, 1), (3, 2), (3, 3)])])
   on_outline = crossing_at(point(0.0, 1.0), 0, 3)
-  expect is_sliver(on_outline, crossing_at(point(0.0, 1.0), 1, 0), shape)
-  expect not is_sliver(on_outline, crossing_at(point(3.0, 2.0), 1, 0), shape)
-  expect not is_sliver(crossing_at(point(3.0, 2.0), 1, 0), on_outline, shape)
+  expect is_sliver(on_outline, crossing_at(point(0.0, 1.0), 1, 0), boundary)
+  expect not is_sliver(on_outline, crossing_at(point(3.0, 2.0), 1, 0), boundary)
+  expect not is_sliver(crossing_at(point(3.0, 2.0), 1, 0), on_outline, boundary)
 }
 
 fn crossing_at(place: Point, ring: Size, edge: Size) -> Crossing {

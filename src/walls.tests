@@ -11,13 +11,13 @@ test "the index finds the walls that a plain search does" (
   quarters: Coordinate,
 ) {
   rings = holes.map(hole => hole.map(((x, y)) => point(F64(x), F64(y))))
-  shape = boundary_of(rectangle(0.0, 0.0, 20.0, 20.0), rings)
-  walls = Walls.of(shape)
+  boundary = boundary_of(rectangle(0.0, 0.0, 20.0, 20.0), rings)
+  walls = Walls.of(boundary)
   step = (point(F64(from.0), F64(from.1)), point(F64(to.0), F64(to.1)))
   reach = F64(quarters) / 4.0
 
   found = walls.near(step, reach)
-  for index, ring in shape.rings {
+  for index, ring in boundary.rings {
     expected = edges_around(ring.corners).filter(edge => walls.gap_between(step, edge) < reach)
     edges = found.filter(wall => wall.ring == index).map(wall => wall.edge)
     expect edges.size == expected.size and expected.all(edge => edges.has(edge))

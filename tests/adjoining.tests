@@ -51,7 +51,7 @@ test "an island makes up the strokes that its hole leaves out, in both layers" (
   var shore = hole[start..] + hole[..start]
   if rng.below(2) == 0 { shore.reverse() }
   parts = [Polygon { ..whole, holes: [hole] }, Polygon { outline: shore }]
-  expect_seamless(parts, whole, site.crossed(angle))
+  expect_parts_make_whole(parts, whole, site.crossed(angle))
 }
 
 test "shapes with holes line up, in both layers" (seed: u32, angle: Angle, site: Site) {
@@ -62,7 +62,7 @@ test "shapes with holes line up, in both layers" (seed: u32, angle: Angle, site:
   west = Polygon { outline: site.ring([(0, 0), low, high, (0, 12)]), holes: [holes[0]] }
   east = Polygon { outline: site.ring([low, (26, 0), (26, 12), high]), holes: [holes[1]] }
   outline = site.ring([(0, 0), low, (26, 0), (26, 12), high, (0, 12)])
-  expect_seamless([west, east], Polygon { outline, holes }, site.crossed(angle))
+  expect_parts_make_whole([west, east], Polygon { outline, holes }, site.crossed(angle))
 }
 
 test "a shared edge that lies along a line is drawn once" {
@@ -134,7 +134,7 @@ fn around(edit rng: random.Rng, x: Int, y: Int) -> List<(Int, Int)> {
 }
 
 // The parts' strokes meet to the last bit, and make those of the whole.
-fn expect_seamless(parts: [Polygon], whole: Polygon, settings: Settings) {
+fn expect_parts_make_whole(parts: [Polygon], whole: Polygon, settings: Settings) {
   cross_angle = settings.cross_angle else panic("both layers are compared")
   for (layer, angle) in [(Layer.main, settings.angle), (Layer.cross, cross_angle)] {
     along = Settings { ..settings, angle }

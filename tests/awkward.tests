@@ -1,6 +1,7 @@
 // Shapes whose rings cross, touch and run along each other, for the tests to share.
 
 import hatching { Point, Polygon, Settings, point }
+import math { tau }
 import random
 
 // On so small a grid, rings often cross and share edges, and lines often meet their corners.
@@ -12,6 +13,11 @@ pub const square: List<Point> = ring_of([(0, 0), (8, 0), (8, 8), (0, 8)])
 
 pub fn ring_of(corners: Corners) -> List<Point> { corners.map(((x, y)) => point(F64(x), F64(y))) }
 
+pub fn transformed(polygon: Polygon, move: fn(Point) -> Point) -> Polygon {
+  Polygon { outline: polygon.outline.map(move), holes: polygon.holes.map(hole => hole.map(move)) }
+}
+
+// The lines follow this step across the grid, and pass through its points.
 pub fn through_grid(x: Int, y: Int) -> Settings {
   step = point(F64(x), F64(y))
   Settings { spacing: 1.0 / max(step.length(), 1.0), angle: step.y.atan2(step.x).to_degrees() }
@@ -61,6 +67,18 @@ pub fn retraced_polygon(edit rng: random.Rng, degrees: F64, offset: Point) -> Po
   }
 
   Polygon { outline: rings[0], holes: rings[1..] }
+}
+
+// A circle that's drawn with a shaky hand, and half of the time rounded to pixels.
+pub fn traced(edit rng: random.Rng, center: Point, radius: F64, corners: Int) -> List<Point> {
+  pixel = radius / 10.0
+  ring = List.filled_by(corners, index => {
+    angle = tau * F64(index) / F64(corners)
+    center + point(angle.cos(), angle.sin()) * radius + point(rng.float(), rng.float()) * pixel
+  })
+
+  if rng.below(2) == 0 { return ring }
+  ring.map(corner => corner.map(part => (part / pixel).round() * pixel))
 }
 
 fn random_ring(edit rng: random.Rng, width: Int) -> List<Point> {

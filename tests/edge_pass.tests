@@ -4,8 +4,8 @@ import hatching { Point, Polygon, Run, Settings, hatch, point }
 import random
 import ../src/shapes { points, rectangle }
 import ./awkward { Corners, Holes, blocky_polygon, random_polygon, ring_of }
-import ./model { slack }
-import ./rules { expect_lengths }
+import ./checks { checked_passes, steps_of }
+import ./model
 
 test "overlapping holes are gone around as one, and crossed strokes don't double the pass" {
   lawn = Polygon {
@@ -71,36 +71,6 @@ test "the passes are each polygon's real edge, when rings meet only to within ro
   for index, polygon in polygons {
     expect_real_edge(passes.filter(run => run.polygon == index), polygon)
   }
-}
-
-// Returns the edge passes, once it has checked their form and their order, and that they leave the
-// other runs alone.
-pub fn checked_passes(polygons: [Polygon], settings: Settings) -> List<Run> {
-  others = hatch(polygons, settings).runs
-  result = hatch(polygons, Settings { ..settings, edge_pass: true })
-  expect result.runs[..others.size] == others and others.all(run => run.layer != :edge)
-  expect_lengths(result)
-
-  passes = copy result.runs[others.size..]
-  var pen = others.last()?.points.last()
-  for index, run in passes {
-    expect run.layer == :edge and run.strokes.is_empty() and run.polygon < polygons.size
-    expect run.points.size > 3 and run.points.first() == run.points.last()
-    if pen is some(place) {
-      corners = passes[index..].flat_map(each => each.points)
-      expect corners.all(corner => (corner - place).length() >= run.travel_length - slack)
-    }
-
-    pen = run.points.last()
-  }
-
-  passes
-}
-
-pub fn steps_of(runs: [Run]) -> List<(Point, Point)> {
-  runs.flat_map(
-    run => List.filled_by(run.points.size - 1, at => (run.points[at], run.points[at + 1]))
-  )
 }
 
 fn expect_real_edge(passes: [Run], polygon: Polygon) {

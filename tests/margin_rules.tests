@@ -4,10 +4,11 @@ import hatching { Point, Polygon, Run, Settings, hatch, point }
 import math { tau }
 import random
 import ../src/shapes { winding_at }
-import ./awkward { Corners, Holes, blocky_polygon, random_polygon, ring_of, square, through_grid }
-import ./edge_pass { checked_passes, steps_of }
+import ./awkward {
+  Corners, Holes, blocky_polygon, random_polygon, ring_of, square, through_grid, traced,
+}
+import ./checks { checked_passes, expect_drawing_order, expect_whole_cells, steps_of, stretches_of }
 import ./model { slack }
-import ./rules { expect_drawing_order, expect_whole_cells, stretches_of }
 
 type Quarters = Int where 1 <= it <= 8
 
@@ -18,7 +19,7 @@ test "the rules hold for any rings on a small grid" (
   margin: Quarters,
 ) {
   polygon = Polygon { outline: ring_of(outline), holes: holes.map(hole => ring_of(hole)) }
-  expect_rules(polygon, Settings { spacing: 0.5, margin: F64(margin) / 4.0 })
+  expect_fills_to_margin(polygon, Settings { spacing: 0.5, margin: F64(margin) / 4.0 })
 }
 
 test "the rules hold when gaps and lines meet the margin only to within rounding" (seed: u32) {
@@ -27,7 +28,12 @@ test "the rules hold when gaps and lines meet the margin only to within rounding
   for polygon in [blocky_polygon(edit rng), random_polygon(edit rng, 0.7, origin)] {
     grid = through_grid(rng.below(7) - 3, rng.below(3))
     margin = 0.35 * grid.spacing * F64(1 + rng.below(3))
-    expect_rules(polygon, Settings { ..grid, spacing: 0.35 * grid.spacing, origin, margin })
+    expect_fills_to_margin(polygon, Settings {
+      ..grid,
+      spacing: 0.35 * grid.spacing,
+      origin,
+      margin,
+    })
   }
 }
 
@@ -35,13 +41,16 @@ test "the rules hold for a margin of any size, down to far below rounding" (seed
   var rng = random.new(seed)
   polygon = random_polygon(edit rng, 0.7, point(100.1, -30.3))
   for margin in [rng.float(), 10.0.pow(-14.0 * rng.float()), 3e-10 * rng.float(), 1e-300] {
-    expect_rules(polygon, Settings { spacing: 0.35, angle: 180.0 * rng.float(), margin })
+    expect_fills_to_margin(polygon, Settings { spacing: 0.35, angle: 180.0 * rng.float(), margin })
   }
 }
 
 test "the rules hold for a margin that's just over the rounding" {
   outline = ring_of([(4, 5), (1, 5), (6, 0), (8, 5)]).map(each => each * 0.7 + point(100.1, -30.3))
-  expect_rules(Polygon { outline }, Settings { spacing: 0.35, angle: 157.6, margin: 6.65e-11 })
+  expect_fills_to_margin(
+    Polygon { outline },
+    Settings { spacing: 0.35, angle: 157.6, margin: 6.65e-11 },
+  )
 }
 
 test "the rules hold for traced rings, whose edges are much shorter than the margin" (seed: u32) {
@@ -49,7 +58,7 @@ test "the rules hold for traced rings, whose edges are much shorter than the mar
   outline = traced(edit rng, point(0.0, 0.0), 4.0, 50)
   hole = traced(edit rng, point(3.0 * rng.float(), 0.0), 0.3, 20)
   settings = Settings { spacing: 1.0, angle: 180.0 * rng.float(), margin: 1.0 + rng.float() }
-  expect_rules(Polygon { outline, holes: [hole] }, settings)
+  expect_fills_to_margin(Polygon { outline, holes: [hole] }, settings)
 }
 
 test "the rules hold for dented holes of about the margin's size, or far smaller" (seed: u32) {
@@ -64,7 +73,7 @@ test "the rules hold for dented holes of about the margin's size, or far smaller
   })
 
   settings = Settings { spacing: 0.5, angle: 180.0 * rng.float(), margin: 0.1 + rng.float() }
-  expect_rules(Polygon { outline: square, holes }, settings)
+  expect_fills_to_margin(Polygon { outline: square, holes }, settings)
 }
 
 test "the rules hold for rings with a pause in them, where the corners make a cloud" (seed: u32) {
@@ -76,39 +85,11 @@ test "the rules hold for rings with a pause in them, where the corners make a cl
   }
 
   settings = Settings { spacing: 0.5, angle: 180.0 * rng.float(), margin: 0.5 * rng.float() }
-  expect_rules(Polygon { outline: rings[0], holes: [rings[1]] }, settings)
+  expect_fills_to_margin(Polygon { outline: rings[0], holes: [rings[1]] }, settings)
 }
 
-test "the unit makes no difference, from tiny to huge" (seed: u32) {
-  var rng = random.new(seed)
-  polygon = random_polygon(edit rng, 1.0, point(0.0, 0.0))
-  settings = Settings { spacing: 0.5, angle: 30.0, margin: 0.25, edge_pass: true }
-  expected = hatch([polygon], settings).runs.map(run => run.points)
-  for exponent in [-300, 300] {
-    scale = 1.0.ldexp(exponent)
-    scaled = Polygon {
-      outline: polygon.outline.map(corner => corner * scale),
-      holes: polygon.holes.map(hole => hole.map(corner => corner * scale)),
-    }
-
-    runs = hatch([scaled], Settings { ..settings, spacing: 0.5 * scale, margin: 0.25 * scale }).runs
-    expect runs.map(run => run.points.map(each => each * (1.0 / scale))) == expected
-  }
-}
-
-// A circle that's drawn with a shaky hand, and half of the time rounded to pixels.
-pub fn traced(edit rng: random.Rng, center: Point, radius: F64, corners: Int) -> List<Point> {
-  pixel = radius / 10.0
-  ring = List.filled_by(corners, index => {
-    angle = tau * F64(index) / F64(corners)
-    center + point(angle.cos(), angle.sin()) * radius + point(rng.float(), rng.float()) * pixel
-  })
-
-  if rng.below(2) == 0 { return ring }
-  ring.map(corner => corner.map(part => (part / pixel).round() * pixel))
-}
-
-fn expect_rules(given: Polygon, settings: Settings) {
+// The strokes cover the area, the links and passes follow its edge, and nothing comes any nearer.
+fn expect_fills_to_margin(given: Polygon, settings: Settings) {
   polygon = model.tidied(given)
   runs = hatch([given], settings).runs
   passes = checked_passes([given], settings)

@@ -4,16 +4,18 @@ import hatching { Hatching, Layer, Point, Polygon, Run, Settings, Stroke, hatch,
 import random
 import ./awkward {
   Corners, Holes, blocky_polygon, random_polygon, retraced_polygon, ring_of, square, through_grid,
+  transformed,
 }
-import ./model { Stretch, slack }
+import ./checks { expect_drawing_order, expect_lengths, expect_whole_cells, stretches_of }
+import ./model { slack }
 
-// The lines follow this step across the grid, and pass through its points.
+// A step for `through_grid`.
 data Step { x: Int where -3 <= it <= 3, y: Int where 1 <= it <= 3 }
 
 test "the rules hold for any rings on a small grid" (outline: Corners, holes: Holes, step: Step) {
   polygon = Polygon { outline: ring_of(outline), holes: holes.map(hole => ring_of(hole)) }
-  expect_rules([polygon], Settings { spacing: 1.0, cross_angle: 90.0 })
-  expect_rules([polygon], through_grid(step.x, step.y))
+  expect_matches_model([polygon], Settings { spacing: 1.0, cross_angle: 90.0 })
+  expect_matches_model([polygon], through_grid(step.x, step.y))
 }
 
 test "the rules hold at any angle, when the numbers aren't round" (seed: u32) {
@@ -22,7 +24,7 @@ test "the rules hold at any angle, when the numbers aren't round" (seed: u32) {
     polygon = random_polygon(edit rng, 0.7, point(100.1, -30.3))
     angle = F64(rng.below(720) - 360)
     cross_angle = angle + F64(1 + rng.below(179))
-    expect_rules([polygon], Settings {
+    expect_matches_model([polygon], Settings {
       spacing: 0.35,
       angle,
       cross_angle,
@@ -37,7 +39,11 @@ test "the rules hold when lines meet corners only to within rounding" (seed: u32
     origin = point(100.1, -30.3)
     settings = through_grid(rng.below(7) - 3, rng.below(3))
     polygon = random_polygon(edit rng, 0.7, origin)
-    expect_rules([polygon], Settings { ..settings, spacing: 0.7 * settings.spacing, origin })
+    expect_matches_model([polygon], Settings {
+      ..settings,
+      spacing: 0.7 * settings.spacing,
+      origin,
+    })
   }
 }
 
@@ -51,8 +57,8 @@ test "the rules hold for each of several polygons, and after one that's empty" (
   }
 
   angle = F64(15 * rng.below(12))
-  expect_rules(polygons, Settings { spacing: 0.5, angle })
-  expect_rules(polygons, Settings { spacing: 0.5, angle, cross_angle: angle + 60.0 })
+  expect_matches_model(polygons, Settings { spacing: 0.5, angle })
+  expect_matches_model(polygons, Settings { spacing: 0.5, angle, cross_angle: angle + 60.0 })
 }
 
 test "each polygon has its own holes and both layers, wherever it is in the list" {
@@ -64,30 +70,13 @@ test "each polygon has its own holes and both layers, wherever it is in the list
   ]
 
   polygons.swap(0, each(0..4))
-  expect_rules(polygons, Settings { spacing: 1.0, cross_angle: 90.0 })
+  expect_matches_model(polygons, Settings { spacing: 1.0, cross_angle: 90.0 })
 }
 
 test "a line that cuts a sliver off a corner still makes a stroke" {
   origin = point(100.1, -30.3)
   outline = ring_of([(4, 6), (6, 6), (4, 3), (7, 7), (5, 8)]).map(corner => corner * 0.7 + origin)
-  expect_rules([Polygon { outline }], Settings { spacing: 0.35, angle: 127.0, origin })
-}
-
-test "the unit makes no difference, from tiny to huge" (seed: u32) {
-  var rng = random.new(seed)
-  polygon = random_polygon(edit rng, 1.0, point(0.0, 0.0))
-  settings = Settings { spacing: 0.5, angle: F64(15 * rng.below(12)) }
-  expected = hatch([polygon], settings).runs.map(run => run.points)
-  for exponent in [-300, 300] {
-    scale = 1.0.ldexp(exponent)
-    scaled = Polygon {
-      outline: polygon.outline.map(corner => corner * scale),
-      holes: polygon.holes.map(hole => hole.map(corner => corner * scale)),
-    }
-
-    runs = hatch([scaled], Settings { ..settings, spacing: 0.5 * scale }).runs
-    expect runs.map(run => run.points.map(each => each * (1.0 / scale))) == expected
-  }
+  expect_matches_model([Polygon { outline }], Settings { spacing: 0.35, angle: 127.0, origin })
 }
 
 test "nothing strays on map coordinates, or when the origin is far away" (seed: u32) {
@@ -109,10 +98,7 @@ test "the strokes are the same on map coordinates, or when the origin is far awa
     grid = through_grid(rng.below(7) - 3, rng.below(3))
     settings = Settings { ..grid, spacing: 0.7 * grid.spacing }
     polygon = random_polygon(edit rng, 0.7, near)
-    moved = Polygon {
-      outline: polygon.outline.map(corner => corner + offset),
-      holes: polygon.holes.map(hole => hole.map(corner => corner + offset)),
-    }
+    moved = transformed(polygon, corner => corner + offset)
 
     level = model.direction_of(settings.angle).cross(offset - origin) / settings.spacing
     shift = level.round().to_int() else panic("it's a few million")
@@ -155,7 +141,7 @@ test "no link goes between two holes, or behind one that's flush with the outlin
     grid = through_grid(rng.below(7) - 3, rng.below(3))
     spacing = 0.7 * grid.spacing * F64(1 + rng.below(3))
     settings = Settings { ..grid, spacing, origin: point(100.1, -30.3) }
-    expect_rules([polygon], settings)
+    expect_matches_model([polygon], settings)
   }
 }
 
@@ -192,7 +178,8 @@ test "a shape or a hole is ignored only if it's as thin as rounding" {
     == 1 + Int(is_seen)
 }
 
-fn expect_rules(polygons: [Polygon], settings: Settings) {
+// With no margin, the strokes are the model's, and the runs are safe, in order and measured right.
+fn expect_matches_model(polygons: [Polygon], settings: Settings) {
   result = hatch(polygons, settings)
   expect result.runs.all(run => run.polygon < polygons.size)
   for index, polygon in polygons {
@@ -217,21 +204,6 @@ fn expect_layer(runs: [Run], polygon: Polygon, settings: Settings) {
   expect_each_stroke_once(runs.flat_map(run => run.strokes), polygon, settings)
   expect_whole_cells(runs, settings)
   for run in runs { expect_safe_path(run, polygon) }
-}
-
-// Returns the strokes in order, once it has checked that each is on its line.
-pub fn stretches_of(strokes: [Stroke], settings: Settings) -> List<Stretch> {
-  direction = model.direction_of(settings.angle)
-  var found = List<Stretch>()
-  for stroke in strokes {
-    (from, to) = (stroke.from - settings.origin, stroke.to - settings.origin)
-    expect direction.cross(from).is_near(F64(stroke.line) * settings.spacing, slack)
-    expect direction.cross(to).is_near(F64(stroke.line) * settings.spacing, slack)
-    (a, b) = (direction.dot(from), direction.dot(to))
-    found.push(Stretch { line: stroke.line, from: min(a, b), to: max(a, b) })
-  }
-
-  found.sorted_by(stretch => (stretch.line, stretch.from))
 }
 
 fn expect_each_stroke_once(strokes: [Stroke], polygon: Polygon, settings: Settings) {
@@ -263,57 +235,4 @@ fn expect_safe_path(run: Run, polygon: Polygon) {
   }
 
   expect drawn == run.strokes.size
-}
-
-// Each cell is drawn in one go, a line at a time, turning around after each.
-pub fn expect_whole_cells(runs: [Run], settings: Settings) {
-  direction = model.direction_of(settings.angle)
-  var seen = Set<Int>()
-  for run in runs {
-    for cell in run.strokes.chunks_by(stroke => stroke.cell) {
-      expect not seen.has(cell[0].cell)
-      seen.add(cell[0].cell)
-      expect (cell[cell.size - 1].line - cell[0].line).abs() == cell.size - 1
-      for index in 1..cell.size {
-        (a, b) = (cell[index - 1], cell[index])
-        expect (b.line - a.line).abs() == 1
-        expect (direction.dot(a.to - a.from) > 0.0) != (direction.dot(b.to - b.from) > 0.0)
-      }
-    }
-  }
-
-  // They're numbered from 0, with no gaps.
-  expect seen.all(cell => cell < seen.size)
-}
-
-// The first run has the lowest line of the first polygon and layer with any. After that, no run
-// that's left has an end that's nearer than the start of the next.
-pub fn expect_drawing_order(runs: [Run]) {
-  first = runs.first() else return
-  places =
-    runs.map(run => (run.polygon, Int(run.layer), run.strokes.map(each => each.line).min() else 0))
-  expect places.min() == places[0]
-
-  var pen = first.points[first.points.size - 1]
-  for index in 1..runs.size {
-    ends = runs[index..].flat_map(run => [run.points[0], run.points[run.points.size - 1]])
-    expect ends.all(end => (end - pen).length() >= (ends[0] - pen).length() - slack)
-    pen = ends[1]
-  }
-}
-
-pub fn expect_lengths(result: Hatching) {
-  var pen: Point? = none, drawn = 0.0, travel = 0.0
-  for run in result.runs {
-    gap = (run.points[0] - (pen else run.points[0])).length()
-    var length = 0.0
-    for index in 1..run.points.size {
-      length += (run.points[index] - run.points[index - 1]).length()
-    }
-
-    expect run.travel_length.is_near(gap, slack) and run.drawn_length.is_near(length, slack)
-    (pen, drawn, travel) = (run.points.last(), drawn + length, travel + gap)
-  }
-
-  expect result.drawn_length.is_near(drawn, slack) and result.travel_length.is_near(travel, slack)
 }

@@ -2,7 +2,7 @@
 
 import hatching { Point, Polygon, Run, Settings, hatch, point }
 import ../src/shapes { points, rectangle }
-import ./edge_pass { steps_of }
+import ./checks { steps_of }
 
 test "no link follows the slit that joins a pond to its island" {
   pond = lawn_with_pond(way_back: each(halves([(4, 9)]), halves([(12, 9), (4, 9)])))

@@ -3,11 +3,10 @@
 import hatching { Point, Polygon, Run, Settings, Stroke, hatch, point }
 import random
 import ./awkward {
-  Corners, Holes, blocky_polygon, random_polygon, retraced_polygon, ring_of, through_grid,
+  Corners, Holes, blocky_polygon, random_polygon, retraced_polygon, ring_of, through_grid, traced,
 }
-import ./margin_rules { traced }
+import ./checks { expect_lengths }
 import ./model
-import ./rules { expect_lengths }
 
 type Quarters = Int where 0 <= it <= 4
 
@@ -18,13 +17,17 @@ test "the rules hold for any rings on a small grid" (
   margin: Quarters,
 ) {
   polygon = Polygon { outline: ring_of(outline), holes: holes.map(hole => ring_of(hole)) }
-  expect_rules([polygon], Settings { spacing: 1.0, cross_angle: 90.0 })
-  expect_rules([polygon], Settings { spacing: 3.0, cross_angle: 90.0, margin: F64(margin) / 4.0 })
+  expect_straightened([polygon], Settings { spacing: 1.0, cross_angle: 90.0 })
+  expect_straightened([polygon], Settings {
+    spacing: 3.0,
+    cross_angle: 90.0,
+    margin: F64(margin) / 4.0,
+  })
 }
 
 test "the rules hold when a link goes over the whole of the next stroke" {
   outline = ring_of([(0, 1), (1, 3), (0, 3), (1, 3), (0, 4)])
-  expect_rules([Polygon { outline }], Settings { spacing: 1.0, cross_angle: 90.0 })
+  expect_straightened([Polygon { outline }], Settings { spacing: 1.0, cross_angle: 90.0 })
 }
 
 test "the rules hold when steps meet corners and seams only to within rounding" (seed: u32) {
@@ -39,7 +42,7 @@ test "the rules hold when steps meet corners and seams only to within rounding" 
 
     grid = through_grid(rng.below(7) - 3, rng.below(3))
     spacing = 0.7 * grid.spacing * F64(1 + rng.below(5))
-    expect_rules(polygons, Settings { ..grid, spacing, origin })
+    expect_straightened(polygons, Settings { ..grid, spacing, origin })
   }
 }
 
@@ -48,7 +51,7 @@ test "the rules hold for a margin of any size, down to far below rounding" (seed
   polygon = random_polygon(edit rng, 0.7, point(100.1, -30.3))
   for margin in [0.5 * rng.float(), 10.0.pow(-14.0 * rng.float()), 2e-9 * rng.float(), 1e-300] {
     settings = Settings { spacing: 0.2 + rng.float(), angle: 180.0 * rng.float(), margin }
-    expect_rules([polygon], Settings { ..settings, edge_pass: true })
+    expect_straightened([polygon], Settings { ..settings, edge_pass: true })
   }
 }
 
@@ -60,8 +63,11 @@ test "the rules hold for traced rings, with specks between the lines" (seed: u32
   })
 
   settings = Settings { spacing: 0.5 + 2.0 * rng.float(), angle: 180.0 * rng.float() }
-  expect_rules([Polygon { outline, holes }], settings)
-  expect_rules([Polygon { outline, holes }], Settings { ..settings, margin: 0.3 * rng.float() })
+  expect_straightened([Polygon { outline, holes }], settings)
+  expect_straightened([Polygon { outline, holes }], Settings {
+    ..settings,
+    margin: 0.3 * rng.float(),
+  })
 }
 
 test "the rules hold on map coordinates, or when the origin is far away" (seed: u32) {
@@ -69,7 +75,11 @@ test "the rules hold on map coordinates, or when the origin is far away" (seed: 
   (near, far) = (point(0.0, 0.0), point(431_200.7, 5_411_900.1))
   for (offset, origin) in [(far, near), (far, far), (near, far)] {
     polygon = random_polygon(edit rng, 0.7, offset)
-    expect_rules([polygon], Settings { spacing: 1.1, angle: F64(15 * rng.below(12)), origin })
+    expect_straightened([polygon], Settings {
+      spacing: 1.1,
+      angle: F64(15 * rng.below(12)),
+      origin,
+    })
   }
 }
 
@@ -106,26 +116,8 @@ fn slight_tilt(edit rng: random.Rng) -> F64 {
   10.0.pow(-1.0 - 10.0 * rng.float()) * if rng.below(2) == 0 { 1.0 } else { -1.0 }
 }
 
-test "the unit makes no difference, from tiny to huge" (seed: u32) {
-  var rng = random.new(seed)
-  polygon = random_polygon(edit rng, 1.0, point(0.0, 0.0))
-  margin = 0.25 * F64(rng.below(2))
-  settings = Settings { spacing: 1.5, angle: 30.0, margin, straight_links: true }
-  expected = hatch([polygon], settings).runs.map(run => run.points)
-  for exponent in [-300, 300] {
-    scale = 1.0.ldexp(exponent)
-    scaled = Polygon {
-      outline: polygon.outline.map(corner => corner * scale),
-      holes: polygon.holes.map(hole => hole.map(corner => corner * scale)),
-    }
-
-    runs =
-      hatch([scaled], Settings { ..settings, spacing: 1.5 * scale, margin: margin * scale }).runs
-    expect runs.map(run => run.points.map(each => each * (1.0 / scale))) == expected
-  }
-}
-
-fn expect_rules(polygons: [Polygon], settings: Settings) {
+// Turning straight links on straightens each link that it safely can, and changes nothing else.
+fn expect_straightened(polygons: [Polygon], settings: Settings) {
   plain = hatch(polygons, settings)
   result = hatch(polygons, Settings { ..settings, straight_links: true })
   expect result.runs.size == plain.runs.size and result.travel_length == plain.travel_length

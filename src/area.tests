@@ -1,6 +1,6 @@
 import random
 import ./geometry { path_length, point }
-import ./shapes { shape_of, points, rectangle }
+import ./shapes { off_grid, points, rectangle, shape_of }
 
 fn lengths_of(loops: [Ring]) -> List<F64> {
   loops.map(ring => path_length(ring.corners + [ring.corners[0]])).sorted()
@@ -32,7 +32,7 @@ test "a margin of about the tolerance leaves no sliver along an edge" (seed: u32
   for _ in 0..50 {
     corners = points(List.filled_by(5, _ => (rng.below(9), rng.below(9))))
     if Ring.of(corners) is none { continue }
-    shape = shape_of(corners.map(corner => corner * 0.7 + point(100.1, -30.3)))
+    shape = shape_of(corners.map(corner => corner * 0.7 + off_grid))
     for ring in loops_around(shape, 6.0 * rng.float() * shape.boundary.tolerance) {
       start = ring.corners[0]
       twice_area = edges_around(ring.corners).sum(((from, to)) => (from - start).cross(to - start))

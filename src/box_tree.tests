@@ -1,14 +1,11 @@
-type Coordinate = Int where 0 <= it <= 20
-type Place = (Coordinate, Coordinate)
-
-fn at(place: Place) -> Point { point(F64(place.0), F64(place.1)) }
+import ./shapes { Place, point_at }
 
 test "the tree finds the boxes that a plain search does" (
   boxes: List<(Place, Place)>,
   query: (Place, Place),
 ) {
-  all = boxes.map(((a, b)) => Bounds.around([at(a), at(b)]))
-  wanted = Bounds.around([at(query.0), at(query.1)])
+  all = boxes.map(((a, b)) => Bounds.around([point_at(a), point_at(b)]))
+  wanted = Bounds.around([point_at(query.0), point_at(query.1)])
   var expected = List<Size>()
   for item, bounds in all {
     gap = bounds.low.max(wanted.low) - bounds.high.min(wanted.high)
@@ -19,15 +16,15 @@ test "the tree finds the boxes that a plain search does" (
 }
 
 test "the nearest item is the nearest of those that are left" (places: List<Place>, from: Place) {
-  var tree = BoxTree(places.map(place => Bounds.around([at(place)])))
+  var tree = BoxTree(places.map(place => Bounds.around([point_at(place)])))
   var found = List<Int>()
-  while tree.nearest(at(from)) is some(item) {
+  while tree.nearest(point_at(from)) is some(item) {
     found.push(item)
     tree.remove(item)
   }
 
   expect found.sorted() == List.filled_by(places.size, item => item)
-  expect found.map(item => (at(places[item]) - at(from)).length_squared()).is_sorted()
+  expect found.map(item => (point_at(places[item]) - point_at(from)).length_squared()).is_sorted()
 }
 
 test "the curve steps from each cell of a grid to one beside it" {

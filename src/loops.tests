@@ -1,7 +1,6 @@
-import math { tau }
 import random
 import ./geometry { edges_around, point }
-import ./shapes { points, rectangle }
+import ./shapes { circle, points, rectangle }
 
 test "edges are joined into their loops, whatever their order" (seed: u32) {
   var rng = random.new(seed)
@@ -21,11 +20,6 @@ test "a place where the edge goes straight on isn't a corner" {
 }
 
 test "a fine curve keeps its corners, though each is nearly straight" {
-  circle = List.filled_by(1000, index => {
-    angle = tau * F64(index) / 1000.0
-    point(angle.cos(), angle.sin())
-  })
-
-  ring = circle[..each(500, 1000)]
+  ring = circle(1.0, 1000)[..each(500, 1000)]
   expect loops_of(edges_around(ring), 1e-3).map(found => found.corners.size) == [ring.size]
 }

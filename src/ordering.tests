@@ -1,12 +1,7 @@
-import ./geometry { point }
-
-type Coordinate = Int where 0 <= it <= 20
-type Place = (Coordinate, Coordinate)
-
-fn at(place: Place) -> Point { point(F64(place.0), F64(place.1)) }
+import ./shapes { Place, point_at }
 
 test "each run is visited once, and no run that's left is nearer" (runs: List<(Place, Place)>) {
-  ends = runs.map(((start, finish)) => (at(start), at(finish)))
+  ends = runs.map(((start, finish)) => (point_at(start), point_at(finish)))
   visits = order_by_travel(ends)
   expect visits.map(visit => Int(visit.run)).sorted() == List.filled_by(runs.size, run => run)
 

@@ -2,22 +2,13 @@ import math { tau }
 import random
 import ./boundary { Ring }
 import ./geometry { edges_around, point }
-import ./shapes { boundary_of, points }
+import ./shapes { boundary_of, circle, map_site, points }
 import ./walls { walls_of }
-
-const site = point(431_200.7, 5_411_900.1)
 
 // Returns the numbers of the edges that are found.
 fn overlaps_in(outline: [Point]) -> Set<Size> {
   boundary = boundary_of(outline)
   Set.of(overlapping_walls(walls_of(boundary), 4.0 * boundary.tolerance).map(wall => wall.index))
-}
-
-fn circle(corners: Int) -> List<Point> {
-  List.filled_by(corners, index => {
-    angle = tau * F64(index) / F64(corners)
-    site + point(angle.cos(), angle.sin()) * 0.1
-  })
 }
 
 test "the walls that share a stretch are found, however the ring is turned" (seed: u32) {
@@ -29,7 +20,7 @@ test "the walls that share a stretch are found, however the ring is turned" (see
     .filter(index => edges.count(other => share_a_stretch(edges[index], other)) > 1)
 
   angle = F64(rng.below(2)) * tau * rng.float()
-  turned = ring.corners.map(corner => corner.rotate(point(angle.cos(), angle.sin())) + site)
+  turned = ring.corners.map(corner => corner.rotate(point(angle.cos(), angle.sin())) + map_site)
   found = overlaps_in(turned)
   expect expected.all(index => found.has(index))
 }
@@ -40,9 +31,9 @@ test "walls that are only parallel, or carry on from each other, aren't found" {
 
 // Each edge is so short that rounding could give it the direction of the next.
 test "on a fine curve, only the slit is found" {
-  ring = circle(4000)
+  ring = circle(0.1, 4000).map(corner => corner + map_site)
   expect overlaps_in(ring).is_empty()
-  expect overlaps_in([ring[0], site] + ring) == Set.of([0, 1])
+  expect overlaps_in([ring[0], map_site] + ring) == Set.of([0, 1])
 }
 
 // The corners are whole numbers, so this is exact.

@@ -1,6 +1,6 @@
 import random
 import ./geometry { point }
-import ./shapes { shape_of, points, rectangle, winding_at }
+import ./shapes { map_site, points, rectangle, shape_of, winding_at }
 
 test "a place is in the shape if it's inside the outline and outside every hole" (seed: u32) {
   var rng = random.new(seed)
@@ -17,7 +17,7 @@ test "a place is in the shape if it's inside the outline and outside every hole"
 }
 
 test "one tolerance from an edge is far enough to tell its sides apart" {
-  site = each(point(0.0, 0.0), point(431_200.7, 5_411_900.1))
+  site = each(point(0.0, 0.0), map_site)
   shape = shape_of(rectangle(0.0, 0.0, 9.0, 9.0).map(corner => corner + site))
   places =
     points([(-1, 0), (1, 0)]).map(way => site + point(0.0, 4.0) + way * shape.boundary.tolerance)

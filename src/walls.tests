@@ -1,8 +1,5 @@
 import ./geometry { edges_around, point }
-import ./shapes { boundary_of, points, rectangle }
-
-type Coordinate = Int where 0 <= it <= 20
-type Place = (Coordinate, Coordinate)
+import ./shapes { Coordinate, Place, boundary_of, point_at, points, rectangle }
 
 test "the index finds the walls that a plain search does" (
   holes: List<List<Place>>,
@@ -10,10 +7,10 @@ test "the index finds the walls that a plain search does" (
   to: Place,
   quarters: Coordinate,
 ) {
-  rings = holes.map(hole => hole.map(((x, y)) => point(F64(x), F64(y))))
+  rings = holes.map(hole => hole.map(corner => point_at(corner)))
   boundary = boundary_of(rectangle(0.0, 0.0, 20.0, 20.0), rings)
   walls = Walls.of(boundary)
-  step = (point(F64(from.0), F64(from.1)), point(F64(to.0), F64(to.1)))
+  step = (point_at(from), point_at(to))
   reach = F64(quarters) / 4.0
 
   found = walls.near(step, reach)

@@ -2,6 +2,7 @@
 
 import hatching { Layer, Point, Polygon, Settings, Stroke, hatch, point }
 import random
+import ../src/shapes { map_site, point_at, points }
 import ./model { direction_of }
 
 type Coordinate = Int where 0 <= it <= 6
@@ -15,21 +16,17 @@ table Angle | degrees: F64 {
   odd       | 17.3
 }
 
-// The second is a place on a map, in meters.
-table Site | x: F64    | y: F64 {
-  drawing  | 0.0       | 0.0
-  field    | 431_200.7 | 5_411_900.1
-}
+type Site = drawing | field
 
 test "two triangles that share an edge make the strokes of their union" (
   places: [Place; 4],
   angle: Angle,
   site: Site,
 ) {
-  [a, b, c, d] = places.map(((x, y)) => point(F64(x), F64(y))) else return
+  [a, b, c, d] = places.map(place => point_at(place)) else return
   if (b - a).cross(c - a) * (b - a).cross(d - a) >= 0.0 { return }
 
-  origin = point(site.x, site.y)
+  origin = site.origin()
   settings = Settings { spacing: 0.1, angle: angle.degrees, origin }
   first = strokes_of([a, b, c].map(corner => corner * 0.3 + origin), settings)
   second = strokes_of([b, a, d].map(corner => corner * 0.3 + origin), settings)
@@ -113,12 +110,16 @@ test "tiles cover each line once, wherever they are and however their corners ro
   }
 }
 
+fn Site.origin(self) -> Point {
+  if self == :field { map_site } else { point(0.0, 0.0) }
+}
+
 fn Site.ring(self, corners: [(Int, Int)]) -> List<Point> {
-  corners.map(((x, y)) => point(F64(x), F64(y)) * 0.3 + point(@x, @y))
+  points(corners).map(corner => corner * 0.3 + @origin())
 }
 
 fn Site.crossed(self, angle: Angle) -> Settings {
-  origin = point(@x, @y)
+  origin = @origin()
   Settings { spacing: 0.1, angle: angle.degrees, origin, cross_angle: angle.degrees + 90.0 }
 }
 

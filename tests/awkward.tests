@@ -3,15 +3,21 @@
 import hatching { Point, Polygon, Settings, point }
 import math { tau }
 import random
+import ../src/shapes { off_grid, point_at, points }
 
 // On so small a grid, rings often cross and share edges, and lines often meet their corners.
 pub type Coordinate = Int where 0 <= it <= 8
 pub type Corners = List<(Coordinate, Coordinate)> where it.size <= 12
 pub type Holes = List<Corners> where it.size <= 4
 
-pub const square: List<Point> = ring_of([(0, 0), (8, 0), (8, 8), (0, 8)])
+pub const square: List<Point> = points([(0, 0), (8, 0), (8, 8), (0, 8)])
 
-pub fn ring_of(corners: Corners) -> List<Point> { corners.map(((x, y)) => point(F64(x), F64(y))) }
+pub fn polygon_of(outline: Corners, holes: Holes) -> Polygon {
+  Polygon {
+    outline: outline.map(corner => point_at(corner)),
+    holes: holes.map(hole => hole.map(corner => point_at(corner))),
+  }
+}
 
 pub fn transformed(polygon: Polygon, move: fn(Point) -> Point) -> Polygon {
   Polygon { outline: polygon.outline.map(move), holes: polygon.holes.map(hole => hole.map(move)) }
@@ -37,17 +43,17 @@ pub fn random_polygon(edit rng: random.Rng, scale: F64, offset: Point) -> Polygo
 
 // Its holes are boxes and halves of boxes, in and around a square, so they often share edges.
 pub fn blocky_polygon(edit rng: random.Rng) -> Polygon {
-  var rings: List<List<Point>> = [ring_of([(1, 1), (7, 1), (7, 7), (1, 7)])]
+  var rings: List<List<Point>> = [points([(1, 1), (7, 1), (7, 7), (1, 7)])]
   for _ in 0..1 + rng.below(8) {
     (left, bottom) = (rng.below(6), rng.below(6))
     (right, top) = (left + 1 + rng.below(3), bottom + 1 + rng.below(3))
-    var hole = ring_of([(left, bottom), (right, bottom), (right, top), (left, top)])
+    var hole = points([(left, bottom), (right, bottom), (right, top), (left, top)])
     if rng.below(2) == 0 { _ = hole.remove(rng.below(4)) }
     if rng.below(2) == 0 { hole.reverse() }
     rings.push(hole)
   }
 
-  placed = rings.map(ring => ring.map(corner => corner * 0.7 + point(100.1, -30.3)))
+  placed = rings.map(ring => ring.map(corner => corner * 0.7 + off_grid))
   Polygon { outline: placed[0], holes: placed[1..] }
 }
 

@@ -2,8 +2,8 @@
 
 import hatching { Point, Polygon, Run, Settings, hatch, point }
 import random
-import ../src/shapes { points, rectangle }
-import ./awkward { Corners, Holes, blocky_polygon, random_polygon, ring_of }
+import ../src/shapes { off_grid, points, rectangle }
+import ./awkward { Corners, Holes, blocky_polygon, polygon_of, random_polygon }
 import ./checks { checked_passes, steps_of }
 import ./model
 
@@ -53,7 +53,7 @@ test "a shape that no line passes through still gets its pass, and an empty one 
 }
 
 test "the passes are the real edge of any rings on a small grid" (outline: Corners, holes: Holes) {
-  polygon = Polygon { outline: ring_of(outline), holes: holes.map(hole => ring_of(hole)) }
+  polygon = polygon_of(outline, holes)
   expect_real_edge(checked_passes([polygon], Settings { spacing: 1.0 }), polygon)
 }
 
@@ -63,8 +63,8 @@ test "the passes are each polygon's real edge, when rings meet only to within ro
   var rng = random.new(seed)
   polygons = [
     blocky_polygon(edit rng),
-    random_polygon(edit rng, 0.7, point(100.1, -30.3)),
-    random_polygon(edit rng, 0.7, point(104.3, -30.3)),
+    random_polygon(edit rng, 0.7, off_grid),
+    random_polygon(edit rng, 0.7, off_grid + point(4.2, 0.0)),
   ]
 
   passes = checked_passes(polygons, Settings { spacing: 0.35, angle: F64(rng.below(180)) })

@@ -3,7 +3,7 @@
 import hatching { Point, Polygon, Settings, hatch, point }
 import math { tau }
 import random
-import ../src/shapes { points, rectangle }
+import ../src/shapes { off_grid, points, rectangle }
 
 test "a convex shape is one run at any angle" (seed: u32, angle: i16) {
   var rng = random.new(seed)
@@ -39,10 +39,9 @@ test "rings that run along each other cost a few lifts, and not one for every tu
 }
 
 test "a ring that goes over its own edge again doesn't cost a lift for every turn" {
-  place = point(100.1, -30.3)
   hole =
-    points([(5, 5), (7, 7), (5, 7), (5, 6), (6, 6), (7, 7)]).map(corner => corner * 0.7 + place)
-  outline = rectangle(0.0, 0.0, 5.6, 5.6).map(corner => corner + place)
+    points([(5, 5), (7, 7), (5, 7), (5, 6), (6, 6), (7, 7)]).map(corner => corner * 0.7 + off_grid)
+  outline = rectangle(0.0, 0.0, 5.6, 5.6).map(corner => corner + off_grid)
   runs = hatch([Polygon { outline, holes: [hole] }], Settings { spacing: 0.013, angle: 90.0 }).runs
   expect runs.size <= 2 and runs.all(run => run.strokes.all(stroke => stroke.cell < 4))
 }

@@ -1,7 +1,7 @@
 // What a margin leaves of some plain shapes.
 
 import hatching { Hatching, Polygon, Settings, hatch, point }
-import ../src/shapes { points, rectangle }
+import ../src/shapes { map_site, points, rectangle }
 
 const lawn = Polygon { outline: rectangle(0.0, 0.0, 10.0, 6.0) }
 
@@ -87,7 +87,7 @@ test "a corridor stays open if it's wider than twice the margin, and otherwise c
 
 test "a gap of just twice the margin closes, however it's turned and rounded" (degrees: u8) {
   turn = point(F64(degrees).to_radians().cos(), F64(degrees).to_radians().sin())
-  site = each(point(0.0, 0.0), point(431_200.7, 5_411_900.1))
+  site = each(point(0.0, 0.0), map_site)
   rings = [
     rectangle(0.0, 0.0, 20.0, 10.0),
     rectangle(5.0, 3.0, 9.0, 7.0),

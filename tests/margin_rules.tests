@@ -3,9 +3,9 @@
 import hatching { Point, Polygon, Run, Settings, hatch, point }
 import math { tau }
 import random
-import ../src/shapes { winding_at }
+import ../src/shapes { off_grid, points, winding_at }
 import ./awkward {
-  Corners, Holes, blocky_polygon, random_polygon, ring_of, square, through_grid, traced,
+  Corners, Holes, blocky_polygon, polygon_of, random_polygon, square, through_grid, traced,
 }
 import ./checks { checked_passes, expect_drawing_order, expect_whole_cells, steps_of, stretches_of }
 import ./model { slack }
@@ -18,13 +18,13 @@ test "the rules hold for any rings on a small grid" (
   holes: Holes,
   margin: Quarters,
 ) {
-  polygon = Polygon { outline: ring_of(outline), holes: holes.map(hole => ring_of(hole)) }
+  polygon = polygon_of(outline, holes)
   expect_fills_to_margin(polygon, Settings { spacing: 0.5, margin: F64(margin) / 4.0 })
 }
 
 test "the rules hold when gaps and lines meet the margin only to within rounding" (seed: u32) {
   var rng = random.new(seed)
-  origin = point(100.1, -30.3)
+  origin = off_grid
   for polygon in [blocky_polygon(edit rng), random_polygon(edit rng, 0.7, origin)] {
     grid = through_grid(rng.below(7) - 3, rng.below(3))
     margin = 0.35 * grid.spacing * F64(1 + rng.below(3))
@@ -39,14 +39,14 @@ test "the rules hold when gaps and lines meet the margin only to within rounding
 
 test "the rules hold for a margin of any size, down to far below rounding" (seed: u32) {
   var rng = random.new(seed)
-  polygon = random_polygon(edit rng, 0.7, point(100.1, -30.3))
+  polygon = random_polygon(edit rng, 0.7, off_grid)
   for margin in [rng.float(), 10.0.pow(-14.0 * rng.float()), 3e-10 * rng.float(), 1e-300] {
     expect_fills_to_margin(polygon, Settings { spacing: 0.35, angle: 180.0 * rng.float(), margin })
   }
 }
 
 test "the rules hold for a margin that's just over the rounding" {
-  outline = ring_of([(4, 5), (1, 5), (6, 0), (8, 5)]).map(each => each * 0.7 + point(100.1, -30.3))
+  outline = points([(4, 5), (1, 5), (6, 0), (8, 5)]).map(each => each * 0.7 + off_grid)
   expect_fills_to_margin(
     Polygon { outline },
     Settings { spacing: 0.35, angle: 157.6, margin: 6.65e-11 },

@@ -2,9 +2,10 @@
 
 import hatching { Hatching, Layer, Point, Polygon, Run, Settings, Stroke, hatch, point }
 import random
+import ../src/shapes { map_site, off_grid, points }
 import ./awkward {
-  Corners, Holes, blocky_polygon, random_polygon, retraced_polygon, ring_of, square, through_grid,
-  transformed,
+  Corners, Holes, blocky_polygon, polygon_of, random_polygon, retraced_polygon, square,
+  through_grid, transformed,
 }
 import ./checks { expect_drawing_order, expect_lengths, expect_whole_cells, stretches_of }
 import ./model { slack }
@@ -13,7 +14,7 @@ import ./model { slack }
 data Step { x: Int where -3 <= it <= 3, y: Int where 1 <= it <= 3 }
 
 test "the rules hold for any rings on a small grid" (outline: Corners, holes: Holes, step: Step) {
-  polygon = Polygon { outline: ring_of(outline), holes: holes.map(hole => ring_of(hole)) }
+  polygon = polygon_of(outline, holes)
   expect_matches_model([polygon], Settings { spacing: 1.0, cross_angle: 90.0 })
   expect_matches_model([polygon], through_grid(step.x, step.y))
 }
@@ -21,14 +22,14 @@ test "the rules hold for any rings on a small grid" (outline: Corners, holes: Ho
 test "the rules hold at any angle, when the numbers aren't round" (seed: u32) {
   var rng = random.new(seed)
   for _ in 0..10 {
-    polygon = random_polygon(edit rng, 0.7, point(100.1, -30.3))
+    polygon = random_polygon(edit rng, 0.7, off_grid)
     angle = F64(rng.below(720) - 360)
     cross_angle = angle + F64(1 + rng.below(179))
     expect_matches_model([polygon], Settings {
       spacing: 0.35,
       angle,
       cross_angle,
-      origin: point(100.1, -30.3),
+      origin: off_grid,
     })
   }
 }
@@ -36,7 +37,7 @@ test "the rules hold at any angle, when the numbers aren't round" (seed: u32) {
 test "the rules hold when lines meet corners only to within rounding" (seed: u32) {
   var rng = random.new(seed)
   for _ in 0..10 {
-    origin = point(100.1, -30.3)
+    origin = off_grid
     settings = through_grid(rng.below(7) - 3, rng.below(3))
     polygon = random_polygon(edit rng, 0.7, origin)
     expect_matches_model([polygon], Settings {
@@ -63,9 +64,9 @@ test "the rules hold for each of several polygons, and after one that's empty" (
 
 test "each polygon has its own holes and both layers, wherever it is in the list" {
   var polygons: List<Polygon> = [
-    Polygon { outline: square, holes: [ring_of([(1, 1), (3, 1), (2, 4)])] },
-    Polygon { outline: ring_of([(0, 0), (8, 8)]), holes: [square] },
-    Polygon { outline: square, holes: [ring_of([(5, 3), (7, 3), (6, 7)])] },
+    Polygon { outline: square, holes: [points([(1, 1), (3, 1), (2, 4)])] },
+    Polygon { outline: points([(0, 0), (8, 8)]), holes: [square] },
+    Polygon { outline: square, holes: [points([(5, 3), (7, 3), (6, 7)])] },
     Polygon { outline: square },
   ]
 
@@ -74,14 +75,14 @@ test "each polygon has its own holes and both layers, wherever it is in the list
 }
 
 test "a line that cuts a sliver off a corner still makes a stroke" {
-  origin = point(100.1, -30.3)
-  outline = ring_of([(4, 6), (6, 6), (4, 3), (7, 7), (5, 8)]).map(corner => corner * 0.7 + origin)
+  origin = off_grid
+  outline = points([(4, 6), (6, 6), (4, 3), (7, 7), (5, 8)]).map(corner => corner * 0.7 + origin)
   expect_matches_model([Polygon { outline }], Settings { spacing: 0.35, angle: 127.0, origin })
 }
 
 test "nothing strays on map coordinates, or when the origin is far away" (seed: u32) {
   var rng = random.new(seed)
-  (near, far) = (point(0.0, 0.0), point(431_200.7, 5_411_900.1))
+  (near, far) = (point(0.0, 0.0), map_site)
   for (offset, origin) in [(far, near), (far, far), (near, far)] {
     polygon = random_polygon(edit rng, 0.7, offset)
     settings = Settings { spacing: 0.35, angle: F64(15 * rng.below(12)), origin }
@@ -119,7 +120,7 @@ test "a cell only ends at a corner or where edges cross, however rings overlap" 
   polygon = if rng.below(2) == 0 {
     blocky_polygon(edit rng)
   } else {
-    random_polygon(edit rng, 0.7, point(100.1, -30.3))
+    random_polygon(edit rng, 0.7, off_grid)
   }
 
   settings = Settings { ..through_grid(rng.below(7) - 3, rng.below(3)), spacing: 0.013 }
@@ -140,14 +141,14 @@ test "no link goes between two holes, or behind one that's flush with the outlin
     polygon = blocky_polygon(edit rng)
     grid = through_grid(rng.below(7) - 3, rng.below(3))
     spacing = 0.7 * grid.spacing * F64(1 + rng.below(3))
-    settings = Settings { ..grid, spacing, origin: point(100.1, -30.3) }
+    settings = Settings { ..grid, spacing, origin: off_grid }
     expect_matches_model([polygon], settings)
   }
 }
 
 test "every link has area beside it, when rings go over their own edges" (seed: u32) {
   var rng = random.new(seed)
-  for origin in [point(0.0, 0.0), point(100.1, -30.3), point(431_200.7, 5_411_900.1)] {
+  for origin in [point(0.0, 0.0), off_grid, map_site] {
     for _ in 0..5 {
       degrees = F64(rng.below(2) * rng.below(360))
       polygon = retraced_polygon(edit rng, degrees, origin)
@@ -169,7 +170,7 @@ test "a shape or a hole is ignored only if it's as thin as rounding" {
   )
 
   strip = [point(1.0, 0.5), point(1.0 + width, 0.5), point(1.0 + width, 1.5), point(1.0, 1.5)]
-  outline = ring_of([(2, 0), (2, 2), (0, 2), (0, 0)])
+  outline = points([(2, 0), (2, 2), (0, 2), (0, 0)])
   settings = Settings { spacing: 1.0 / F64(lines_per_unit) }
   expect hatch([Polygon { outline: strip }], settings).runs.size == Int(is_seen)
 

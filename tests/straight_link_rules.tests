@@ -2,8 +2,10 @@
 
 import hatching { Point, Polygon, Run, Settings, Stroke, hatch, point }
 import random
+import ../src/shapes { map_site, off_grid, points }
 import ./awkward {
-  Corners, Holes, blocky_polygon, random_polygon, retraced_polygon, ring_of, through_grid, traced,
+  Corners, Holes, blocky_polygon, polygon_of, random_polygon, retraced_polygon, through_grid,
+  traced,
 }
 import ./checks { expect_lengths }
 import ./model
@@ -16,7 +18,7 @@ test "the rules hold for any rings on a small grid" (
   holes: Holes,
   margin: Quarters,
 ) {
-  polygon = Polygon { outline: ring_of(outline), holes: holes.map(hole => ring_of(hole)) }
+  polygon = polygon_of(outline, holes)
   expect_straightened([polygon], Settings { spacing: 1.0, cross_angle: 90.0 })
   expect_straightened([polygon], Settings {
     spacing: 3.0,
@@ -26,13 +28,13 @@ test "the rules hold for any rings on a small grid" (
 }
 
 test "the rules hold when a link goes over the whole of the next stroke" {
-  outline = ring_of([(0, 1), (1, 3), (0, 3), (1, 3), (0, 4)])
+  outline = points([(0, 1), (1, 3), (0, 3), (1, 3), (0, 4)])
   expect_straightened([Polygon { outline }], Settings { spacing: 1.0, cross_angle: 90.0 })
 }
 
 test "the rules hold when steps meet corners and seams only to within rounding" (seed: u32) {
   var rng = random.new(seed)
-  origin = point(100.1, -30.3)
+  origin = off_grid
   for _ in 0..10 {
     polygons = [
       blocky_polygon(edit rng),
@@ -48,7 +50,7 @@ test "the rules hold when steps meet corners and seams only to within rounding" 
 
 test "the rules hold for a margin of any size, down to far below rounding" (seed: u32) {
   var rng = random.new(seed)
-  polygon = random_polygon(edit rng, 0.7, point(100.1, -30.3))
+  polygon = random_polygon(edit rng, 0.7, off_grid)
   for margin in [0.5 * rng.float(), 10.0.pow(-14.0 * rng.float()), 2e-9 * rng.float(), 1e-300] {
     settings = Settings { spacing: 0.2 + rng.float(), angle: 180.0 * rng.float(), margin }
     expect_straightened([polygon], Settings { ..settings, edge_pass: true })
@@ -72,7 +74,7 @@ test "the rules hold for traced rings, with specks between the lines" (seed: u32
 
 test "the rules hold on map coordinates, or when the origin is far away" (seed: u32) {
   var rng = random.new(seed)
-  (near, far) = (point(0.0, 0.0), point(431_200.7, 5_411_900.1))
+  (near, far) = (point(0.0, 0.0), map_site)
   for (offset, origin) in [(far, near), (far, far), (near, far)] {
     polygon = random_polygon(edit rng, 0.7, offset)
     expect_straightened([polygon], Settings {

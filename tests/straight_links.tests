@@ -1,8 +1,7 @@
 // What straight links make of some plain shapes.
 
 import hatching { Hatching, Point, Polygon, Settings, hatch, point }
-import math { tau }
-import ../src/shapes { diamond, points, rectangle }
+import ../src/shapes { circle, diamond, points, rectangle }
 
 const off = Settings { spacing: 1.0 }
 const on = Settings { spacing: 1.0, straight_links: true }
@@ -65,11 +64,7 @@ test "links are straight in both layers" {
 }
 
 test "a round outline needs just two points for each stroke, with a margin or without" {
-  outline = List.filled_by(20_000, index => {
-    angle = tau * F64(index) / 20_000.0
-    point(angle.cos(), angle.sin()) * 100.0
-  })
-
+  outline = circle(100.0, 20_000)
   (margin, strokes) = each((0.0, 200), (5.0, 190))
   result = hatch([Polygon { outline }], Settings { ..on, origin: point(0.0, 0.5), margin })
   expect sizes_of(result) == [(strokes, 2 * strokes)]

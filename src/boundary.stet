@@ -1,6 +1,6 @@
 // A polygon's outline and holes, tidied for the later stages.
 
-import ./geometry { Point, tolerance_at }
+import ./geometry { Edge, Point, tolerance_at }
 
 // Edge i runs from corner i to the next, and the last edge returns to corner 0.
 pub type Ring { pub readonly corners: List<Point> } where corners.size >= 3
@@ -45,7 +45,7 @@ pub fn Ring.next_corner(self, corner: Size) -> Size {
   if corner + 1 == @corners.size { 0 } else { corner + 1 }
 }
 
-pub fn Ring.edge(self, edge: Size) -> (Point, Point) {
+pub fn Ring.edge(self, edge: Size) -> Edge {
   require edge < @corners.size
 
   (@corners[edge], @corners[@next_corner(edge)])

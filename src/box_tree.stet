@@ -2,7 +2,7 @@
 
 part proofs/box_tree
 
-import ./geometry { Point, point }
+import ./geometry { Edge, Point, point }
 
 pub data Bounds { low: Point, high: Point }
 
@@ -34,8 +34,10 @@ pub fn Bounds.around(points: [Point]) -> Bounds {
   bounds
 }
 
-pub fn Bounds.grown(self, margin: F64) -> Bounds {
-  Bounds { low: @low - point(margin, margin), high: @high + point(margin, margin) }
+pub fn Bounds.around_edge(edge: Edge) -> Bounds { Bounds.around([edge.0, edge.1]) }
+
+pub fn Bounds.grown(self, padding: F64) -> Bounds {
+  Bounds { low: @low - point(padding, padding), high: @high + point(padding, padding) }
 }
 
 pub fn Bounds.union(self, other: Bounds) -> Bounds {

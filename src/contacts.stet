@@ -6,7 +6,7 @@
 
 import ./boundary { Boundary, EdgeStretch, Ring }
 import ./box_tree { Bounds, BoxTree }
-import ./geometry { Point, distance, in_frame }
+import ./geometry { Edge, Point, distance, in_frame }
 
 // The strokes are found as if each corner had moved by up to the tolerance, so two rings may seem
 // to swap sides anywhere within twice that. This leaves as much again for rounding.
@@ -35,13 +35,15 @@ fn contacts_with(rings: [Ring], index: Size, others: [Size], reach: F64) -> List
   proved require index < rings.size, every other in others { other < rings.size }
 
   ring = rings[index]
-  tree = BoxTree(List.filled_by(ring.corners.size, edge => around_edge(ring.edge(edge), reach)))
+  tree = BoxTree(
+    List.filled_by(ring.corners.size, edge => Bounds.around_edge(ring.edge(edge)).grown(reach))
+  )
 
   var contacts = List<EdgeStretch>()
   for other in others {
     for other_edge in 0..rings[other].corners.size {
       theirs = rings[other].edge(other_edge)
-      for edge in tree.overlapping(around_edge(theirs, reach)) {
+      for edge in tree.overlapping(Bounds.around_edge(theirs).grown(reach)) {
         ours = ring.edge(edge)
         on_ours = stretch_near(ours, theirs, reach)
         on_theirs = stretch_near(theirs, ours, reach)
@@ -71,7 +73,7 @@ fn contacts_with(rings: [Ring], index: Size, others: [Size], reach: F64) -> List
 
 // Leaves out the middle of a long contact. What's left of each end still covers the corner that the
 // rings part at, or a link could start there and go down the seam between two holes.
-fn just_the_ends(contact: EdgeStretch, edge: (Point, Point), reach: F64) -> List<EdgeStretch> {
+fn just_the_ends(contact: EdgeStretch, edge: Edge, reach: F64) -> List<EdgeStretch> {
   end_share = 2.0 * reach / distance(edge.0, edge.1)
   if contact.to - contact.from <= 4.0 * end_share { return [contact] }
   [
@@ -81,7 +83,7 @@ fn just_the_ends(contact: EdgeStretch, edge: (Point, Point), reach: F64) -> List
 }
 
 // Whether one of a ring's edges, or one next to it, is the same as another ring's edge.
-fn has_nearby(ring: Ring, edge: Size, other: (Point, Point), reach: F64) -> Bool {
+fn has_nearby(ring: Ring, edge: Size, other: Edge, reach: F64) -> Bool {
   proved require edge < ring.corners.size
 
   before = if edge == 0 { ring.corners.size - 1 } else { edge - 1 }
@@ -91,19 +93,15 @@ fn has_nearby(ring: Ring, edge: Size, other: (Point, Point), reach: F64) -> Bool
 }
 
 // Their corners have to be well within reach, so that whatever parts from one is found on both.
-fn is_same_edge(a: (Point, Point), b: (Point, Point), reach: F64) -> Bool {
+fn is_same_edge(a: Edge, b: Edge, reach: F64) -> Bool {
   forward = max(distance(a.0, b.0), distance(a.1, b.1))
   backward = max(distance(a.0, b.1), distance(a.1, b.0))
   min(forward, backward) <= reach / reach_in_tolerances
 }
 
-fn around_edge(edge: (Point, Point), reach: F64) -> Bounds {
-  Bounds.around([edge.0, edge.1]).grown(reach)
-}
-
 // Returns the stretch of an edge that another comes within reach of. It clips the other to a strip
 // around this one. Solving for where they meet would be unreliable when they're nearly parallel.
-pub fn stretch_near(edge: (Point, Point), other: (Point, Point), reach: F64) -> (F64, F64)? {
+pub fn stretch_near(edge: Edge, other: Edge, reach: F64) -> (F64, F64)? {
   step = edge.1 - edge.0
   length = step.x.hypot(step.y)
   direction = step.map(part => part / length)

@@ -1,4 +1,4 @@
-// Points, and how far apart two of them have to be before rounding can't explain it.
+// Points and edges, and how far apart two places have to be before rounding can't explain it.
 
 import vectors
 
@@ -35,11 +35,34 @@ pub fn is_before(a: Point, b: Point) -> Bool { a.x < b.x or (a.x == b.x and a.y 
 
 pub fn distance(from: Point, to: Point) -> F64 { (to - from).length() }
 
-pub fn distance_to_edge(place: Point, edge: (Point, Point)) -> F64 {
+pub fn distance_to_edge(place: Point, edge: Edge) -> F64 {
   (from, to) = edge
   if (place - from).dot(to - from) <= 0.0 { return distance(place, from) }
   if (place - to).dot(from - to) <= 0.0 { return distance(place, to) }
   (to - from).cross(place - from).abs() / distance(from, to)
+}
+
+// This is positive on the edge's left. It's the distance from its line, times its length.
+pub fn side_of(place: Point, edge: Edge) -> F64 { (edge.1 - edge.0).cross(place - edge.0) }
+
+// Returns none unless the edges clearly cross. If they barely do, a corner of one is within the
+// tolerance of the other.
+pub fn crossing_of(a: Edge, b: Edge, tolerance: F64) -> Point? {
+  if not (straddles(a, b, tolerance) and straddles(b, a, tolerance)) { return none }
+
+  // Each edge has to get the same point, so the rounding mustn't depend on which is which.
+  (edge, other) = if is_before(a.0, b.0) { (a, b) } else { (b, a) }
+  (before, after) = (side_of(edge.0, other), side_of(edge.1, other))
+  place = edge.0 + (edge.1 - edge.0) * (before / (before - after))
+
+  // This makes a crossing exact where the other edge is level or upright.
+  place.max(other.0.min(other.1)).min(other.0.max(other.1))
+}
+
+// Whether an edge's ends are on opposite sides of another's line, by more than rounding.
+fn straddles(edge: Edge, other: Edge, tolerance: F64) -> Bool {
+  (a, b) = (side_of(edge.0, other), side_of(edge.1, other))
+  (a > 0.0) != (b > 0.0) and min(a.abs(), b.abs()) > 0.5 * tolerance * distance(other.0, other.1)
 }
 
 // An offset as it would be if this direction, of length 1, were the x axis.

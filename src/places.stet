@@ -2,8 +2,7 @@
 
 import ./boundary { Ring, Shape, outline_index }
 import ./box_tree { Bounds, BoxTree }
-import ./geometry { Point, edges_around, in_frame, slant }
-import ./untangle { side_of }
+import ./geometry { Point, edges_around, in_frame, side_of, slant }
 
 // Its place is in the frame of the rays, which run along the x axis.
 data Probe { index: Size, place: Point, is_inside: Bool = false }

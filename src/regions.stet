@@ -1,7 +1,7 @@
 // Finds the real edge of what some loops enclose, however they cross and overlap.
 
-import ./geometry { Edge, Point, is_before }
-import ./untangle { side_of, untangled }
+import ./geometry { Edge, Point, is_before, side_of }
+import ./untangle { untangled }
 
 // The edges around a part of the plane, in any order, each with that part on its left.
 pub type Region = List<Edge>

@@ -52,8 +52,7 @@ pub fn seams_under(
   var bounds = Bounds.around([])
   for link in passed {
     for stretch in link {
-      (from, to) = ends_of(stretch, boundary)
-      bounds = bounds.union(Bounds.around([from, to]))
+      bounds = bounds.union(Bounds.around_edge(ends_of(stretch, boundary)))
     }
   }
 
@@ -85,8 +84,7 @@ fn Scout.new(boundary: Boundary, bounds: Bounds) -> Scout {
 
   place = point(left - reach, bounds.low.y)
   range = bounds.union(Bounds.around([place])).grown(2.0 * reach)
-  walls =
-    walls_of(boundary).filter(wall => Bounds.around([wall.edge.0, wall.edge.1]).overlaps(range))
+  walls = walls_of(boundary).filter(wall => Bounds.around_edge(wall.edge).overlaps(range))
   Scout {
     walls: Walls(walls, boundary.tolerance),
     tolerance: boundary.tolerance,

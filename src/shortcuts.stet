@@ -18,10 +18,10 @@ pub type Shortcuts {
 }
 
 // Where a wall crosses one of two tracks, which run along the left and the right of a step.
-data Stop { along: F64, is_left: Bool, ring: Size }
+data Hit { along: F64, is_left: Bool, ring: Size }
 
 // Where a wall is from a place on a stroke.
-type Side = above | below | across
+type Bearing = above | below | across
 
 // A step may have no area on either track for this far, as where it starts in a corner as sharp as
 // a tenth of a degree. If it goes on for longer, it's in a seam between two holes.
@@ -79,8 +79,8 @@ fn Shortcuts.stays_inside(self, step: Edge, entry: Crossing, lines: Lines) -> Bo
     edge: (in_frame(wall.edge.0 - step.0, direction), in_frame(wall.edge.1 - step.0, direction)),
   })
 
-  stops = stops_beside(walls, in_frame(anchor - step.0, direction), @tolerance)
-  pinches = stretches_outside(stops, length)
+  hits = hits_beside(walls, in_frame(anchor - step.0, direction), @tolerance)
+  pinches = stretches_outside(hits, length)
   pinches.sum(((from, to)) => to - from) <= longest_pinch_in_tolerances * @tolerance
     and pinches.all(((from, to)) => {
       middle = point((from + to) / 2.0, 0.0)
@@ -98,53 +98,53 @@ fn Shortcuts.anchor_near(self, exit: Point, entry: Crossing, lines: Lines) -> Po
 
   // The levels are those that the stroke was found by, so rounding can't put a wall on the other
   // side of it.
-  sides = @walls.near((place, place), reach).map(wall => {
+  bearings = @walls.near((place, place), reach).map(wall => {
     ends = [wall.edge.0, wall.edge.1].map(end => {
       point(lines.position(end - place), lines.level(end, @slack) - F64(entry.line))
     })
 
-    side_of_origin((ends[0], ends[1]), reach)
+    bearing_from_origin((ends[0], ends[1]), reach)
   })
 
   up = lines.direction.perpendicular() * (reach / 2.0)
-  if sides.all(side => side == :below) { return place + up }
-  if sides.all(side => side == :above) { place - up } else { none }
+  if bearings.all(bearing => bearing == :below) { return place + up }
+  if bearings.all(bearing => bearing == :above) { place - up } else { none }
 }
 
 // An edge that lies along the x axis counts as being below it.
-fn side_of_origin(edge: Edge, reach: F64) -> Side {
+fn bearing_from_origin(edge: Edge, reach: F64) -> Bearing {
   high = if edge.0.y > edge.1.y { edge.0 } else { edge.1 }
   x = x_at(0.0, edge) else return if high.y > 0.0 { :above } else { :below }
   if x.abs() <= reach { return :across }
   if (high.x < x) == (0.0 < x) { :above } else { :below }
 }
 
-// Returns, in order, the stops on the tracks at y = offset and y = -offset. A place on a track is
-// on the same side of a ring as the anchor if that ring has an even number of stops before it.
+// Returns, in order, the hits on the tracks at y = offset and y = -offset. A place on a track is
+// on the same side of a ring as the anchor if that ring has an even number of hits before it.
 //
 // That's the usual count of the edges that cross a ray, for two rays that point toward lower x: one
 // from the place, and one from the anchor. It needs only the walls that are near those two. The
 // rest of a ring adds an odd number just if an odd number of the walls' ends are between the rays.
-fn stops_beside(walls: [Wall], anchor: Point, offset: F64) -> List<Stop> {
-  var stops = List<Stop>()
+fn hits_beside(walls: [Wall], anchor: Point, offset: F64) -> List<Hit> {
+  var hits = List<Hit>()
   for is_left in [true, false] {
     track = if is_left { offset } else { -offset }
     for wall in walls {
       if x_at(track, wall.edge) is some(along) {
-        stops.push(Stop { along, is_left, ring: wall.ring })
+        hits.push(Hit { along, is_left, ring: wall.ring })
       }
 
       crosses_ray = x_at(anchor.y, wall.edge) is some(x) and x <= anchor.x
       has_one_end_between =
         is_between_rays(wall.edge.0, anchor, track) != is_between_rays(wall.edge.1, anchor, track)
       if crosses_ray != has_one_end_between {
-        stops.push(Stop { along: -F64.infinity(), is_left, ring: wall.ring })
+        hits.push(Hit { along: -F64.infinity(), is_left, ring: wall.ring })
       }
     }
   }
 
-  stops.sort_by(stop => stop.along)
-  stops
+  hits.sort_by(hit => hit.along)
+  hits
 }
 
 fn is_between_rays(corner: Point, anchor: Point, track: F64) -> Bool {
@@ -152,19 +152,19 @@ fn is_between_rays(corner: Point, anchor: Point, track: F64) -> Bool {
 }
 
 // Returns the stretches from 0 to `length` where neither track is in the area.
-fn stretches_outside(stops: [Stop], length: F64) -> List<(F64, F64)> {
+fn stretches_outside(hits: [Hit], length: F64) -> List<(F64, F64)> {
   // These are the rings that each track is on the wrong side of.
   var left = Set<Size>(), right = Set<Size>()
   var stretches = List<(F64, F64)>(), reached = 0.0
-  for stop in stops {
-    if stop.along >= length { break }
-    if stop.along > reached {
-      if left.size > 0 and right.size > 0 { stretches.push((reached, stop.along)) }
-      reached = stop.along
+  for hit in hits {
+    if hit.along >= length { break }
+    if hit.along > reached {
+      if left.size > 0 and right.size > 0 { stretches.push((reached, hit.along)) }
+      reached = hit.along
     }
 
-    edit rings = if stop.is_left { left } else { right }
-    if rings.has(stop.ring) { _ = rings.swap_remove(stop.ring) } else { rings.add(stop.ring) }
+    edit rings = if hit.is_left { left } else { right }
+    if rings.has(hit.ring) { _ = rings.swap_remove(hit.ring) } else { rings.add(hit.ring) }
   }
 
   if left.size > 0 and right.size > 0 { stretches.push((reached, length)) }

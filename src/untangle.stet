@@ -5,7 +5,7 @@
 // corner is on.
 
 import ./box_tree { Bounds, BoxTree }
-import ./geometry { Edge, Point, distance, distance_to_edge, is_before }
+import ./geometry { Edge, Point, crossing_of, distance, distance_to_edge, is_before }
 
 // A cut bends its edge a little, which may call for more cuts. Two or three rounds usually do.
 const most_rounds = 12
@@ -35,7 +35,7 @@ pub fn untangled(edges: [Edge], tolerance: F64, rounds: Size = most_rounds) -> L
 // Whether a loop's edges cross or touch, other than end to end. A crossing counts for both of its
 // edges. This stops counting once it knows, so a loop that crosses itself everywhere is quick.
 pub fn meets_itself(edges: [Edge], tolerance: F64, more_than: Int = 0) -> Bool {
-  boxes = edges.map(((from, to)) => Bounds.around([from, to]))
+  boxes = edges.map(edge => Bounds.around_edge(edge))
   tree = BoxTree(boxes)
 
   var allowed = more_than
@@ -68,7 +68,7 @@ fn settled(edges: [Edge], tolerance: F64, rounds: Size) -> List<Edge>? {
 }
 
 fn cut_once(edges: [Edge], tolerance: F64, edit corners: Corners) -> List<Edge> {
-  boxes = edges.map(((from, to)) => Bounds.around([from, to]))
+  boxes = edges.map(edge => Bounds.around_edge(edge))
   tree = BoxTree(boxes)
 
   var pieces = List<Edge>()
@@ -101,29 +101,6 @@ fn add_pieces(edge: Edge, take cuts: List<Point>, edit pieces: List<Edge>) {
 
   pieces.push((start, to))
 }
-
-// Returns none unless the edges clearly cross. If they barely do, a corner of one is within the
-// tolerance of the other, and cuts it.
-pub fn crossing_of(a: Edge, b: Edge, tolerance: F64) -> Point? {
-  if not (straddles(a, b, tolerance) and straddles(b, a, tolerance)) { return none }
-
-  // Both edges have to be cut at the same point, so the rounding mustn't depend on which is which.
-  (edge, other) = if is_before(a.0, b.0) { (a, b) } else { (b, a) }
-  (before, after) = (side_of(edge.0, other), side_of(edge.1, other))
-  place = edge.0 + (edge.1 - edge.0) * (before / (before - after))
-
-  // This makes a crossing exact where the other edge is level or upright.
-  place.max(other.0.min(other.1)).min(other.0.max(other.1))
-}
-
-// Whether an edge's ends are on opposite sides of another's line, by more than rounding.
-fn straddles(edge: Edge, other: Edge, tolerance: F64) -> Bool {
-  (a, b) = (side_of(edge.0, other), side_of(edge.1, other))
-  (a > 0.0) != (b > 0.0) and min(a.abs(), b.abs()) > 0.5 * tolerance * distance(other.0, other.1)
-}
-
-// This is positive on the edge's left. It's the distance from its line, times its length.
-pub fn side_of(place: Point, edge: Edge) -> F64 { (edge.1 - edge.0).cross(place - edge.0) }
 
 // Returns the corner that stands for a place, which is always the same one.
 fn Corners.snap(edit self, place: Point) -> Point {

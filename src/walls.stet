@@ -5,8 +5,7 @@
 
 import ./boundary { Boundary }
 import ./box_tree { in_curve_order }
-import ./geometry { Edge, Point, distance, distance_to_edge }
-import ./untangle { crossing_of }
+import ./geometry { Edge, Point, crossing_of, distance, distance_to_edge }
 
 // Its ring is the one that it counts as, and its index is the edge's number in its own.
 pub data Wall { ring: Size, index: Size, edge: Edge }

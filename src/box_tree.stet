@@ -34,7 +34,9 @@ pub fn Bounds.around(points: [Point]) -> Bounds {
   bounds
 }
 
-pub fn Bounds.around_edge(edge: Edge) -> Bounds { Bounds.around([edge.0, edge.1]) }
+pub fn Bounds.around_edge(edge: Edge) -> Bounds {
+  Bounds { low: edge.0.min(edge.1), high: edge.0.max(edge.1) }
+}
 
 pub fn Bounds.grown(self, padding: F64) -> Bounds {
   Bounds { low: @low - point(padding, padding), high: @high + point(padding, padding) }

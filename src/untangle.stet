@@ -21,6 +21,13 @@ const corner_gap_in_tolerances = 1.5
 // one corner, which is in it or beside it.
 type Corners { gap: F64, by_cell: Map<(u64, u64), Point> = Map() }
 
+// Some edges that make up closed loops, with an index for finding where they meet.
+type Tangle { edges: [Edge], tree: BoxTree, tolerance: F64 }
+  claim @tree.size() == @edges.size
+
+// How the edge whose number is `other` meets one: by starting on it, crossing it, or both.
+data Meeting { other: Size, starts_on_it: Bool, crossing: Point? }
+
 // The edges have to make up closed loops, in any order, and so does the result.
 pub fn untangled(edges: [Edge], tolerance: F64, rounds: Size = most_rounds) -> List<Edge> {
   // Where many corners are crowded within a few tolerances, the cuts may never settle. A wider
@@ -35,19 +42,16 @@ pub fn untangled(edges: [Edge], tolerance: F64, rounds: Size = most_rounds) -> L
 // Whether a loop's edges cross or touch, other than end to end. A crossing counts for both of its
 // edges. This stops counting once it knows, so a loop that crosses itself everywhere is quick.
 pub fn meets_itself(edges: [Edge], tolerance: F64, more_than: Int = 0) -> Bool {
-  boxes = edges.map(edge => Bounds.around_edge(edge))
-  tree = BoxTree(boxes)
-
-  var allowed = more_than
+  tangle = Tangle(edges, tolerance)
+  var count = 0
   for index, edge in edges {
-    meetings = tree.overlapping(boxes[index].grown(tolerance)).count(item => {
-      is_own_corner = item == index or item == (index + 1) % edges.size
-      (not is_own_corner and distance_to_edge(edges[item].0, edge) <= tolerance)
-        or crossing_of(edge, edges[item], tolerance) is not none
+    next = (index + 1) % edges.size
+    tangle.each_meeting(edge, meeting => {
+      is_own_corner = meeting.other == index or meeting.other == next
+      if not is_own_corner or meeting.crossing is not none { count += 1 }
     })
 
-    if meetings > allowed { return true }
-    allowed -= meetings
+    if count > more_than { return true }
   }
 
   false
@@ -68,23 +72,34 @@ fn settled(edges: [Edge], tolerance: F64, rounds: Size) -> List<Edge>? {
 }
 
 fn cut_once(edges: [Edge], tolerance: F64, edit corners: Corners) -> List<Edge> {
-  boxes = edges.map(edge => Bounds.around_edge(edge))
-  tree = BoxTree(boxes)
-
+  tangle = Tangle(edges, tolerance)
   var pieces = List<Edge>()
-  for index, edge in edges {
+  for edge in edges {
     var cuts = List<Point>()
-    for item in tree.overlapping(boxes[index].grown(tolerance)) {
-      // Every corner is the start of some edge, so the other end needn't be tried.
-      other = edges[item]
-      if distance_to_edge(other.0, edge) <= tolerance { cuts.push(other.0) }
-      if crossing_of(edge, other, tolerance) is some(place) { cuts.push(corners.snap(place)) }
-    }
+    tangle.each_meeting(edge, meeting => {
+      if meeting.starts_on_it { cuts.push(edges[meeting.other].0) }
+      if meeting.crossing is some(place) { cuts.push(corners.snap(place)) }
+    })
 
     add_pieces(edge, cuts, edit pieces)
   }
 
   pieces
+}
+
+fn Tangle.new(edges: [Edge], tolerance: F64) -> Tangle {
+  Tangle { edges, tree: BoxTree(edges.map(edge => Bounds.around_edge(edge))), tolerance }
+}
+
+// Every corner is the start of some edge, so the other ends needn't be tried. The meetings include
+// the edge's own two corners.
+fn Tangle.each_meeting(self, edge: Edge, visit: fn(Meeting)) {
+  for other in @tree.overlapping(Bounds.around_edge(edge).grown(@tolerance)) {
+    theirs = @edges[other]
+    starts_on_it = distance_to_edge(theirs.0, edge) <= @tolerance
+    crossing = crossing_of(edge, theirs, @tolerance)
+    if starts_on_it or crossing is not none { visit(Meeting { other, starts_on_it, crossing }) }
+  }
 }
 
 fn add_pieces(edge: Edge, take cuts: List<Point>, edit pieces: List<Edge>) {

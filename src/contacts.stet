@@ -6,7 +6,7 @@
 
 import ./boundary { Boundary, EdgeStretch, Ring }
 import ./box_tree { Bounds, BoxTree }
-import ./geometry { Edge, Point, distance, in_frame }
+import ./geometry { Edge, Frame, Point, distance }
 
 // The strokes are found as if each corner had moved by up to the tolerance, so two rings may seem
 // to swap sides anywhere within twice that. This leaves as much again for rounding.
@@ -104,11 +104,7 @@ fn is_same_edge(a: Edge, b: Edge, reach: F64) -> Bool {
 pub fn stretch_near(edge: Edge, other: Edge, reach: F64) -> (F64, F64)? {
   step = edge.1 - edge.0
   length = step.x.hypot(step.y)
-  direction = step.map(part => part / length)
-
-  // In this frame, the edge runs along the x axis from 0 to its length.
-  a = in_frame(other.0 - edge.0, direction)
-  b = in_frame(other.1 - edge.0, direction)
+  (a, b) = Frame.along(edge, length).edge(other)
   if min(a.y, b.y) > reach or max(a.y, b.y) < -reach { return none }
   first = x_on_entering_strip(a, b, reach)
   last = x_on_entering_strip(b, a, reach)

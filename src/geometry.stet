@@ -7,6 +7,9 @@ pub type Point = vectors.Vec2<F64>
 // A straight step from one corner to another.
 pub type Edge = (Point, Point)
 
+// The coordinates in which a step runs along the x axis, from 0 to its length.
+pub type Frame { origin: Point, direction: Point }
+
 // Between these sizes, a product of two distances neither overflows nor rounds to zero.
 pub const largest_number = 1e100
 pub const smallest_number = 1e-100
@@ -69,6 +72,14 @@ fn straddles(edge: Edge, other: Edge, tolerance: F64) -> Bool {
 pub fn in_frame(offset: Point, direction: Point) -> Point {
   Point { x: direction.dot(offset), y: direction.cross(offset) }
 }
+
+pub fn Frame.along(step: Edge, length: F64) -> Frame {
+  Frame { origin: step.0, direction: (step.1 - step.0).map(part => part / length) }
+}
+
+pub fn Frame.place(self, place: Point) -> Point { in_frame(place - @origin, @direction) }
+
+pub fn Frame.edge(self, edge: Edge) -> Edge { (@place(edge.0), @place(edge.1)) }
 
 // Where an edge crosses a level line. A corner that's on the line counts as being below it.
 pub fn x_at(y: F64, edge: Edge) -> F64? {

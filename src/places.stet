@@ -1,11 +1,42 @@
-// Tells which of many places are in a shape, by counting the edges that cross a ray from each.
+// Tells whether a place is in the area, by how many times each ring is crossed on the way to it.
+//
+// Three stages ask that. They come by different ways, since their places and their costs differ:
+// - `are_in_shape` has all its places at once, and they're well clear of the edges. So it sorts
+//   them, and casts their rays in one pass over each ring, with no index of the edges.
+// - The scout in seams.stet picks each place by its answer for the last, and they're right beside
+//   edges that may be thousands deep. A ray would cross all of those, so it walks from one place to
+//   the next.
+// - `Shortcuts.stays_inside` asks about every place along a step, and knows of one nearby that's in
+//   the area. So it counts from there, and only looks at the edges near the step.
+//
+// They round differently, so one can't stand in for another where a place is close to an edge.
 
 import ./boundary { Ring, Shape, outline_index }
 import ./box_tree { Bounds, BoxTree }
 import ./geometry { Point, edges_around, in_frame, side_of, slant }
 
+// Where a walk has got to. It's on the wrong side of the outline when it's outside, and of a hole
+// when it's inside.
+pub type Whereabouts { wrong_side_of: Set<Size> }
+
 // Its place is in the frame of the rays, which run along the x axis.
 data Probe { index: Size, place: Point, is_inside: Bool = false }
+
+pub fn Whereabouts.in_the_area() -> Whereabouts { Whereabouts { wrong_side_of: Set() } }
+
+pub fn Whereabouts.outside_every_ring() -> Whereabouts {
+  Whereabouts { wrong_side_of: Set.of([outline_index]) }
+}
+
+pub fn Whereabouts.cross(edit self, ring: Size) {
+  if @wrong_side_of.has(ring) {
+    _ = @wrong_side_of.swap_remove(ring)
+  } else {
+    @wrong_side_of.add(ring)
+  }
+}
+
+pub fn Whereabouts.is_in_area(self) -> Bool { @wrong_side_of.is_empty() }
 
 // Rounding decides for a place that's much nearer to an edge than the tolerance.
 pub fn are_in_shape(places: [Point], shape: Shape) -> List<Bool> {

@@ -23,3 +23,18 @@ test "one tolerance from an edge is far enough to tell its sides apart" {
     points([(-1, 0), (1, 0)]).map(way => site + point(0.0, 4.0) + way * shape.boundary.tolerance)
   expect are_in_shape(places, shape) == [false, true]
 }
+
+test "a walk is in the area once it has entered the outline, and left each hole that it entered" {
+  var whereabouts = Whereabouts.outside_every_ring()
+  for (ring, is_in_area) in [
+    (1, false),
+    (0, false),
+    (2, false),
+    (1, false),
+    (2, true),
+    (0, false),
+  ] {
+    whereabouts.cross(ring)
+    expect whereabouts.is_in_area() == is_in_area
+  }
+}

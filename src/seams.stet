@@ -4,24 +4,24 @@
 // Contacts keep a link from going into a hole or out of the outline. So it only loses the area
 // beside it where another edge lies along its own, and only those edges are looked at.
 
-import ./boundary { Boundary, EdgeStretch, Shape, outline_index }
+import ./boundary { Boundary, EdgeStretch, Shape }
 import ./box_tree { Bounds }
 import ./contacts { reach_in_tolerances, stretch_near }
-import ./geometry { Edge, Point, distance, distance_to_edge, in_frame, point, x_at }
+import ./geometry { Edge, Frame, Point, distance, distance_to_edge, point, x_at }
 import ./links { Links }
 import ./overlaps { overlapping_walls, shortest_overlap_in_reaches }
+import ./places { Whereabouts }
 import ./strokes { Strokes }
 import ./walls { Walls, walls_of }
 
 // Goes from place to place, and knows which side of each ring it's on by the walls that it crosses.
-// Those are few while each place is near the last.
+// Those are few while each place is near the last. places.stet says why it doesn't cast rays.
 type Scout {
   walls: Walls,
   tolerance: F64,
   // This is always clear of the walls, so that rounding can't make it lose count.
   place: Point,
-  // The rings that it's on the wrong side of.
-  wrong_side: Set<Size>,
+  whereabouts: Whereabouts,
 }
 
 // Where edges meet at a shallow angle, the area narrows to nothing at one end of a piece or in its
@@ -89,7 +89,7 @@ fn Scout.new(boundary: Boundary, bounds: Bounds) -> Scout {
     walls: Walls(walls, boundary.tolerance),
     tolerance: boundary.tolerance,
     place,
-    wrong_side: Set.of([outline_index]),
+    whereabouts: Whereabouts.outside_every_ring(),
   }
 }
 
@@ -126,26 +126,22 @@ fn Scout.seam_on(edit self, stretch: Edge) -> F64? {
 }
 
 fn Scout.finds_area_at(edit self, place: Point) -> Bool {
-  if place == @place { return @wrong_side.is_empty() }
+  if place == @place { return @whereabouts.is_in_area() }
+  step = (@place, place)
   length = distance(@place, place)
-  direction = (place - @place).map(part => part / length)
-  walls = @walls.near((@place, place), @tolerance)
+  frame = Frame.along(step, length)
+  walls = @walls.near(step, @tolerance)
 
-  var wrong_side = copy @wrong_side
+  var whereabouts = copy @whereabouts
   for wall in walls {
-    edge = (in_frame(wall.edge.0 - @place, direction), in_frame(wall.edge.1 - @place, direction))
-    if x_at(0.0, edge) is some(along) and 0.0 <= along < length {
-      if wrong_side.has(wall.ring) {
-        _ = wrong_side.swap_remove(wall.ring)
-      } else {
-        wrong_side.add(wall.ring)
-      }
+    if x_at(0.0, frame.edge(wall.edge)) is some(along) and 0.0 <= along < length {
+      whereabouts.cross(wall.ring)
     }
   }
 
-  is_in_area = wrong_side.is_empty()
+  is_in_area = whereabouts.is_in_area()
   if walls.all(wall => distance_to_edge(place, wall.edge) > @tolerance / 2.0) {
-    (@place, @wrong_side) = (place, wrong_side)
+    (@place, @whereabouts) = (place, whereabouts)
   }
 
   is_in_area

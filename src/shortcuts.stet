@@ -5,8 +5,9 @@
 
 import ./area { Area }
 import ./crossings { Crossing }
-import ./geometry { Edge, Point, distance, distance_to_edge, in_frame, is_same, point, x_at }
+import ./geometry { Edge, Frame, Point, distance, distance_to_edge, is_same, point, x_at }
 import ./lines { Lines }
+import ./places { Whereabouts }
 import ./walls { Wall, Walls }
 
 pub type Shortcuts {
@@ -70,16 +71,15 @@ fn Shortcuts.can_replace(self, link: [Point], entry: Crossing, lines: Lines) -> 
 
 // A step often touches the edge or lies along it, where rounding decides which side it's on. So
 // this looks along a track on each side of it, and one of those has to be in the area.
+// places.stet says how that differs from the other ways of telling.
 fn Shortcuts.stays_inside(self, step: Edge, entry: Crossing, lines: Lines) -> Bool {
   anchor = @anchor_near(step.0, entry, lines) else return false
   length = distance(step.0, step.1)
-  direction = (step.1 - step.0).map(part => part / length)
-  walls = @walls.near(step, distance(step.0, anchor) + 2.0 * @tolerance).map(wall => Wall {
-    ..wall,
-    edge: (in_frame(wall.edge.0 - step.0, direction), in_frame(wall.edge.1 - step.0, direction)),
-  })
+  frame = Frame.along(step, length)
+  near = @walls.near(step, distance(step.0, anchor) + 2.0 * @tolerance)
+  walls = near.map(wall => Wall { ..wall, edge: frame.edge(wall.edge) })
 
-  hits = hits_beside(walls, in_frame(anchor - step.0, direction), @tolerance)
+  hits = hits_beside(walls, frame.place(anchor), @tolerance)
   pinches = stretches_outside(hits, length)
   pinches.sum(((from, to)) => to - from) <= longest_pinch_in_tolerances * @tolerance
     and pinches.all(((from, to)) => {
@@ -153,21 +153,19 @@ fn is_between_rays(corner: Point, anchor: Point, track: F64) -> Bool {
 
 // Returns the stretches from 0 to `length` where neither track is in the area.
 fn stretches_outside(hits: [Hit], length: F64) -> List<(F64, F64)> {
-  // These are the rings that each track is on the wrong side of.
-  var left = Set<Size>(), right = Set<Size>()
+  var left = Whereabouts.in_the_area(), right = Whereabouts.in_the_area()
   var stretches = List<(F64, F64)>(), reached = 0.0
   for hit in hits {
     if hit.along >= length { break }
     if hit.along > reached {
-      if left.size > 0 and right.size > 0 { stretches.push((reached, hit.along)) }
+      if not (left.is_in_area() or right.is_in_area()) { stretches.push((reached, hit.along)) }
       reached = hit.along
     }
 
-    edit rings = if hit.is_left { left } else { right }
-    if rings.has(hit.ring) { _ = rings.swap_remove(hit.ring) } else { rings.add(hit.ring) }
+    if hit.is_left { left.cross(hit.ring) } else { right.cross(hit.ring) }
   }
 
-  if left.size > 0 and right.size > 0 { stretches.push((reached, length)) }
+  if not (left.is_in_area() or right.is_in_area()) { stretches.push((reached, length)) }
   stretches
 }
 

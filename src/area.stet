@@ -8,6 +8,7 @@ import ./piles { gathered }
 import ./places { are_in_shape }
 import ./regions { Region, region_inside }
 import ./ribbons { ribbons_along, rim_around }
+import ./tolerances { lost_margin_in_tolerances, thin_margin_in_tolerances }
 
 // The part of a shape that's at least the margin from every edge.
 pub type Area {
@@ -16,12 +17,6 @@ pub type Area {
   // The loops that the margin leaves. With no margin, the shape's own rings will do.
   inset: Boundary?,
 }
-
-// Rounding could break a narrower ribbon, so that it no longer parts the inside from the outside.
-const thin_margin_in_tolerances = 1000.0
-
-// Rounding could bend an edge out past a narrower ribbon, and leave a sliver of area beyond it.
-const lost_margin_in_tolerances = 4.5
 
 // Returns none if the margin leaves nothing to fill.
 pub fn Area.of(take shape: Shape, margin: F64) -> Area? {

@@ -7,10 +7,7 @@
 import ./boundary { Boundary, EdgeStretch, Ring }
 import ./box_tree { Bounds, BoxTree }
 import ./geometry { Edge, Frame, Point, distance }
-
-// The strokes are found as if each corner had moved by up to the tolerance, so two rings may seem
-// to swap sides anywhere within twice that. This leaves as much again for rounding.
-pub const reach_in_tolerances = 4.0
+import ./tolerances { contact_end_in_tolerances, long_contact_in_tolerances, reach_in_tolerances }
 
 pub fn find_contacts(boundary: Boundary) -> List<EdgeStretch> {
   rings = boundary.rings
@@ -24,17 +21,20 @@ pub fn find_contacts(boundary: Boundary) -> List<EdgeStretch> {
     smaller = tree.overlapping(boxes[index])
       .filter(other => (rings[other].corners.size, other) < (ring.corners.size, index))
 
-    if not smaller.is_empty() { contacts.append(contacts_with(rings, index, smaller, reach)) }
+    if not smaller.is_empty() {
+      contacts.append(contacts_with(rings, index, smaller, boundary.tolerance))
+    }
   }
 
   contacts
 }
 
 // Returns both sides of each contact between one ring and some others.
-fn contacts_with(rings: [Ring], index: Size, others: [Size], reach: F64) -> List<EdgeStretch> {
+fn contacts_with(rings: [Ring], index: Size, others: [Size], tolerance: F64) -> List<EdgeStretch> {
   proved require index < rings.size, every other in others { other < rings.size }
 
   ring = rings[index]
+  reach = reach_in_tolerances * tolerance
   tree = BoxTree(
     List.filled_by(ring.corners.size, edge => Bounds.around_edge(ring.edge(edge)).grown(reach))
   )
@@ -50,19 +50,19 @@ fn contacts_with(rings: [Ring], index: Size, others: [Size], reach: F64) -> List
         if on_ours is none and on_theirs is none { continue }
 
         // Rings that have the same corners don't part at them.
-        if has_nearby(ring, edge, theirs, reach)
-            and has_nearby(rings[other], other_edge, ours, reach) {
+        if has_nearby(ring, edge, theirs, tolerance)
+            and has_nearby(rings[other], other_edge, ours, tolerance) {
           continue
         }
 
         if on_ours is some((from, to)) {
           contact = EdgeStretch { ring: index, edge, from, to }
-          contacts.append(just_the_ends(contact, ours, reach))
+          contacts.append(just_the_ends(contact, ours, tolerance))
         }
 
         if on_theirs is some((from, to)) {
           contact = EdgeStretch { ring: other, edge: other_edge, from, to }
-          contacts.append(just_the_ends(contact, theirs, reach))
+          contacts.append(just_the_ends(contact, theirs, tolerance))
         }
       }
     }
@@ -73,9 +73,12 @@ fn contacts_with(rings: [Ring], index: Size, others: [Size], reach: F64) -> List
 
 // Leaves out the middle of a long contact. What's left of each end still covers the corner that the
 // rings part at, or a link could start there and go down the seam between two holes.
-fn just_the_ends(contact: EdgeStretch, edge: Edge, reach: F64) -> List<EdgeStretch> {
-  end_share = 2.0 * reach / distance(edge.0, edge.1)
-  if contact.to - contact.from <= 4.0 * end_share { return [contact] }
+fn just_the_ends(contact: EdgeStretch, edge: Edge, tolerance: F64) -> List<EdgeStretch> {
+  length = distance(edge.0, edge.1)
+  long_share = long_contact_in_tolerances * tolerance / length
+  if contact.to - contact.from <= long_share { return [contact] }
+
+  end_share = contact_end_in_tolerances * tolerance / length
   [
     EdgeStretch { ..contact, to: contact.from + end_share },
     EdgeStretch { ..contact, from: contact.to - end_share },
@@ -83,20 +86,20 @@ fn just_the_ends(contact: EdgeStretch, edge: Edge, reach: F64) -> List<EdgeStret
 }
 
 // Whether one of a ring's edges, or one next to it, is the same as another ring's edge.
-fn has_nearby(ring: Ring, edge: Size, other: Edge, reach: F64) -> Bool {
+fn has_nearby(ring: Ring, edge: Size, other: Edge, tolerance: F64) -> Bool {
   proved require edge < ring.corners.size
 
   before = if edge == 0 { ring.corners.size - 1 } else { edge - 1 }
-  is_same_edge(ring.edge(before), other, reach)
-    or is_same_edge(ring.edge(edge), other, reach)
-    or is_same_edge(ring.edge(ring.next_corner(edge)), other, reach)
+  is_same_edge(ring.edge(before), other, tolerance)
+    or is_same_edge(ring.edge(edge), other, tolerance)
+    or is_same_edge(ring.edge(ring.next_corner(edge)), other, tolerance)
 }
 
 // Their corners have to be well within reach, so that whatever parts from one is found on both.
-fn is_same_edge(a: Edge, b: Edge, reach: F64) -> Bool {
+fn is_same_edge(a: Edge, b: Edge, tolerance: F64) -> Bool {
   forward = max(distance(a.0, b.0), distance(a.1, b.1))
   backward = max(distance(a.0, b.1), distance(a.1, b.0))
-  min(forward, backward) <= reach / reach_in_tolerances
+  min(forward, backward) <= tolerance
 }
 
 // Returns the stretch of an edge that another comes within reach of. It clips the other to a strip

@@ -4,20 +4,18 @@
 // groups the walls by each of those in turn, and drops any that's left on its own.
 
 import ./geometry { Edge, Point, distance, slant }
+import ./tolerances { reach_in_tolerances, shortest_seam_in_tolerances }
 import ./walls { Wall }
 
 // What rounding allows one of a wall's measures to be.
 data Range { low: F64, high: F64 }
 
-// Edges that meet at an angle of half a degree stay within reach for about this long. A shorter
-// overlap may not be found.
-pub const shortest_overlap_in_reaches = 250.0
+// Returns each wall that runs within the tolerance of another for long enough to be a seam, and
+// perhaps a few more. Some may be listed twice.
+pub fn overlapping_walls(take walls: List<Wall>, tolerance: F64) -> List<Wall> {
+  walls.retain(wall => distance(wall.edge.0, wall.edge.1) > shortest_seam_in_tolerances * tolerance)
 
-// Returns each wall that runs within a quarter of `reach` of another, and perhaps a few more. Some
-// may be listed twice.
-pub fn overlapping_walls(take walls: List<Wall>, reach: F64) -> List<Wall> {
-  walls.retain(wall => distance(wall.edge.0, wall.edge.1) > shortest_overlap_in_reaches * reach)
-
+  reach = reach_in_tolerances * tolerance
   var found = List<Wall>()
   each_group(
     walls,

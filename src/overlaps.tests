@@ -8,7 +8,7 @@ import ./walls { walls_of }
 // Returns the numbers of the edges that are found.
 fn overlaps_in(outline: [Point]) -> Set<Size> {
   boundary = boundary_of(outline)
-  Set.of(overlapping_walls(walls_of(boundary), 4.0 * boundary.tolerance).map(wall => wall.index))
+  Set.of(overlapping_walls(walls_of(boundary), boundary.tolerance).map(wall => wall.index))
 }
 
 test "the walls that share a stretch are found, however the ring is turned" (seed: u32) {

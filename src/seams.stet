@@ -6,12 +6,13 @@
 
 import ./boundary { Boundary, EdgeStretch, Shape }
 import ./box_tree { Bounds }
-import ./contacts { reach_in_tolerances, stretch_near }
+import ./contacts { stretch_near }
 import ./geometry { Edge, Frame, Point, distance, distance_to_edge, point, x_at }
 import ./links { Links }
-import ./overlaps { overlapping_walls, shortest_overlap_in_reaches }
+import ./overlaps { overlapping_walls }
 import ./places { Whereabouts }
 import ./strokes { Strokes }
+import ./tolerances { reach_in_tolerances, shortest_seam_in_tolerances }
 import ./walls { Walls, walls_of }
 
 // Goes from place to place, and knows which side of each ring it's on by the walls that it crosses.
@@ -30,8 +31,7 @@ const probe_shares = [0.1, 0.9]
 
 // Returns the ring and number of each edge that may have a seam on it.
 pub fn find_suspects(shape: Shape) -> Set<(Size, Size)> {
-  walls =
-    overlapping_walls(walls_of(shape.boundary), reach_in_tolerances * shape.boundary.tolerance)
+  walls = overlapping_walls(walls_of(shape.boundary), shape.boundary.tolerance)
   Set.of(walls.map(wall => (wall.ring, wall.index)))
 }
 
@@ -98,7 +98,7 @@ fn Scout.new(boundary: Boundary, bounds: Bounds) -> Scout {
 fn Scout.seam_on(edit self, stretch: Edge) -> F64? {
   (start, end) = stretch
   (length, reach) = (distance(start, end), reach_in_tolerances * @tolerance)
-  shortest = shortest_overlap_in_reaches * reach
+  shortest = shortest_seam_in_tolerances * @tolerance
   if length <= shortest { return none }
 
   near = @walls.near(stretch, reach).filter_map(wall => stretch_near(stretch, wall.edge, reach))
@@ -139,6 +139,7 @@ fn Scout.finds_area_at(edit self, place: Point) -> Bool {
     }
   }
 
+  // It's sent to places one tolerance from an edge, so half of that has to count as clear.
   is_in_area = whereabouts.is_in_area()
   if walls.all(wall => distance_to_edge(place, wall.edge) > @tolerance / 2.0) {
     (@place, @whereabouts) = (place, whereabouts)

@@ -8,6 +8,10 @@ import ./crossings { Crossing }
 import ./geometry { Edge, Frame, Point, distance, distance_to_edge, is_same, point, x_at }
 import ./lines { Lines }
 import ./places { Whereabouts }
+import ./tolerances {
+  anchor_offset_in_tolerances, anchor_search_in_tolerances, margin_shortfall_in_tolerances,
+  shortest_seam_in_tolerances, unmeasurable_margin_in_tolerances,
+}
 import ./walls { Wall, Walls }
 
 pub type Shortcuts {
@@ -24,22 +28,16 @@ data Hit { along: F64, is_left: Bool, ring: Size }
 // Where a wall is from a place on a stroke.
 type Bearing = above | below | across
 
-// A step may have no area on either track for this far, as where it starts in a corner as sharp as
-// a tenth of a degree. If it goes on for longer, it's in a seam between two holes.
-const longest_pinch_in_tolerances = 1000.0
-
 // Any share of a stroke would do, but a round one would often lead to a corner of a regular shape.
 const anchor_share = 0.381966011250105
-
-// The area's edge may be this much nearer than the margin, and so may the ends of a step.
-const rounding_in_tolerances = 4.0
 
 // The area stops a little short around corners, so a step is measured from the shape itself, unless
 // the margin is too thin to tell from rounding.
 pub fn Shortcuts.of(area: Area) -> Shortcuts {
   boundary = area.boundary()
-  rounding = rounding_in_tolerances * boundary.tolerance
-  clearance: F64? = if area.margin > 2.0 * rounding { area.margin - rounding } else { none }
+  is_measurable = area.margin > unmeasurable_margin_in_tolerances * boundary.tolerance
+  shortfall = margin_shortfall_in_tolerances * boundary.tolerance
+  clearance: F64? = if is_measurable { area.margin - shortfall } else { none }
   walls = Walls.of(if clearance is none { boundary } else { area.shape.boundary })
   Shortcuts { walls, clearance, slack: boundary.slack, tolerance: boundary.tolerance }
 }
@@ -76,15 +74,19 @@ fn Shortcuts.stays_inside(self, step: Edge, entry: Crossing, lines: Lines) -> Bo
   anchor = @anchor_near(step.0, entry, lines) else return false
   length = distance(step.0, step.1)
   frame = Frame.along(step, length)
-  near = @walls.near(step, distance(step.0, anchor) + 2.0 * @tolerance)
-  walls = near.map(wall => Wall { ..wall, edge: frame.edge(wall.edge) })
 
+  // Each track is one tolerance from the step.
+  track_gap = 2.0 * @tolerance
+  near = @walls.near(step, distance(step.0, anchor) + track_gap)
+  walls = near.map(wall => Wall { ..wall, edge: frame.edge(wall.edge) })
   hits = hits_beside(walls, frame.place(anchor), @tolerance)
+
+  // Both tracks may leave the area in the tip of a sharp corner, but only briefly, and by a wall.
   pinches = stretches_outside(hits, length)
-  pinches.sum(((from, to)) => to - from) <= longest_pinch_in_tolerances * @tolerance
+  pinches.sum(((from, to)) => to - from) <= shortest_seam_in_tolerances * @tolerance
     and pinches.all(((from, to)) => {
       middle = point((from + to) / 2.0, 0.0)
-      walls.any(wall => distance_to_edge(middle, wall.edge) <= 2.0 * @tolerance)
+      walls.any(wall => distance_to_edge(middle, wall.edge) <= track_gap)
     })
 }
 
@@ -94,28 +96,28 @@ fn Shortcuts.stays_inside(self, step: Edge, entry: Crossing, lines: Lines) -> Bo
 fn Shortcuts.anchor_near(self, exit: Point, entry: Crossing, lines: Lines) -> Point? {
   place =
     exit.mix(entry.point, anchor_share * min(lines.spacing / distance(exit, entry.point), 1.0))
-  reach = 6.0 * @tolerance
+  radius = anchor_search_in_tolerances * @tolerance
 
   // The levels are those that the stroke was found by, so rounding can't put a wall on the other
   // side of it.
-  bearings = @walls.near((place, place), reach).map(wall => {
+  bearings = @walls.near((place, place), radius).map(wall => {
     ends = [wall.edge.0, wall.edge.1].map(end => {
       point(lines.position(end - place), lines.level(end, @slack) - F64(entry.line))
     })
 
-    bearing_from_origin((ends[0], ends[1]), reach)
+    bearing_from_origin((ends[0], ends[1]), radius)
   })
 
-  up = lines.direction.perpendicular() * (reach / 2.0)
+  up = lines.direction.perpendicular() * (anchor_offset_in_tolerances * @tolerance)
   if bearings.all(bearing => bearing == :below) { return place + up }
   if bearings.all(bearing => bearing == :above) { place - up } else { none }
 }
 
 // An edge that lies along the x axis counts as being below it.
-fn bearing_from_origin(edge: Edge, reach: F64) -> Bearing {
+fn bearing_from_origin(edge: Edge, radius: F64) -> Bearing {
   high = if edge.0.y > edge.1.y { edge.0 } else { edge.1 }
   x = x_at(0.0, edge) else return if high.y > 0.0 { :above } else { :below }
-  if x.abs() <= reach { return :across }
+  if x.abs() <= radius { return :across }
   if (high.x < x) == (0.0 < x) { :above } else { :below }
 }
 

@@ -6,16 +6,13 @@
 
 import ./box_tree { Bounds, BoxTree }
 import ./geometry { Edge, Point, crossing_of, distance, distance_to_edge, is_before }
+import ./tolerances { corner_gap_in_tolerances }
 
 // A cut bends its edge a little, which may call for more cuts. Two or three rounds usually do.
 const most_rounds = 12
 
 // After this many, the tolerance is wider than the shape that it's for, and no edge is left.
 const most_doublings = 64
-
-// With corners over the square root of 2 tolerances apart, bending an edge to a corner that's
-// within one tolerance always makes two shorter edges. So such cuts can't undo each other.
-const corner_gap_in_tolerances = 1.5
 
 // The corners so far, in a grid whose cells are `gap` wide. Each cell that has been used stands for
 // one corner, which is in it or beside it.

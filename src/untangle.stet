@@ -18,12 +18,11 @@ const most_doublings = 64
 // one corner, which is in it or beside it.
 type Corners { gap: F64, by_cell: Map<(u64, u64), Point> = Map() }
 
-// Some edges that make up closed loops, with an index for finding where they meet.
+// Some edges that make up closed loops, with an index for finding where they meet. One meets
+// another by starting on it, or by crossing it. Every corner is the start of some edge, so the
+// other ends needn't be tried.
 type Tangle { edges: [Edge], tree: BoxTree, tolerance: F64 }
   claim @tree.size() == @edges.size
-
-// How the edge whose number is `other` meets one: by starting on it, crossing it, or both.
-data Meeting { other: Size, starts_on_it: Bool, crossing: Point? }
 
 // The edges have to make up closed loops, in any order, and so does the result.
 pub fn untangled(edges: [Edge], tolerance: F64, rounds: Size = most_rounds) -> List<Edge> {
@@ -40,15 +39,16 @@ pub fn untangled(edges: [Edge], tolerance: F64, rounds: Size = most_rounds) -> L
 // edges. This stops counting once it knows, so a loop that crosses itself everywhere is quick.
 pub fn meets_itself(edges: [Edge], tolerance: F64, more_than: Int = 0) -> Bool {
   tangle = Tangle(edges, tolerance)
-  var count = 0
+  var allowed = more_than
   for index, edge in edges {
-    next = (index + 1) % edges.size
-    tangle.each_meeting(edge, meeting => {
-      is_own_corner = meeting.other == index or meeting.other == next
-      if not is_own_corner or meeting.crossing is not none { count += 1 }
+    meetings = tangle.near(edge).count(item => {
+      is_own_corner = item == index or item == (index + 1) % edges.size
+      (not is_own_corner and tangle.starts_on(item, edge))
+        or tangle.crossing(item, edge) is not none
     })
 
-    if count > more_than { return true }
+    if meetings > allowed { return true }
+    allowed -= meetings
   }
 
   false
@@ -73,10 +73,10 @@ fn cut_once(edges: [Edge], tolerance: F64, edit corners: Corners) -> List<Edge> 
   var pieces = List<Edge>()
   for edge in edges {
     var cuts = List<Point>()
-    tangle.each_meeting(edge, meeting => {
-      if meeting.starts_on_it { cuts.push(edges[meeting.other].0) }
-      if meeting.crossing is some(place) { cuts.push(corners.snap(place)) }
-    })
+    for item in tangle.near(edge) {
+      if tangle.starts_on(item, edge) { cuts.push(edges[item].0) }
+      if tangle.crossing(item, edge) is some(place) { cuts.push(corners.snap(place)) }
+    }
 
     add_pieces(edge, cuts, edit pieces)
   }
@@ -88,15 +88,23 @@ fn Tangle.new(edges: [Edge], tolerance: F64) -> Tangle {
   Tangle { edges, tree: BoxTree(edges.map(edge => Bounds.around_edge(edge))), tolerance }
 }
 
-// Every corner is the start of some edge, so the other ends needn't be tried. The meetings include
-// the edge's own two corners.
-fn Tangle.each_meeting(self, edge: Edge, visit: fn(Meeting)) {
-  for other in @tree.overlapping(Bounds.around_edge(edge).grown(@tolerance)) {
-    theirs = @edges[other]
-    starts_on_it = distance_to_edge(theirs.0, edge) <= @tolerance
-    crossing = crossing_of(edge, theirs, @tolerance)
-    if starts_on_it or crossing is not none { visit(Meeting { other, starts_on_it, crossing }) }
-  }
+// Returns the numbers of the edges that may meet this one.
+fn Tangle.near(self, edge: Edge) -> List<Size> {
+  claim every item in result { item < @edges.size }
+
+  @tree.overlapping(Bounds.around_edge(edge).grown(@tolerance))
+}
+
+fn Tangle.starts_on(self, item: Size, edge: Edge) -> Bool {
+  proved require item < @edges.size
+
+  distance_to_edge(@edges[item].0, edge) <= @tolerance
+}
+
+fn Tangle.crossing(self, item: Size, edge: Edge) -> Point? {
+  proved require item < @edges.size
+
+  crossing_of(edge, @edges[item], @tolerance)
 }
 
 fn add_pieces(edge: Edge, take cuts: List<Point>, edit pieces: List<Edge>) {
